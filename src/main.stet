@@ -1,0 +1,35 @@
+// relay --listen HOST:PORT [--timeout 10s]
+//
+// Carries one mouse and keyboard across several computers' screens. DESK_TOKEN holds the token of
+// the desk, where the mouse and keyboard are, and MACHINE_TOKENS has NAME:TOKEN for each machine.
+
+import cli
+import net
+import tasks
+import server/listener
+import ./access
+import ./talk
+
+data Options is cli.Cli {
+  listen: net.Address,      // where the desk and the machines connect
+  timeout: Duration = 10s,  // how long a client may be silent before it's taken to be gone
+}
+
+// The exit code is 2 for a bad setting, and 1 for any other failure.
+fn main() {
+  Options { listen: address, timeout } = cli.read<Options>("relay")
+  if timeout <= 0s {
+    fail cli.invalid("relay", "--timeout has to be more than zero")
+  }
+
+  tokens = access.tokens_from_env()
+  has_listened = listener.serve(
+    address.host,
+    address.port,
+    talk.options(timeout),
+    port => Console.line("listening on {address.line_with_port(port)}"),
+    connection => talk.handle_connection(edit connection, tokens),
+    talk.send_goodbye,
+  )
+  if not has_listened { tasks.quit(1) }
+}
