@@ -8,8 +8,6 @@ import ./protocol { Goodbye }
 pub type Tokens { desk: config.Tokens, machines: config.Tokens }
 
 // Names appear in the protocol's lines, so they have no spaces or slashes.
-pub type MachineName = Text where is_machine_name(it)
-
 fn is_machine_name(name: Str) -> Bool {
   not name.is_empty()
     and name.bytes.all(byte => byte is 'a'..='z' | 'A'..='Z' | '0'..='9' | '-' | '_' | '.')
@@ -29,9 +27,11 @@ pub fn tokens_from_env() -> Tokens {
   Tokens { desk, machines }
 }
 
+pub fn Tokens.machine_names(self) -> List<Text> { @machines.names() }
+
 pub fn Tokens.verify_desk(self, socket: net.Conn, token: Str) { _ = owner_of(socket, token, @desk) }
 
-pub fn Tokens.verify_machine(self, socket: net.Conn, token: Str) -> MachineName {
+pub fn Tokens.verify_machine(self, socket: net.Conn, token: Str) -> Text {
   owner_of(socket, token, @machines)
 }
 

@@ -1,4 +1,4 @@
-// relay --listen HOST:PORT [--timeout 10s]
+// relay --listen HOST:PORT --layout FILE [--timeout 10s]
 //
 // Carries one mouse and keyboard across several computers' screens. DESK_TOKEN holds the token of
 // the desk, where the mouse and keyboard are, and MACHINE_TOKENS has NAME:TOKEN for each machine.
@@ -8,21 +8,24 @@ import net
 import tasks
 import server/listener
 import ./access
+import ./layout
 import ./talk
 
 data Options is cli.Cli {
   listen: net.Address,      // where the desk and the machines connect
+  layout: cli.File,         // the JSON file that says how the screens are arranged
   timeout: Duration = 10s,  // how long a client may be silent before it's taken to be gone
 }
 
 // The exit code is 2 for a bad setting, and 1 for any other failure.
 fn main() {
-  Options { listen: address, timeout } = cli.read<Options>("relay")
+  Options { listen: address, layout: layout_file, timeout } = cli.read<Options>("relay")
   if timeout <= 0s {
     fail cli.invalid("relay", "--timeout has to be more than zero")
   }
 
   tokens = access.tokens_from_env()
+  _ = layout.load(layout_file.path(), tokens.machine_names())
   has_listened = listener.serve(
     address.host,
     address.port,

@@ -7,12 +7,21 @@ const machine_names: List<Text> = ["acme", "acme-mac", "globex"]
 
 fn token_of(name: Str) -> Text { "0123456789abcdef-{name}" }
 
-fn settings() -> List<Text> {
+const usual_layout = `{"rows": [["acme/1", "acme/2", "globex/1", "acme-mac/1"]]}`
+
+fn environment() -> List<Text> {
   machine_tokens = machine_names.map(name => "{name}:{token_of(name)}").join(",")
-  ["--listen", "127.0.0.1:8090", "DESK_TOKEN={token_of("desk")}", "MACHINE_TOKENS={machine_tokens}"]
+  ["DESK_TOKEN={token_of("desk")}", "MACHINE_TOKENS={machine_tokens}"]
 }
 
-fn with_relay(scene: fn()) { scenarios.run(main, settings: settings(), scene) }
+fn with_relay(scene: fn()) {
+  scenarios.run(
+    main,
+    settings: environment() + ["--listen", "127.0.0.1:8090", "--layout", "layout.json"],
+    files: [("layout.json", usual_layout)],
+    scene,
+  )
+}
 
 // Sends text on the named connection, and returns what arrives. That ends with "(closed)" if the
 // relay has hung up.
@@ -42,10 +51,46 @@ test "a token only works for its own role" {
   })
 }
 
-test "the relay won't start with settings that can't be right" {
-  scenarios.run(main, autostart: false, settings: ["DESK_TOKEN={token_of("desk")}"], () => {
-    expect run_command("--listen 127.0.0.1:8090").exit_code == 2
-  })
+// ## Settings
+
+// Starts the relay, and expects it to refuse its settings.
+fn expect_refusal(variables: [Text], layout_text: Str, flags: Str, complaint: Str) {
+  files: List<(Str, [u8])> = [("layout.json", layout_text)]
+  scenarios.run(
+    main,
+    autostart: false,
+    settings: variables.map(text => text[..]),
+    files: files,
+    () => {
+      ended = run_command("--listen 127.0.0.1:8090 --layout layout.json {flags}")
+      expect ended.exit_code == 2
+      expect ended.stderr.contains(complaint)
+    },
+  )
+}
+
+test "the relay won't start with tokens that can't be right" {
+  (machine_tokens, complaint) = each(
+    ("acme:{token_of("desk")}", "desk's token"),
+    ("a/b:{token_of("acme")}", "only have letters"),
+  )
+  variables = ["DESK_TOKEN={token_of("desk")}", "MACHINE_TOKENS={machine_tokens}"]
+  expect_refusal(variables, "\{}", "", complaint)
+}
+
+test "the relay won't start with a layout that can't be right" {
+  (layout_text, complaint) = each(
+    (`{"rows": [["acme/0"]]}`, "as in acme/1"),
+    (`{"row": []}`, "rows"),
+    (`{"rows": [["acme/1", "globex/1"], ["acme/1"]]}`, "twice"),
+    (`{"columns": [["acme/1", "globex/1", "acme/1"]]}`, "twice"),
+    (`{"columns": [["acne/1"]]}`, "has no token"),
+  )
+  expect_refusal(environment(), layout_text, "", complaint)
+}
+
+test "the relay won't start with no time for a client to speak" {
+  expect_refusal(environment(), usual_layout, "--timeout 0s", "more than zero")
 }
 
 // ## Hanging up

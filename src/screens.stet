@@ -19,6 +19,20 @@ pub data Extent { width: Length, height: Length }
 // A machine's screens are numbered from 1, in the order that it lists them.
 pub data ScreenId { machine: Text, number: Int }
 
+pub ScreenId is Shown {
+  fn text(self) -> Text { "{@machine}/{@number}" }
+}
+
+pub ScreenId is FromText {
+  misfit = "must be a machine's name and a screen's number, as in acme/1"
+
+  fn read(text: Str) -> ScreenId? {
+    (machine, digits) = text.cut('/')
+    number = try (try digits).to_int()
+    if number >= 1 { ScreenId { machine, number } } else { none }
+  }
+}
+
 pub data Screen { id: ScreenId, extent: Extent }
 
 fn Screen.length(self, axis: Axis) -> Length {

@@ -1,0 +1,48 @@
+// The user's description of how her screens are arranged.
+import json { Json }
+import settings
+import server/config
+import ./screens { Axis, ScreenId }
+
+// A row lists screens from left to right, and a column from top to bottom.
+pub data Layout is Json { rows: List<List<ScreenId>> = [], columns: List<List<ScreenId>> = [] }
+
+fn Layout.lines(self, axis: Axis) -> [List<ScreenId>] {
+  if axis is :horizontal { @rows } else { @columns }
+}
+
+// Returns the row or the column that has this screen, which is empty if there's none.
+pub fn Layout.line_through(self, id: ScreenId, axis: Axis) -> [ScreenId] {
+  line = @lines(axis).first_where(line => line.has(id)) else return []
+  line
+}
+
+// Returns the screens of the rows, and then those of the columns.
+pub fn Layout.screen_ids(self) -> List<ScreenId> { @rows.join([]) + @columns.join([]) }
+
+// Reads a layout, which may only name these machines.
+pub fn load(file: Path, machine_names: [Text]) -> Layout {
+  layout = settings.json_file<Layout>(file)
+  for axis in Axis.all {
+    if first_repeat(layout.lines(axis).join([])) is some(id) {
+      fail config.invalid("--layout", "{id} is listed twice among the rows, or among the columns")
+    }
+  }
+
+  for id in layout.screen_ids() {
+    if not machine_names.has(id.machine) {
+      fail config.invalid("--layout", "{id.machine} has no token in MACHINE_TOKENS")
+    }
+  }
+
+  layout
+}
+
+fn first_repeat(ids: [ScreenId]) -> ScreenId? {
+  var seen = Set<ScreenId>()
+  for id in ids {
+    if not seen.add(id) { return id }
+  }
+
+  none
+}
