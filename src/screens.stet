@@ -49,6 +49,8 @@ pub fn Screen.center(self) -> Spot {
   Spot { screen: self, x: @extent.width / 2, y: @extent.height / 2 }
 }
 
+pub fn Spot.machine(self) -> Str { @screen.id.machine }
+
 fn Spot.position(self, axis: Axis) -> Position {
   if axis is :horizontal { @x } else { @y }
 }

@@ -1,0 +1,74 @@
+// The machines that are connected, with their screens and their outboxes.
+must only panic explicitly
+
+import ./layout { Layout }
+import ./outbox { Outbox }
+import ./screens { Extent, Screen, ScreenId, Spot }
+
+pub data Machine { extents: List<Extent> = [], outbox: Outbox = Outbox() }
+
+pub data Machines { by_name: Map<Text, Machine> = Map() }
+
+// Returns the screen with this id, if it's connected.
+pub fn Machines.screen(self, id: ScreenId) -> Screen? {
+  machine = try @by_name.get(id.machine)
+  if 1 <= id.number <= machine.extents.size {
+    Screen { id, extent: machine.extents[id.number - 1] }
+  } else {
+    none
+  }
+}
+
+// Whether a connected machine has this screen, at this size.
+pub spec fn Machines.has_screen(self, screen: Screen) -> Bool {
+  @by_name.get(screen.id.machine) is some(machine)
+    and machine.extents.get(screen.id.number - 1) == screen.extent
+}
+
+pub spec fn Machines.has_no_screens(self) -> Bool {
+  every _, machine in @by_name { machine.extents.is_empty() }
+}
+
+// Returns those of the screens that are connected, in the same order.
+pub fn Machines.screens_among(self, ids: [ScreenId]) -> List<Screen> {
+  claim every screen in result { @has_screen(screen) }
+
+  ids.filter_map(id => @screen(id))
+}
+
+// Chooses where the pointer goes once the screens have changed. It stays on its own screen if it
+// can, or else on its own machine.
+pub fn Machines.resting_place(self, pointer: Spot?, layout: Layout) -> Spot? {
+  claim if result is some(spot) { @has_screen(spot.screen) } else { @has_no_screens() }
+
+  if pointer is some(spot) {
+    if @screen(spot.screen.id) is some(same) { return spot.scaled_to(same) }
+    if @first_screen_of(spot.screen.id.machine) is some(first) { return first.center() }
+  }
+
+  // The pointer can't be moved off a screen that the layout leaves out, so those come last.
+  if @screens_among(layout.screen_ids()).first() is some(first) { return first.center() }
+  for name, _ in @by_name {
+    if @first_screen_of(name) is some(first) { return first.center() }
+  }
+
+  none
+}
+
+fn Machines.first_screen_of(self, machine: Str) -> Screen? {
+  @screen(ScreenId { machine, number: 1 })
+}
+
+// Tells the machines concerned that the pointer has moved.
+pub fn Machines.announce_move(edit self, from: Spot?, to: Spot?) {
+  proved require if from is some(spot) { @by_name.has(spot.machine()) }
+  proved require if to is some(spot) { @by_name.has(spot.machine()) }
+
+  if from is some(start) and to is some(end) and start.machine() == end.machine() {
+    if start != end { @by_name[end.machine()].outbox.post(:move(end)) }
+    return
+  }
+
+  if from is some(start) { @by_name[start.machine()].outbox.post(:leave) }
+  if to is some(end) { @by_name[end.machine()].outbox.post(:enter(end)) }
+}

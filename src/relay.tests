@@ -1,0 +1,105 @@
+import json
+import ./protocol
+
+const small = Extent { width: 100, height: 50 }
+const large = Extent { width: 400, height: 200 }
+
+const usual_layout = """
+  \{
+    "rows": [["a/1", "a/2", "b/1", "c/1"]],
+    "columns": [["d/1", "b/1"]]
+  }
+  """
+
+fn Relay.connect(edit self, name: Str, take extents: List<Extent>) {
+  expect @add_machine(name)
+  @set_screens(name, extents)
+}
+
+// Returns the lines that the machine is sent, with "; " between them.
+fn Relay.sent_to(edit self, name: Str) -> Text {
+  @collect(name).map(message => protocol.message_line(message)).join("").lines().join("; ")
+}
+
+// Returns a relay with a, b and c connected, and the pointer in the middle of a's only screen.
+fn usual_relay() -> Relay {
+  var relay = Relay(json.decode<Layout>(usual_layout))
+  relay.connect("a", [small])
+  relay.connect("b", [large])
+  relay.connect("c", [small])
+  expect relay.sent_to("a") == "enter 1 50 25"
+  relay
+}
+
+fn screen_id(machine: Str, number: Int) -> ScreenId { ScreenId { machine, number } }
+
+// ## The pointer
+
+test "the pointer crosses to the next connected screen in its row" {
+  var relay = usual_relay()
+  relay.handle(:move(49, 0))
+  relay.handle(:move(1, 0))
+  expect relay.sent_to("a") == "move 1 99 25; leave"
+  expect relay.sent_to("b") == "enter 1 0 102"
+
+  relay.set_screens("a", [small, large])
+  relay.handle(:move(-1, 0))
+  relay.handle(:move(-400, 0))
+  expect relay.sent_to("a") == "enter 2 399 102; move 1 99 25"
+}
+
+test "a machine that the pointer flies over hears nothing" {
+  var relay = usual_relay()
+  relay.handle(:move(455, 0))
+  expect relay.sent_to("b") == ""
+  expect relay.sent_to("c") == "enter 1 5 25"
+}
+
+test "a diagonal move goes along the row, and then the column" {
+  var relay = usual_relay()
+  relay.connect("d", [small])
+  relay.handle(:move(250, -103))
+  expect relay.sent_to("d") == "enter 1 50 49"
+}
+
+test "an edge with nothing beyond it stops the pointer" {
+  var relay = usual_relay()
+  relay.handle(:move(-1000, 1000))
+  relay.handle(:move(-1, 1))
+  expect relay.sent_to("a") == "move 1 0 49"
+}
+
+test "only a jump reaches a screen that the layout leaves out" {
+  var relay = usual_relay()
+  relay.connect("stranger", [small])
+  expect relay.handle(:jump(screen_id("stranger", 2))) fails NoSuchScreen {}
+  relay.handle(:jump(screen_id("stranger", 1)))
+  relay.handle(:move(1000, 0))
+  expect relay.sent_to("stranger") == "enter 1 50 25; move 1 99 25"
+}
+
+test "the pointer stays as near as it can when the screens change" {
+  var relay = usual_relay()
+  relay.set_screens("b", [large, large])
+  relay.handle(:jump(screen_id("b", 2)))
+  relay.handle(:move(199, -100))
+  relay.set_screens("b", [large, small])
+  relay.set_screens("b", [large])
+  relay.set_screens("b", [])
+  expect relay.sent_to("b") == "enter 2 200 100; move 2 399 0; move 2 99 0; move 1 200 100; leave"
+  expect relay.sent_to("a") == "leave; enter 1 50 25"
+}
+
+test "the pointer is nowhere only while there are no screens" {
+  var relay = usual_relay()
+  relay.connect("stranger", [small])
+  for name in ["a", "b", "c"] { relay.remove_machine(name) }
+  expect relay.sent_to("stranger") == "enter 1 50 25"
+
+  relay.remove_machine("stranger")
+  relay.handle(:move(1, 1))
+  expect relay.pointer is none
+
+  relay.connect("b", [large])
+  expect relay.sent_to("b") == "enter 1 200 100"
+}
