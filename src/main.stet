@@ -8,6 +8,7 @@ import net
 import tasks
 import server/listener
 import ./access
+import ./hub { Hub }
 import ./layout
 import ./talk
 
@@ -25,14 +26,15 @@ fn main() {
   }
 
   tokens = access.tokens_from_env()
-  _ = layout.load(layout_file.path(), tokens.machine_names())
-  has_listened = listener.serve(
-    address.host,
-    address.port,
-    talk.options(timeout),
-    port => Console.line("listening on {address.line_with_port(port)}"),
-    connection => talk.handle_connection(edit connection, tokens),
-    talk.send_goodbye,
-  )
-  if not has_listened { tasks.quit(1) }
+  with Hub = hub.new(layout.load(layout_file.path(), tokens.machine_names())) {
+    has_listened = listener.serve(
+      address.host,
+      address.port,
+      talk.options(timeout),
+      port => Console.line("listening on {address.line_with_port(port)}"),
+      connection => talk.handle_connection(edit connection, tokens),
+      talk.send_goodbye,
+    )
+    if not has_listened { tasks.quit(1) }
+  }
 }

@@ -1,5 +1,6 @@
 // These tests run the real main on a simulated network and clock.
-import server/scenarios { checkpoint, run_command, send_sigterm, wait, write_bytes }
+import tasks
+import server/scenarios { checkpoint, close, run_command, send_sigterm, wait, write_bytes }
 
 with scenarios
 
@@ -32,12 +33,24 @@ fn send(connection: Str, text: Str) -> Text {
 
 fn receive(connection: Str) -> Text { send(connection, "") }
 
+// Connects the desk, and each machine with a screen of 100x100. Connections have their clients'
+// names, and the pointer is in the middle of acme's screen.
+fn with_everyone(scene: fn()) {
+  with_relay(() => {
+    for name in machine_names { _ = dial_in(name) }
+    expect send("desk", "desk {token_of("desk")}\n") == "welcome\nfocus acme/1\n"
+    scene()
+  })
+}
+
+fn dial_in(name: Str) -> Text { send(name, "machine {token_of(name)} 100x100\n") }
+
 // ## Signing in
 
 test "a machine is known by its token" {
   with_relay(() => {
     expect send("a", "machine {token_of("globex")}\nping\n") == "welcome globex\npong\n"
-    expect send("b", "desk {token_of("desk")}\r\nping\r\n") == "welcome\npong\n"
+    expect send("b", "desk {token_of("desk")}\r\nping\r\n") == "welcome\nfocus none\npong\n"
   })
 }
 
@@ -48,6 +61,43 @@ test "a token only works for its own role" {
     expect send("c", "machine guess\n") == "bye bad-token\n(closed)"
     expect send("d", "ping\n") == "bye bad-line\n(closed)"
     expect send("e", "x".repeat(2000)) == "bye too-long\n(closed)"
+  })
+}
+
+test "of those who dial in at once with one token, just one gets in" {
+  hello = "{each("desk {token_of("desk")}", "machine {token_of("acme")} 10x10")}\n"
+  with_relay(() => {
+    replies = simulate(only: [], () => tasks.map_index(3, i => send("client-{i}", hello)))
+    expect replies.count(reply => reply.starts_with("welcome")) == 1
+    expect replies.count(reply => reply == "bye already-connected\n(closed)") == 2
+  })
+}
+
+test "a machine can't send input" {
+  with_everyone(() => {
+    expect send("globex", "move 1 1\n") == "bye bad-line\n(closed)"
+    expect receive("acme") == ""
+  })
+}
+
+// ## The pointer
+
+test "the pointer crosses to a screen of another size, and the desk is told" {
+  with_everyone(() => {
+    expect send("globex", "screens 3000x2000\n") == ""
+    expect send("desk", "move 10 -25\nmove 45 0\n") == "focus globex/1\n"
+    expect receive("acme") == "move 1 60 25\nleave\n"
+    expect receive("globex") == "enter 1 5 510\n"
+    expect send("desk", "jump acme/2\njump acme/1\n") == "error no-such-screen\nfocus acme/1\n"
+  })
+}
+
+test "the pointer leaves a machine that hangs up, which can then come back" {
+  with_everyone(() => {
+    close("acme")
+    expect receive("globex") == "enter 1 50 50\n"
+    expect receive("desk") == "focus globex/1\n"
+    expect dial_in("acme") == "welcome acme\n"
   })
 }
 

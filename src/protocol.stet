@@ -1,20 +1,69 @@
 // The lines that clients send and are sent. README.md says what each one means.
 import ./outbox { Message }
-import ./screens { Spot }
+import ./relay { Input }
+import ./screens { Distance, Extent, Length, ScreenId, Spot }
+
+// ## From clients
 
 // A client's first line.
-pub type Hello = desk(token: Text) | machine(token: Text)
+pub type Hello = desk(token: Text) | machine(token: Text, extents: List<Extent>)
+
+pub type DeskLine = ping | input(Input)
+pub type MachineLine = ping | screens(List<Extent>)
 
 pub fn parse_hello(line: [u8]) -> Hello? {
-  match (try line.utf8()).words().list() {
+  words = (try line.utf8()).words().list()
+  match words {
     ["desk", token] => :desk(token)
-    ["machine", token] => :machine(token)
+    ["machine", token, ..] => :machine(token, try parse_extents(words[2..]))
     else => none
   }
 }
 
+pub fn parse_desk_line(line: [u8]) -> DeskLine? {
+  match (try line.utf8()).words().list() {
+    ["ping"] => :ping
+    ["move", dx, dy] => :input(:move(try parse_distance(dx), try parse_distance(dy)))
+    ["jump", id] => :input(:jump(try ScreenId.read(id)))
+    else => none
+  }
+}
+
+pub fn parse_machine_line(line: [u8]) -> MachineLine? {
+  words = (try line.utf8()).words().list()
+  match words {
+    ["ping"] => :ping
+    ["screens", ..] => :screens(try parse_extents(words[1..]))
+    else => none
+  }
+}
+
+fn parse_distance(word: Str) -> Distance? { Distance.of(try word.to_int()) }
+
+// Reads words such as 1920x1080.
+fn parse_extents(words: [Str]) -> List<Extent>? {
+  var extents = List<Extent>()
+  for word in words {
+    (width, height) = word.cut('x')
+    extents.push(Extent { width: try parse_length(width), height: try parse_length(try height) })
+  }
+
+  extents
+}
+
+fn parse_length(word: Str) -> Length? { Length.of(try word.parse_digits(10)) }
+
+// ## To clients
+
 // Why the relay is closing a connection.
-pub type Goodbye = bad_line | too_long | bad_token | try_later | silent | shutting_down
+pub type Goodbye =
+  | bad_line
+  | too_long
+  | bad_token
+  | already_connected
+  | try_later
+  | silent
+  | shutting_down
 
 pub fn Goodbye.line(self) -> Text { "bye {@name.replace("_", "-")}\n" }
 
@@ -27,3 +76,7 @@ pub fn message_line(message: Message) -> Text {
 }
 
 fn coordinates(spot: Spot) -> Text { "{spot.screen.id.number} {spot.x} {spot.y}" }
+
+pub fn focus_line(focus: ScreenId?) -> Text {
+  if focus is some(id) { "focus {id}\n" } else { "focus none\n" }
+}

@@ -3,7 +3,9 @@ import net
 import tasks
 import server/listener
 import ./access { Tokens }
+import ./hub { Hub }
 import ./protocol { Goodbye }
+import ./screens { Extent }
 
 const max_line_size = 1024
 
@@ -24,21 +26,73 @@ pub fn handle_connection(edit connection: listener.Connection, tokens: Tokens) {
 fn serve_client(edit connection: listener.Connection, tokens: Tokens) {
   connection.mark_idle()
   hello = protocol.parse_hello(connection.read_line(max_line_size)) else fail Goodbye.bad_line
-  match hello {
+  match take hello {
     :desk(token) => {
       tokens.verify_desk(connection.socket, token)
-      connection.send("welcome\n")
+      serve_desk(edit connection)
     }
-    :machine(token) =>
-      connection.send("welcome {tokens.verify_machine(connection.socket, token)}\n")
-  }
-
-  loop {
-    connection.mark_idle()
-    if connection.read_line(max_line_size) != "ping" { fail Goodbye.bad_line }
-    connection.send("pong\n")
+    :machine(token, extents) => {
+      name = tokens.verify_machine(connection.socket, token)
+      serve_machine(edit connection, name, extents)
+    }
   }
 }
+
+// ## The desk
+
+// However a connection ends, even in a panic, its seat is dropped, and that runs the cleanup.
+unique type DeskSeat {} cleanup Hub.remove_desk()
+
+fn serve_desk(edit connection: listener.Connection) {
+  if not Hub.add_desk() { fail Goodbye.already_connected }
+  _seat = DeskSeat {}
+  var focus = Hub.focus()
+  connection.send("welcome\n{protocol.focus_line(focus)}")
+  loop {
+    connection.mark_idle()
+    if connection.read_line_or(max_line_size, hub.changed, () => Hub.focus() != focus)
+        is some(line) {
+      handle_desk_line(edit connection, line)
+    }
+
+    if Hub.focus() != focus {
+      focus = Hub.focus()
+      connection.send(protocol.focus_line(focus))
+    }
+  }
+}
+
+fn handle_desk_line(edit connection: listener.Connection, line: [u8]) {
+  request = protocol.parse_desk_line(line) else fail Goodbye.bad_line
+  match request {
+    :ping => connection.send("pong\n")
+    :input(input) => Hub.handle(input) catch _ { connection.send("error no-such-screen\n") }
+  }
+}
+
+// ## A machine
+
+unique type MachineSeat { name: Text } cleanup Hub.remove_machine(name)
+
+fn serve_machine(edit connection: listener.Connection, name: Str, take extents: List<Extent>) {
+  if not Hub.add_machine(name) { fail Goodbye.already_connected }
+  _seat = MachineSeat { name }
+  Hub.set_screens(name, extents)
+  connection.send("welcome {name}\n")
+  loop {
+    connection.send(Hub.collect(name).map(protocol.message_line).join(""))
+    connection.mark_idle()
+    line =
+      connection.read_line_or(max_line_size, hub.changed, () => Hub.has_output(name)) else continue
+    request = protocol.parse_machine_line(line) else fail Goodbye.bad_line
+    match take request {
+      :ping => connection.send("pong\n")
+      :screens(changed) => Hub.set_screens(name, changed)
+    }
+  }
+}
+
+// ## Hanging up
 
 // The listener calls this whenever a connection ends, unless handle_connection returned normally.
 pub fn send_goodbye(socket: net.Conn, reason: listener.EndReason) {

@@ -1,0 +1,57 @@
+// The one Relay that all connections share. It's edited in place, since every movement of the mouse
+// changes it. A panic in such an edit would end the process, so its modules have their guards
+// proved.
+must only panic explicitly
+
+import tasks
+import ./layout { Layout }
+import ./outbox { Message }
+import ./relay { Input, Relay }
+import ./screens { Extent, ScreenId }
+
+// Every change wakes every connection, which is cheap for the few machines that fit on a desk.
+pub const changed = tasks.Notify.new()
+
+pub shared port Hub = State {
+  add_machine,
+  remove_machine,
+  set_screens,
+  has_output,
+  collect,
+  add_desk,
+  remove_desk,
+  handle,
+  focus,
+}
+
+pub type State { relay: Relay, has_desk: Bool = false }
+
+pub fn new(take layout: Layout) -> State { State { relay: Relay(layout) } }
+
+fn State.add_machine(edit self, name: Str) -> Bool { @relay.add_machine(name) }
+
+fn State.remove_machine(edit self, name: Str) {
+  @relay.remove_machine(name)
+  changed.wake_all()
+}
+
+fn State.set_screens(edit self, name: Str, take extents: List<Extent>) {
+  @relay.set_screens(name, extents)
+  changed.wake_all()
+}
+
+fn State.has_output(self, name: Str) -> Bool { @relay.has_output(name) }
+
+fn State.collect(edit self, name: Str) -> List<Message> { @relay.collect(name) }
+
+// Returns false if there's a desk already.
+fn State.add_desk(edit self) -> Bool { not replace(edit @has_desk, true) }
+
+fn State.remove_desk(edit self) { @has_desk = false }
+
+fn State.handle(edit self, input: Input) fails relay.NoSuchScreen {
+  @relay.handle(input)
+  changed.wake_all()
+}
+
+fn State.focus(self) -> ScreenId? { @relay.pointer?.screen.id }
