@@ -47,9 +47,13 @@ fn State.collect(edit self, name: Str) -> List<Message> { @relay.collect(name) }
 // Returns false if there's a desk already.
 fn State.add_desk(edit self) -> Bool { not replace(edit @has_desk, true) }
 
-fn State.remove_desk(edit self) { @has_desk = false }
+fn State.remove_desk(edit self) {
+  @has_desk = false
+  @relay.release_all()
+  changed.wake_all()
+}
 
-fn State.handle(edit self, input: Input) fails relay.NoSuchScreen {
+fn State.handle(edit self, input: Input) fails relay.Refusal {
   @relay.handle(input)
   changed.wake_all()
 }

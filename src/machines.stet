@@ -59,7 +59,8 @@ fn Machines.first_screen_of(self, machine: Str) -> Screen? {
   @screen(ScreenId { machine, number: 1 })
 }
 
-// Tells the machines concerned that the pointer has moved.
+// Tells the machines concerned that the pointer has moved. One that it leaves has its keys
+// released.
 pub fn Machines.announce_move(edit self, from: Spot?, to: Spot?) {
   proved require if from is some(spot) { @by_name.has(spot.machine()) }
   proved require if to is some(spot) { @by_name.has(spot.machine()) }
@@ -69,6 +70,11 @@ pub fn Machines.announce_move(edit self, from: Spot?, to: Spot?) {
     return
   }
 
-  if from is some(start) { @by_name[start.machine()].outbox.post(:leave) }
+  if from is some(start) {
+    edit left = @by_name[start.machine()].outbox
+    left.release_all()
+    left.post(:leave)
+  }
+
   if to is some(end) { @by_name[end.machine()].outbox.post(:enter(end)) }
 }

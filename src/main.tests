@@ -101,6 +101,31 @@ test "the pointer leaves a machine that hangs up, which can then come back" {
   })
 }
 
+// ## Keys
+
+test "keys are released however the desk goes" {
+  ending = each("closes", "sends nonsense", "falls silent")
+  with_everyone(() => {
+    expect send("desk", "down x\ndown y\n") == ""
+    expect receive("acme") == "down x\ndown y\n"
+    match ending {
+      "closes" => close("desk")
+      "sends nonsense" => expect send("desk", "down X!\n") == "bye bad-line\n(closed)"
+      else => {
+        wait(5s)
+        expect send("acme", "ping\n") == "pong\n"
+        wait(5s)
+      }
+    }
+
+    expect receive("acme") == "up y\nup x\n"
+
+    // The next desk starts with no keys down.
+    _ = send("next desk", "desk {token_of("desk")}\ndown x\n")
+    expect receive("acme") == "down x\n"
+  })
+}
+
 // ## Settings
 
 // Starts the relay, and expects it to refuse its settings.

@@ -1,15 +1,53 @@
-// What one connection to a machine has yet to be sent.
+// What one connection to a machine has yet to be sent, and which keys that leaves down.
 must not panic
 
-import ./screens { Spot }
+import ./keyboard { Key }
+import ./screens { Distance, Spot }
 
-pub type Message = enter(Spot) | move(Spot) | leave
+pub type Message = mouse(MouseEvent) | down(Key) | up(Key)
+pub type MouseEvent = enter(Spot) | move(Spot) | scroll(dx: Distance, dy: Distance) | leave
 
-pub type Outbox { pub readonly waiting: List<Message> = [] }
+pub type Outbox {
+  pub readonly collected: ProofOnly<List<Message>> = proof_only([]),
+  pub readonly waiting: List<Message> = [],
+  pub readonly held: List<Key> = [],  // In the order that they were pressed.
+}
+  // **Every press is accounted for.** Once the machine has had all its messages, just the keys in
+  // `held` are down there.
+  claim every key: Key { is_down(@collected + @waiting, key) == @held.has(key) }
+
+// Whether these messages have a press of the key that no release follows.
+pub spec fn is_down(messages: [Message], key: Key) -> Bool {
+  last = messages.last() else return false
+  last == :down(key) or (last != :up(key) and is_down(messages[..messages.size - 1], key))
+}
 
 pub fn Outbox.new() -> Outbox { Outbox {} }
 
-pub fn Outbox.post(edit self, take message: Message) { @waiting.push(message) }
+pub fn Outbox.post(edit self, take event: MouseEvent) { @waiting.push(:mouse(event)) }
+
+pub fn Outbox.press(edit self, key: Key) {
+  if @held.has(key) { return }
+  @held.push(key)
+  @waiting.push(:down(key))
+}
+
+pub fn Outbox.release(edit self, key: Key) {
+  if not @held.has(key) { return }
+  @held.retain(other => other != key)
+  @waiting.push(:up(key))
+}
+
+pub fn Outbox.release_all(edit self) {
+  claim @held.is_empty()
+
+  while @held.last() is some(key) { @release(key) }
+}
 
 // Removes and returns the messages that are waiting.
-pub fn Outbox.collect(edit self) -> List<Message> { replace(edit @waiting, []) }
+pub fn Outbox.collect(edit self) -> List<Message> {
+  claim @collected == old @collected + result and @waiting.is_empty()
+
+  @collected = proof_only(@collected + @waiting)
+  replace(edit @waiting, [])
+}

@@ -1,6 +1,7 @@
 // The lines that clients send and are sent. README.md says what each one means.
+import ./keyboard { Key }
 import ./outbox { Message }
-import ./relay { Input }
+import ./relay { Input, Refusal }
 import ./screens { Distance, Extent, Length, ScreenId, Spot }
 
 // ## From clients
@@ -24,6 +25,9 @@ pub fn parse_desk_line(line: [u8]) -> DeskLine? {
   match (try line.utf8()).words().list() {
     ["ping"] => :ping
     ["move", dx, dy] => :input(:move(try parse_distance(dx), try parse_distance(dy)))
+    ["scroll", dx, dy] => :input(:scroll(try parse_distance(dx), try parse_distance(dy)))
+    ["down", key] => :input(:down(try Key.of(key)))
+    ["up", key] => :input(:up(try Key.of(key)))
     ["jump", id] => :input(:jump(try ScreenId.read(id)))
     else => none
   }
@@ -67,11 +71,16 @@ pub type Goodbye =
 
 pub fn Goodbye.line(self) -> Text { "bye {@name.replace("_", "-")}\n" }
 
+pub fn refusal_line(refusal: Refusal) -> Text { "error {refusal.name.replace("_", "-")}\n" }
+
 pub fn message_line(message: Message) -> Text {
   match message {
-    :enter(spot) => "enter {coordinates(spot)}\n"
-    :move(spot) => "move {coordinates(spot)}\n"
-    :leave => "leave\n"
+    :mouse(:enter(spot)) => "enter {coordinates(spot)}\n"
+    :mouse(:move(spot)) => "move {coordinates(spot)}\n"
+    :mouse(:scroll(dx, dy)) => "scroll {dx} {dy}\n"
+    :mouse(:leave) => "leave\n"
+    :down(key) => "down {key}\n"
+    :up(key) => "up {key}\n"
   }
 }
 

@@ -1,20 +1,29 @@
 // The relay's state and its rules. Nothing here waits or reaches the network.
 must only panic explicitly
 
+import ./keyboard { Key }
 import ./layout { Layout }
 import ./machines { Machine, Machines }
 import ./outbox { Message }
 import ./screens { Axis, Distance, Extent, ScreenId, Spot }
 
-// What the user does at the desk.
-pub type Input = move(dx: Distance, dy: Distance) | jump(ScreenId)
+const max_pressed_keys = 256
 
-pub data NoSuchScreen {}
+// What the user does at the desk.
+pub type Input =
+  | move(dx: Distance, dy: Distance)
+  | jump(ScreenId)
+  | scroll(dx: Distance, dy: Distance)
+  | down(Key)
+  | up(Key)
+
+pub type Refusal = no_such_screen | too_many_keys
 
 pub type Relay {
   layout: Layout,
   machines: Machines = Machines {},
   pub readonly pointer: Spot? = none,
+  pressed: Set<Key> = Set(),  // The keys that are down at the desk.
 }
   // **The pointer is never lost.** It lies on a connected screen, unless there is none.
   claim if @pointer is some(spot) {
@@ -22,6 +31,16 @@ pub type Relay {
   } else {
     @machines.has_no_screens()
   }
+
+  // **No key is stuck.** A key is down on a machine only while the pointer is there and the user is
+  // holding that key.
+  claim every name, machine in @machines.by_name {
+    every key in machine.outbox.held { is_on(@pointer, name) and @pressed.has(key) }
+  }
+
+fn is_on(pointer: Spot?, machine: Str) -> Bool {
+  pointer is some(spot) and spot.machine() == machine
+}
 
 pub fn Relay.new(take layout: Layout) -> Relay { Relay { layout } }
 
@@ -68,8 +87,35 @@ pub fn Relay.handle(edit self, input: Input) {
     :move(dx, dy) => if @pointer is some(spot) {
       @put_pointer(@slide(@slide(spot, :horizontal, dx), :vertical, dy))
     }
-    :jump(id) => @put_pointer((@machines.screen(id) else fail NoSuchScreen {}).center())
+    :jump(id) => @put_pointer((@machines.screen(id) else fail Refusal.no_such_screen).center())
+    :scroll(dx, dy) => if @pointer is some(spot) {
+      @machines.by_name[spot.machine()].outbox.post(:scroll(dx, dy))
+    }
+    :down(key) => @press(key)
+    :up(key) => @release(key)
   }
+}
+
+// Releases every key, for when the desk has gone and can't report their releases.
+pub fn Relay.release_all(edit self) {
+  claim @pressed.is_empty()
+
+  if @pointer is some(spot) { @machines.by_name[spot.machine()].outbox.release_all() }
+  @pressed.clear()
+}
+
+fn Relay.press(edit self, key: Key) {
+  // This is the desk's own auto-repeat, which mustn't follow the pointer to another machine.
+  if @pressed.has(key) { return }
+
+  if @pressed.size >= max_pressed_keys { fail Refusal.too_many_keys }
+  @pressed.add(key)
+  if @pointer is some(spot) { @machines.by_name[spot.machine()].outbox.press(key) }
+}
+
+fn Relay.release(edit self, key: Key) {
+  if @pointer is some(spot) { @machines.by_name[spot.machine()].outbox.release(key) }
+  @pressed.swap_remove(key)
 }
 
 // Screens that aren't connected are passed over, so their neighbors share an edge.

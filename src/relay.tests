@@ -72,7 +72,7 @@ test "an edge with nothing beyond it stops the pointer" {
 test "only a jump reaches a screen that the layout leaves out" {
   var relay = usual_relay()
   relay.connect("stranger", [small])
-  expect relay.handle(:jump(screen_id("stranger", 2))) fails NoSuchScreen {}
+  expect relay.handle(:jump(screen_id("stranger", 2))) fails :no_such_screen
   relay.handle(:jump(screen_id("stranger", 1)))
   relay.handle(:move(1000, 0))
   expect relay.sent_to("stranger") == "enter 1 50 25; move 1 99 25"
@@ -102,4 +102,57 @@ test "the pointer is nowhere only while there are no screens" {
 
   relay.connect("b", [large])
   expect relay.sent_to("b") == "enter 1 200 100"
+}
+
+// ## Keys
+
+// Handles lines from the desk, with "; " between them.
+fn Relay.perform(edit self, lines: Str) {
+  for line in lines.split(';') {
+    some(:input(input)) = protocol.parse_desk_line(line) else panic("{line} isn't input")
+    @handle(input)
+  }
+}
+
+test "keys, buttons and the wheel go to the machine under the pointer" {
+  var relay = usual_relay()
+  relay.perform("down q; scroll 0 -3; down mouse-left; up q; up mouse-left")
+  expect relay.sent_to("a") == "down q; scroll 0 -3; down mouse-left; up q; up mouse-left"
+  expect relay.sent_to("b") == ""
+}
+
+test "keys are released, last first, before the pointer leaves" {
+  var relay = usual_relay()
+  relay.perform("down x; down y; down z; down q; up x; move 50 0; up y; up z; up q")
+  expect relay.sent_to("a") == "down x; down y; down z; down q; up x; up q; up z; up y; leave"
+  expect relay.sent_to("b") == "enter 1 0 102"
+}
+
+test "a held key isn't pressed again, on any machine" {
+  var relay = usual_relay()
+  relay.perform("down x; down x; move 50 0; down x; move -1 0; down x; up x; up x")
+  expect relay.sent_to("a") == "down x; up x; leave; enter 1 99 25"
+  expect relay.sent_to("b") == "enter 1 0 102; leave"
+}
+
+test "a drag goes on across one machine's screens" {
+  var relay = usual_relay()
+  relay.set_screens("a", [small, small])
+  relay.perform("down mouse-left; move 60 0; up mouse-left")
+  expect relay.sent_to("a") == "down mouse-left; move 2 10 25; up mouse-left"
+}
+
+test "a machine that loses its last screen has its keys released" {
+  var relay = usual_relay()
+  relay.perform("down x")
+  relay.set_screens("a", [])
+  expect relay.sent_to("a") == "down x; up x; leave"
+}
+
+test "only so many keys can be down at once" {
+  var relay = usual_relay()
+  for n in 0..256 { relay.perform("down key-{n}") }
+  expect relay.perform("down x") fails :too_many_keys
+  relay.perform("up key-0; down x")
+  expect relay.sent_to("a").ends_with("down key-255; up key-0; down x")
 }

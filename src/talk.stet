@@ -66,7 +66,9 @@ fn handle_desk_line(edit connection: listener.Connection, line: [u8]) {
   request = protocol.parse_desk_line(line) else fail Goodbye.bad_line
   match request {
     :ping => connection.send("pong\n")
-    :input(input) => Hub.handle(input) catch _ { connection.send("error no-such-screen\n") }
+    :input(input) => Hub.handle(input) catch refusal {
+      connection.send(protocol.refusal_line(refusal))
+    }
   }
 }
 
