@@ -49,7 +49,8 @@ fn dial_in(name: Str) -> Text { send(name, "machine {token_of(name)} 100x100\n")
 
 test "a machine is known by its token" {
   with_relay(() => {
-    expect send("a", "machine {token_of("globex")}\nping\n") == "welcome globex\npong\n"
+    expect send("a", "machine {token_of("globex")}\nping\n")
+      == "welcome globex\nrelease-all\npong\n"
     expect send("b", "desk {token_of("desk")}\r\nping\r\n") == "welcome\nfocus none\npong\n"
   })
 }
@@ -97,7 +98,7 @@ test "the pointer leaves a machine that hangs up, which can then come back" {
     close("acme")
     expect receive("globex") == "enter 1 50 50\n"
     expect receive("desk") == "focus globex/1\n"
-    expect dial_in("acme") == "welcome acme\n"
+    expect dial_in("acme") == "welcome acme\nrelease-all\n"
   })
 }
 
@@ -123,6 +124,33 @@ test "keys are released however the desk goes" {
     // The next desk starts with no keys down.
     _ = send("next desk", "desk {token_of("desk")}\ndown x\n")
     expect receive("acme") == "down x\n"
+  })
+}
+
+test "a machine that is sent away for a bad line gets its releases first" {
+  (line, reason) = each(("nonsense\n", "bad-line"), ("x".repeat(2000), "too-long"))
+  with_everyone(() => {
+    _ = send("desk", "down x\n")
+    expect send("acme", line) == "down x\nup x\nleave\nbye {reason}\n(closed)"
+  })
+}
+
+test "a machine that falls silent gets its releases first, even in the middle of a line" {
+  with_everyone(() => {
+    _ = send("acme", each("", "pin"))
+    wait(5s)
+    _ = send("desk", "down x\n")
+    wait(6s)
+    expect receive("acme") == "down x\nup x\nleave\nbye silent\n(closed)"
+  })
+}
+
+test "a shutdown releases the keys" {
+  with_everyone(() => {
+    _ = send("desk", "down x\n" + each("", "down"))
+    expect send("acme", each("", "pin")) == "down x\n"
+    simulate(only: [], () => send_sigterm())
+    expect receive("acme") == "up x\nleave\nbye shutting-down\n(closed)"
   })
 }
 

@@ -80,9 +80,24 @@ fn serve_machine(edit connection: listener.Connection, name: Str, take extents: 
   if not Hub.add_machine(name) { fail Goodbye.already_connected }
   _seat = MachineSeat { name }
   Hub.set_screens(name, extents)
-  connection.send("welcome {name}\n")
+  converse(edit connection, name) catch ending {
+    // Taking away its screens releases its keys, and the machine has to get that before its
+    // goodbye.
+    Hub.set_screens(name, [])
+    connection.send(collect_lines(name))
+    connection.flush()
+    connection.mark_idle()  // Or the listener would reset the connection, and lose those lines.
+    fail ending
+  }
+}
+
+fn collect_lines(name: Str) -> Text { Hub.collect(name).map(protocol.message_line).join("") }
+
+fn converse(edit connection: listener.Connection, name: Str) {
+  // If the machine's last connection broke, releases may have been lost with it.
+  connection.send("welcome {name}\nrelease-all\n")
   loop {
-    connection.send(Hub.collect(name).map(protocol.message_line).join(""))
+    connection.send(collect_lines(name))
     connection.mark_idle()
     line =
       connection.read_line_or(max_line_size, hub.changed, () => Hub.has_output(name)) else continue
