@@ -6,8 +6,8 @@ must only panic explicitly
 import tasks
 import ./layout { Layout }
 import ./outbox { Message }
-import ./relay { Input, Relay }
-import ./screens { Extent, ScreenId }
+import ./relay { Focus, Input, Relay }
+import ./screens { Extent }
 
 // Every change wakes every connection, which is cheap for the few machines that fit on a desk.
 pub const changed = tasks.Notify.new()
@@ -58,4 +58,4 @@ fn State.handle(edit self, input: Input) fails relay.Refusal {
   changed.wake_all()
 }
 
-fn State.focus(self) -> ScreenId? { @relay.pointer?.screen.id }
+fn State.focus(self) -> Focus? { @relay.focus() }

@@ -97,7 +97,9 @@ test "the pointer leaves a machine that hangs up, which can then come back" {
   with_everyone(() => {
     close("acme")
     expect receive("globex") == "enter 1 50 50\n"
-    expect receive("desk") == "focus globex/1\n"
+    expect receive("desk") == "focus globex/1 paused\n"
+    expect send("desk", "down x\nmove 1 0\n") == "focus globex/1\n"
+    expect receive("globex") == "move 1 51 50\n"
     expect dial_in("acme") == "welcome acme\nrelease-all\n"
   })
 }

@@ -1,7 +1,7 @@
 // The lines that clients send and are sent. README.md says what each one means.
 import ./keyboard { Key }
 import ./outbox { Message }
-import ./relay { Input, Refusal }
+import ./relay { Focus, Input, Refusal }
 import ./screens { Distance, Extent, Length, ScreenId, Spot }
 
 // ## From clients
@@ -86,6 +86,7 @@ pub fn message_line(message: Message) -> Text {
 
 fn coordinates(spot: Spot) -> Text { "{spot.screen.id.number} {spot.x} {spot.y}" }
 
-pub fn focus_line(focus: ScreenId?) -> Text {
-  if focus is some(id) { "focus {id}\n" } else { "focus none\n" }
+pub fn focus_line(focus: Focus?) -> Text {
+  some(Focus { screen, is_paused }) = focus else return "focus none\n"
+  if is_paused { "focus {screen} paused\n" } else { "focus {screen}\n" }
 }

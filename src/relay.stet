@@ -19,10 +19,16 @@ pub type Input =
 
 pub type Refusal = no_such_screen | too_many_keys
 
+// Where input goes.
+pub data Focus { screen: ScreenId, is_paused: Bool }
+
 pub type Relay {
   layout: Layout,
   machines: Machines = Machines {},
   pub readonly pointer: Spot? = none,
+  // Set when the pointer is forced off a machine, until the user moves it herself. What she was
+  // typing is meant for that machine, and the next one may be another client's.
+  is_paused: Bool = false,
   pressed: Set<Key> = Set(),  // The keys that are down at the desk.
 }
   // **The pointer is never lost.** It lies on a connected screen, unless there is none.
@@ -44,6 +50,10 @@ fn is_on(pointer: Spot?, machine: Str) -> Bool {
 
 pub fn Relay.new(take layout: Layout) -> Relay { Relay { layout } }
 
+pub fn Relay.focus(self) -> Focus? {
+  Focus { screen: (try @pointer).screen.id, is_paused: @is_paused }
+}
+
 // ## Machines
 
 // Adds a machine that has no screens yet. Returns false if it's connected already.
@@ -63,6 +73,7 @@ pub fn Relay.set_screens(edit self, name: Str, take extents: List<Extent>) {
   edit machine = @machines.by_name.get(name) else not_connected()
   machine.extents = extents
   place = @machines.resting_place(@pointer, @layout)
+  if @pointer is some(spot) and not is_on(place, spot.machine()) { @is_paused = true }
   @machines.announce_move(@pointer, place)
   @pointer = place
 }
@@ -84,11 +95,11 @@ fn not_connected() -> never { panic("a machine is only removed when its connecti
 
 pub fn Relay.handle(edit self, input: Input) {
   match input {
-    :move(dx, dy) => if @pointer is some(spot) {
+    :move(dx, dy) => if @pointer is some(spot) and (dx != 0 or dy != 0) {
       @put_pointer(@slide(@slide(spot, :horizontal, dx), :vertical, dy))
     }
     :jump(id) => @put_pointer((@machines.screen(id) else fail Refusal.no_such_screen).center())
-    :scroll(dx, dy) => if @pointer is some(spot) {
+    :scroll(dx, dy) => if @pointer is some(spot) and not @is_paused {
       @machines.by_name[spot.machine()].outbox.post(:scroll(dx, dy))
     }
     :down(key) => @press(key)
@@ -110,7 +121,9 @@ fn Relay.press(edit self, key: Key) {
 
   if @pressed.size >= max_pressed_keys { fail Refusal.too_many_keys }
   @pressed.add(key)
-  if @pointer is some(spot) { @machines.by_name[spot.machine()].outbox.press(key) }
+  if @pointer is some(spot) and not @is_paused {
+    @machines.by_name[spot.machine()].outbox.press(key)
+  }
 }
 
 fn Relay.release(edit self, key: Key) {
@@ -132,4 +145,5 @@ fn Relay.put_pointer(edit self, take spot: Spot) {
 
   @machines.announce_move(@pointer, spot)
   @pointer = spot
+  @is_paused = false
 }

@@ -156,3 +156,21 @@ test "only so many keys can be down at once" {
   relay.perform("up key-0; down x")
   expect relay.sent_to("a").ends_with("down key-255; up key-0; down x")
 }
+
+test "the rest of a password doesn't go to the machine that inherits the pointer" {
+  var relay = usual_relay()
+  relay.remove_machine("a")
+  relay.perform(
+    "down x; up x; scroll 0 1; move 0 0; down mouse-left; move 1 0; up mouse-left; down y"
+  )
+  expect relay.sent_to("b") == "enter 1 200 100; move 1 201 100; down y"
+}
+
+test "input stays paused through a time with no screens" {
+  var relay = usual_relay()
+  for name in ["b", "c", "a"] { relay.remove_machine(name) }
+  relay.perform("move 1 1")
+  relay.connect("b", [large])
+  relay.perform("down x; jump b/1; down y")
+  expect relay.sent_to("b") == "enter 1 200 100; down y"
+}
