@@ -1,11 +1,22 @@
-// The user's description of how her screens are arranged.
+// The user's description of how her screens are arranged, and of each machine.
 import json { Json }
 import settings
 import server/config
+import ./keyboard { Translation }
 import ./screens { Axis, ScreenId }
 
 // A row lists screens from left to right, and a column from top to bottom.
-pub data Layout is Json { rows: List<List<ScreenId>> = [], columns: List<List<ScreenId>> = [] }
+pub data Layout is Json {
+  rows: List<List<ScreenId>> = [],
+  columns: List<List<ScreenId>> = [],
+  machines: Map<Text, Profile> = Map(),
+}
+
+pub data Profile { modifiers: Translation = Translation {} }
+
+pub fn Layout.translation_for(self, machine: Str) -> Translation {
+  @machines.get(machine)?.modifiers else Translation {}
+}
 
 fn Layout.lines(self, axis: Axis) -> [List<ScreenId>] {
   if axis is :horizontal { @rows } else { @columns }
@@ -29,9 +40,9 @@ pub fn load(file: Path, machine_names: [Text]) -> Layout {
     }
   }
 
-  for id in layout.screen_ids() {
-    if not machine_names.has(id.machine) {
-      fail config.invalid("--layout", "{id.machine} has no token in MACHINE_TOKENS")
+  for name in layout.screen_ids().map(id => id.machine) + layout.machines.keys() {
+    if not machine_names.has(name) {
+      fail config.invalid("--layout", "{name} has no token in MACHINE_TOKENS")
     }
   }
 

@@ -190,6 +190,8 @@ test "the relay won't start with a layout that can't be right" {
     (`{"rows": [["acme/1", "globex/1"], ["acme/1"]]}`, "twice"),
     (`{"columns": [["acme/1", "globex/1", "acme/1"]]}`, "twice"),
     (`{"columns": [["acne/1"]]}`, "has no token"),
+    (`{"machines": {"acne": {}}}`, "has no token"),
+    (`{"machines": {"acme": {"modifiers": {"ctrl": "cmd"}}}}`, "meta"),
   )
   expect_refusal(environment(), layout_text, "", complaint)
 }

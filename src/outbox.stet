@@ -7,14 +7,22 @@ import ./screens { Distance, Spot }
 pub type Message = mouse(MouseEvent) | down(Key) | up(Key)
 pub type MouseEvent = enter(Spot) | move(Spot) | scroll(dx: Distance, dy: Distance) | leave
 
+// A key of the desk's, and what it was translated to when it was pressed.
+pub data Hold { key: Key, sent: Key }
+
 pub type Outbox {
   pub readonly collected: ProofOnly<List<Message>> = proof_only([]),
   pub readonly waiting: List<Message> = [],
-  pub readonly held: List<Key> = [],  // In the order that they were pressed.
+  pub readonly held: List<Hold> = [],  // In the order that they were pressed.
 }
   // **Every press is accounted for.** Once the machine has had all its messages, just the keys in
   // `held` are down there.
-  claim every key: Key { is_down(@collected + @waiting, key) == @held.has(key) }
+  claim every key: Key {
+    is_down(@collected + @waiting, key) == @held.any(hold => hold.sent == key)
+  }
+  claim every a in @held {
+    every b in @held { a.key != b.key or a == b }
+  }
 
 // Whether these messages have a press of the key that no release follows.
 pub spec fn is_down(messages: [Message], key: Key) -> Bool {
@@ -26,22 +34,24 @@ pub fn Outbox.new() -> Outbox { Outbox {} }
 
 pub fn Outbox.post(edit self, take event: MouseEvent) { @waiting.push(:mouse(event)) }
 
-pub fn Outbox.press(edit self, key: Key) {
-  if @held.has(key) { return }
-  @held.push(key)
-  @waiting.push(:down(key))
+// Presses `sent` for as long as the desk's `key` is held.
+pub fn Outbox.press(edit self, key: Key, sent: Key) {
+  if @held.any(hold => hold.key == key) { return }
+  if not @held.any(hold => hold.sent == sent) { @waiting.push(:down(sent)) }
+  @held.push(Hold { key, sent })
 }
 
+// Releases what the desk's `key` pressed, unless another key is holding that down too.
 pub fn Outbox.release(edit self, key: Key) {
-  if not @held.has(key) { return }
-  @held.retain(other => other != key)
-  @waiting.push(:up(key))
+  sent = @held.first_where(hold => hold.key == key)?.sent else return
+  @held.retain(hold => hold.key != key)
+  if not @held.any(hold => hold.sent == sent) { @waiting.push(:up(sent)) }
 }
 
 pub fn Outbox.release_all(edit self) {
   claim @held.is_empty()
 
-  while @held.last() is some(key) { @release(key) }
+  while @held.last() is some(hold) { @release(hold.key) }
 }
 
 // Removes and returns the messages that are waiting.

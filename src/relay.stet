@@ -41,7 +41,7 @@ pub type Relay {
   // **No key is stuck.** A key is down on a machine only while the pointer is there and the user is
   // holding that key.
   claim every name, machine in @machines.by_name {
-    every key in machine.outbox.held { is_on(@pointer, name) and @pressed.has(key) }
+    every hold in machine.outbox.held { is_on(@pointer, name) and @pressed.has(hold.key) }
   }
 
 fn is_on(pointer: Spot?, machine: Str) -> Bool {
@@ -122,7 +122,8 @@ fn Relay.press(edit self, key: Key) {
   if @pressed.size >= max_pressed_keys { fail Refusal.too_many_keys }
   @pressed.add(key)
   if @pointer is some(spot) and not @is_paused {
-    @machines.by_name[spot.machine()].outbox.press(key)
+    sent = @layout.translation_for(spot.machine()).apply(key)
+    @machines.by_name[spot.machine()].outbox.press(key, sent)
   }
 }
 

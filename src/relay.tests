@@ -7,7 +7,11 @@ const large = Extent { width: 400, height: 200 }
 const usual_layout = """
   \{
     "rows": [["a/1", "a/2", "b/1", "c/1"]],
-    "columns": [["d/1", "b/1"]]
+    "columns": [["d/1", "b/1"]],
+    "machines": \{
+      "b": \{"modifiers": \{"ctrl": "meta", "meta": "ctrl"}},
+      "c": \{"modifiers": \{"ctrl": "meta"}}
+    }
   }
   """
 
@@ -173,4 +177,21 @@ test "input stays paused through a time with no screens" {
   relay.connect("b", [large])
   relay.perform("down x; jump b/1; down y")
   expect relay.sent_to("b") == "enter 1 200 100; down y"
+}
+
+// ## Modifiers
+
+test "modifiers are translated for each machine, as they're pressed and as they're released" {
+  var relay = usual_relay()
+  relay.perform("down left-ctrl; up left-ctrl; jump b/1")
+  relay.perform("down left-ctrl; down right-meta; up left-ctrl; jump a/1")
+  expect relay.sent_to("a") == "down left-ctrl; up left-ctrl; leave; enter 1 50 25"
+  expect relay.sent_to("b")
+    == "enter 1 200 100; down left-meta; down right-ctrl; up left-meta; up right-ctrl; leave"
+}
+
+test "two keys that become one hold it down until both are up" {
+  var relay = usual_relay()
+  relay.perform("jump c/1; down left-ctrl; down left-meta; up left-ctrl; down x; up left-meta")
+  expect relay.sent_to("c") == "enter 1 50 25; down left-meta; down x; up left-meta"
 }
