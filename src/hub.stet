@@ -5,8 +5,7 @@ must only panic explicitly
 
 import tasks
 import ./layout { Layout }
-import ./outbox { Message }
-import ./relay { Focus, Input, Relay }
+import ./relay { Delivery, Focus, Input, Relay }
 import ./screens { Extent }
 
 // Every change wakes every connection, which is cheap for the few machines that fit on a desk.
@@ -16,6 +15,7 @@ pub shared port Hub = State {
   add_machine,
   remove_machine,
   set_screens,
+  store_copy,
   has_output,
   collect,
   add_desk,
@@ -40,9 +40,14 @@ fn State.set_screens(edit self, name: Str, take extents: List<Extent>) {
   changed.wake_all()
 }
 
+fn State.store_copy(edit self, name: Str, take text: Text) {
+  @relay.store_copy(name, text)
+  changed.wake_all()
+}
+
 fn State.has_output(self, name: Str) -> Bool { @relay.has_output(name) }
 
-fn State.collect(edit self, name: Str) -> List<Message> { @relay.collect(name) }
+fn State.collect(edit self, name: Str) -> Delivery { @relay.collect(name) }
 
 // Returns false if there's a desk already.
 fn State.add_desk(edit self) -> Bool { not replace(edit @has_desk, true) }

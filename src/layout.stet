@@ -12,7 +12,13 @@ pub data Layout is Json {
   machines: Map<Text, Profile> = Map(),
 }
 
-pub data Profile { modifiers: Translation = Translation {} }
+// A machine with no group shares copied text with no other.
+pub data Profile { group: Group? = none, modifiers: Translation = Translation {} }
+
+// A blank would look like no group, and yet join all the machines that had it.
+pub type Group = Text where not it.is_blank(), "can't be blank"
+
+pub fn Layout.group_of(self, machine: Str) -> read Group? { (try @machines.get(machine)).group }
 
 pub fn Layout.translation_for(self, machine: Str) -> Translation {
   @machines.get(machine)?.modifiers else Translation {}

@@ -8,7 +8,16 @@ const machine_names: List<Text> = ["acme", "acme-mac", "globex"]
 
 fn token_of(name: Str) -> Text { "0123456789abcdef-{name}" }
 
-const usual_layout = `{"rows": [["acme/1", "acme/2", "globex/1", "acme-mac/1"]]}`
+const usual_layout = """
+  \{
+    "rows": [["acme/1", "acme/2", "globex/1", "acme-mac/1"]],
+    "machines": \{
+      "acme": \{"group": "acme"},
+      "acme-mac": \{"group": "acme", "modifiers": \{"ctrl": "meta"}},
+      "globex": \{"group": "globex"}
+    }
+  }
+  """
 
 fn environment() -> List<Text> {
   machine_tokens = machine_names.map(name => "{name}:{token_of(name)}").join(",")
@@ -130,7 +139,7 @@ test "keys are released however the desk goes" {
 }
 
 test "a machine that is sent away for a bad line gets its releases first" {
-  (line, reason) = each(("nonsense\n", "bad-line"), ("x".repeat(2000), "too-long"))
+  (line, reason) = each(("nonsense\n", "bad-line"), ("x".repeat((4 << 20) + 2), "too-long"))
   with_everyone(() => {
     _ = send("desk", "down x\n")
     expect send("acme", line) == "down x\nup x\nleave\nbye {reason}\n(closed)"
@@ -153,6 +162,35 @@ test "a shutdown releases the keys" {
     expect send("acme", each("", "pin")) == "down x\n"
     simulate(only: [], () => send_sigterm())
     expect receive("acme") == "up x\nleave\nbye shutting-down\n(closed)"
+  })
+}
+
+// ## Copied text
+
+test "text is pasted on the same client's Mac, and goes nowhere else" {
+  with_everyone(() => {
+    since = checkpoint()
+    quoted = `"merger\nplans: \"é\""`
+    expect send("acme", "copied {quoted}\n") == ""
+    expect send("desk", "move 100 0\n") == "focus globex/1\n"
+    expect send("desk", "move 100 0\ndown left-ctrl\ndown v\n") == "focus acme-mac/1\n"
+    expect receive("globex") == "enter 1 50 50\nleave\n"
+    expect receive("acme-mac") == "clipboard {quoted}\nenter 1 50 50\ndown left-meta\ndown v\n"
+    expect since.places_reached("merger").is_empty()
+  })
+}
+
+test "two clients copy while the pointer crosses, and neither gets the other's text" {
+  with_everyone(() => {
+    lines = [
+      ("acme", "copied \"ours\"\n"),
+      ("globex", "copied \"theirs\"\n"),
+      ("desk", "jump globex/1\ndown x\njump acme-mac/1\n"),
+    ]
+    replies = simulate(only: [], () => tasks.map(lines, ((name, text)) => send(name, text)))
+    expect replies[0] + receive("acme") == "leave\n"
+    expect replies[1] + receive("globex") == "enter 1 50 50\ndown x\nup x\nleave\n"
+    expect receive("acme-mac").lines().sorted() == [`clipboard "ours"`, "enter 1 50 50"]
   })
 }
 
@@ -190,6 +228,8 @@ test "the relay won't start with a layout that can't be right" {
     (`{"rows": [["acme/1", "globex/1"], ["acme/1"]]}`, "twice"),
     (`{"columns": [["acme/1", "globex/1", "acme/1"]]}`, "twice"),
     (`{"columns": [["acne/1"]]}`, "has no token"),
+    (`{"machines": {"acme": {"group": ""}}}`, "blank"),
+    (`{"machines": {"acme": {"group": "a"}, "acme": {"group": "b"}}}`, "appears twice"),
     (`{"machines": {"acne": {}}}`, "has no token"),
     (`{"machines": {"acme": {"modifiers": {"ctrl": "cmd"}}}}`, "meta"),
   )

@@ -1,8 +1,12 @@
 // The lines that clients send and are sent. README.md says what each one means.
+import json
 import ./keyboard { Key }
 import ./outbox { Message }
-import ./relay { Focus, Input, Refusal }
+import ./relay { Delivery, Focus, Input, Refusal }
 import ./screens { Distance, Extent, Length, ScreenId, Spot }
+
+pub const max_line_size = 1024
+pub const max_copied_line_size = 4 << 20
 
 // ## From clients
 
@@ -10,7 +14,7 @@ import ./screens { Distance, Extent, Length, ScreenId, Spot }
 pub type Hello = desk(token: Text) | machine(token: Text, extents: List<Extent>)
 
 pub type DeskLine = ping | input(Input)
-pub type MachineLine = ping | screens(List<Extent>)
+pub type MachineLine = ping | screens(List<Extent>) | copied(Text)
 
 pub fn parse_hello(line: [u8]) -> Hello? {
   words = (try line.utf8()).words().list()
@@ -34,6 +38,12 @@ pub fn parse_desk_line(line: [u8]) -> DeskLine? {
 }
 
 pub fn parse_machine_line(line: [u8]) -> MachineLine? {
+  if line.strip_prefix("copied ") is some(quoted) {
+    return :copied(try json.try_decode<Text>(try quoted.utf8()))
+  }
+
+  if line.size > max_line_size { return none }
+
   words = (try line.utf8()).words().list()
   match words {
     ["ping"] => :ping
@@ -73,7 +83,14 @@ pub fn Goodbye.line(self) -> Text { "bye {@name.replace("_", "-")}\n" }
 
 pub fn refusal_line(refusal: Refusal) -> Text { "error {refusal.name.replace("_", "-")}\n" }
 
-pub fn message_line(message: Message) -> Text {
+pub fn delivery_lines(delivery: Delivery) -> Text {
+  var lines = ""
+  if delivery.clip is some(clip) { lines.add("clipboard {json.quote(clip.text.value)}\n") }
+  for message in delivery.messages { lines.add(message_line(message)) }
+  lines
+}
+
+fn message_line(message: Message) -> Text {
   match message {
     :mouse(:enter(spot)) => "enter {coordinates(spot)}\n"
     :mouse(:move(spot)) => "move {coordinates(spot)}\n"

@@ -18,3 +18,12 @@ test "no line makes a parser panic" (line: List<u8>) {
   _ = parse_desk_line(line)
   _ = parse_machine_line(line)
 }
+
+test "copied text is a JSON string" (text: Text) {
+  expect parse_machine_line("copied {json.quote(text)}") == :copied(text)
+  expect parse_machine_line(each("copied", "copied plain", `copied "a" "b"`, "copied 5")) is none
+}
+
+test "only a line of copied text may be long" {
+  expect parse_machine_line("screens" + " 1x1".repeat(300)) is none
+}

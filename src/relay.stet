@@ -1,6 +1,7 @@
 // The relay's state and its rules. Nothing here waits or reaches the network.
 must only panic explicitly
 
+import ./clipboards { Clip, Clipboards }
 import ./keyboard { Key }
 import ./layout { Layout }
 import ./machines { Machine, Machines }
@@ -22,6 +23,9 @@ pub type Refusal = no_such_screen | too_many_keys
 // Where input goes.
 pub data Focus { screen: ScreenId, is_paused: Bool }
 
+// What a machine is to be sent next. The text goes first, since the messages may paste it.
+pub data Delivery { clip: Clip?, messages: List<Message> }
+
 pub type Relay {
   layout: Layout,
   machines: Machines = Machines {},
@@ -30,6 +34,7 @@ pub type Relay {
   // typing is meant for that machine, and the next one may be another client's.
   is_paused: Bool = false,
   pressed: Set<Key> = Set(),  // The keys that are down at the desk.
+  clipboards: Clipboards = Clipboards(),
 }
   // **The pointer is never lost.** It lies on a connected screen, unless there is none.
   claim if @pointer is some(spot) {
@@ -43,6 +48,9 @@ pub type Relay {
   claim every name, machine in @machines.by_name {
     every hold in machine.outbox.held { is_on(@pointer, name) and @pressed.has(hold.key) }
   }
+
+  // A group's text always comes from a machine that is in that group.
+  claim every group, clip in @clipboards.latest { @layout.group_of(clip.source) == group }
 
 fn is_on(pointer: Spot?, machine: Str) -> Bool {
   pointer is some(spot) and spot.machine() == machine
@@ -67,6 +75,7 @@ pub fn Relay.remove_machine(edit self, name: Str) {
   if not @machines.by_name.has(name) { return }
   @set_screens(name, [])
   @machines.by_name.swap_remove(name)
+  @clipboards.mark_unsent(name)
 }
 
 pub fn Relay.set_screens(edit self, name: Str, take extents: List<Extent>) {
@@ -78,15 +87,50 @@ pub fn Relay.set_screens(edit self, name: Str, take extents: List<Extent>) {
   @pointer = place
 }
 
+pub fn Relay.store_copy(edit self, name: Str, take text: Text) {
+  // The text is kept for this machine's group, and for no other.
+  claim if @layout.group_of(name) is some(group) {
+    @clipboards.latest.get(group) is some(clip)
+      and clip.source == name
+      and clip.text.value == old text
+  }
+
+  claim every other: Text {
+    @layout.group_of(name) == other
+      or @clipboards.latest.get(other) == (old @clipboards).latest.get(other)
+  }
+
+  if @layout.group_of(name) is some(group) { @clipboards.store(group, name, text) }
+}
+
 pub fn Relay.has_output(self, name: Str) -> Bool {
+  @has_messages(name) or @clip_due(name) is not none
+}
+
+pub fn Relay.collect(edit self, name: Str) -> Delivery {
+  // **Text stays with its client.** It only goes to a machine in the group where it was copied, and
+  // only while the machine that it came from is still in that group too.
+  claim if result.clip is some(clip) {
+    @layout.machines.get(name)?.group == clip.group
+      and @layout.machines.get(clip.source)?.group == clip.group
+  }
+
+  clip: Clip? = @clip_due(name)
+  if clip is some(due) { @clipboards.mark_sent(name, due) }
+  edit machine = @machines.by_name.get(name) else not_connected()
+  Delivery { clip, messages: machine.outbox.collect() }
+}
+
+fn Relay.has_messages(self, name: Str) -> Bool {
   machine = @machines.by_name.get(name) else not_connected()
   not machine.outbox.waiting.is_empty()
 }
 
-// Returns what the machine is to be sent next.
-pub fn Relay.collect(edit self, name: Str) -> List<Message> {
-  edit machine = @machines.by_name.get(name) else not_connected()
-  machine.outbox.collect()
+// Text follows the pointer. A machine with messages waiting has just had the pointer, even if that
+// has since moved on. Text never waits in an outbox, where it could outlast a change of group.
+fn Relay.clip_due(self, name: Str) -> read Clip? {
+  if not (is_on(@pointer, name) or @has_messages(name)) { return none }
+  @clipboards.news_for(name, try @layout.group_of(name))
 }
 
 fn not_connected() -> never { panic("a machine is only removed when its connection ends") }

@@ -9,8 +9,9 @@ const usual_layout = """
     "rows": [["a/1", "a/2", "b/1", "c/1"]],
     "columns": [["d/1", "b/1"]],
     "machines": \{
-      "b": \{"modifiers": \{"ctrl": "meta", "meta": "ctrl"}},
-      "c": \{"modifiers": \{"ctrl": "meta"}}
+      "a": \{"group": "acme"},
+      "b": \{"group": "globex", "modifiers": \{"ctrl": "meta", "meta": "ctrl"}},
+      "c": \{"group": "acme", "modifiers": \{"ctrl": "meta"}}
     }
   }
   """
@@ -22,7 +23,7 @@ fn Relay.connect(edit self, name: Str, take extents: List<Extent>) {
 
 // Returns the lines that the machine is sent, with "; " between them.
 fn Relay.sent_to(edit self, name: Str) -> Text {
-  @collect(name).map(message => protocol.message_line(message)).join("").lines().join("; ")
+  protocol.delivery_lines(@collect(name)).lines().join("; ")
 }
 
 // Returns a relay with a, b and c connected, and the pointer in the middle of a's only screen.
@@ -194,4 +195,54 @@ test "two keys that become one hold it down until both are up" {
   var relay = usual_relay()
   relay.perform("jump c/1; down left-ctrl; down left-meta; up left-ctrl; down x; up left-meta")
   expect relay.sent_to("c") == "enter 1 50 25; down left-meta; down x; up left-meta"
+}
+
+// ## Copied text
+
+test "text follows the pointer past another client's machine" {
+  var relay = usual_relay()
+  relay.store_copy("a", "plans")
+  expect not relay.has_output("c")
+
+  relay.perform("jump b/1")
+  relay.store_copy("b", "rival plans")
+  relay.perform("jump c/1; jump a/1")
+  expect relay.sent_to("a") == "leave; enter 1 50 25"
+  expect relay.sent_to("b") == "enter 1 200 100; leave"
+  expect relay.sent_to("c") == `clipboard "plans"; enter 1 50 25; leave`
+}
+
+test "text that is reported after the pointer has crossed still arrives, once" {
+  var relay = usual_relay()
+  relay.perform("jump c/1")
+  _ = relay.sent_to("c")
+  for text in ["one", "two"] {
+    relay.store_copy("a", text)
+    expect relay.has_output("c")
+    expect relay.sent_to("c") == "clipboard \"{text}\""
+    expect not relay.has_output("c")
+  }
+}
+
+test "machines with no group don't share one" {
+  var relay = usual_relay()
+  relay.connect("d", [small])
+  relay.connect("stranger", [small])
+  relay.store_copy("a", "plans")
+  relay.store_copy("d", "diary")
+  relay.perform("jump stranger/1; jump a/1")
+  expect relay.sent_to("stranger") == "enter 1 50 25; leave"
+  expect relay.sent_to("a") == "leave; enter 1 50 25"
+}
+
+test "text outlasts its machine's connection, and is sent again on a new one" {
+  var relay = usual_relay()
+  relay.store_copy("a", "plans")
+  relay.remove_machine("a")
+  for _ in 0..2 {
+    relay.perform("jump c/1")
+    expect relay.sent_to("c") == `clipboard "plans"; enter 1 50 25`
+    relay.remove_machine("c")
+    relay.connect("c", [small])
+  }
 }

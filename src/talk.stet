@@ -4,10 +4,8 @@ import tasks
 import server/listener
 import ./access { Tokens }
 import ./hub { Hub }
-import ./protocol { Goodbye }
+import ./protocol { Goodbye, max_copied_line_size, max_line_size }
 import ./screens { Extent }
-
-const max_line_size = 1024
 
 pub fn options(timeout: Duration) -> listener.Options {
   listener.Options {
@@ -15,7 +13,7 @@ pub fn options(timeout: Duration) -> listener.Options {
     write_timeout: timeout,
     shutdown_timeout: 4s,
     files_per_connection: 0,
-    limits: tasks.Limits { cpu: :per_slice(10s), memory: 1 << 20 },
+    limits: tasks.Limits { cpu: :per_slice(10s), memory: 16 * max_copied_line_size },
   }
 }
 
@@ -91,7 +89,7 @@ fn serve_machine(edit connection: listener.Connection, name: Str, take extents: 
   }
 }
 
-fn collect_lines(name: Str) -> Text { Hub.collect(name).map(protocol.message_line).join("") }
+fn collect_lines(name: Str) -> Text { protocol.delivery_lines(Hub.collect(name)) }
 
 fn converse(edit connection: listener.Connection, name: Str) {
   // If the machine's last connection broke, releases may have been lost with it.
@@ -99,12 +97,13 @@ fn converse(edit connection: listener.Connection, name: Str) {
   loop {
     connection.send(collect_lines(name))
     connection.mark_idle()
-    line =
-      connection.read_line_or(max_line_size, hub.changed, () => Hub.has_output(name)) else continue
+    line = connection.read_line_or(max_copied_line_size, hub.changed, () => Hub.has_output(name))
+      else continue
     request = protocol.parse_machine_line(line) else fail Goodbye.bad_line
     match take request {
       :ping => connection.send("pong\n")
       :screens(changed) => Hub.set_screens(name, changed)
+      :copied(text) => Hub.store_copy(name, text)
     }
   }
 }
