@@ -1,6 +1,8 @@
 // Copied text. Each client's group has a clipboard of its own, with the latest text copied in it.
 must not panic
 
+import ./layout { Layout }
+
 // The fields can't be changed, so a text always carries the group in which it was copied.
 pub type Clip {
   pub readonly text: Frozen<Text>,
@@ -32,3 +34,8 @@ pub fn Clipboards.mark_sent(edit self, machine: Str, clip: Clip) { @sent[machine
 
 // What was sent on a connection that has ended may never have arrived.
 pub fn Clipboards.mark_unsent(edit self, machine: Str) { @sent.swap_remove(machine) }
+
+// Forgets each text whose machine is no longer in the group where it was copied.
+pub fn Clipboards.forget_regrouped(edit self, layout: Layout) {
+  @latest.retain((group, clip) => layout.group_of(clip.source) == group)
+}

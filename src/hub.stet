@@ -12,6 +12,7 @@ import ./screens { Extent }
 pub const changed = tasks.Notify.new()
 
 pub shared port Hub = State {
+  set_layout,
   add_machine,
   remove_machine,
   set_screens,
@@ -27,6 +28,11 @@ pub shared port Hub = State {
 pub type State { relay: Relay, has_desk: Bool = false }
 
 pub fn new(take layout: Layout) -> State { State { relay: Relay(layout) } }
+
+fn State.set_layout(edit self, take layout: Layout) {
+  @relay.set_layout(layout)
+  changed.wake_all()
+}
 
 fn State.add_machine(edit self, name: Str) -> Bool { @relay.add_machine(name) }
 

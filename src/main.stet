@@ -5,12 +5,15 @@
 
 import cli
 import net
+import settings
 import tasks
 import server/listener
 import ./access
 import ./hub { Hub }
 import ./layout
 import ./talk
+
+const layout_check_interval = 1s
 
 data Options is cli.Cli {
   listen: net.Address,      // where the desk and the machines connect
@@ -26,7 +29,8 @@ fn main() {
   }
 
   tokens = access.tokens_from_env()
-  with Hub = hub.new(layout.load(layout_file.path(), tokens.machine_names())) {
+  (file, names) = (layout_file.path(), tokens.machine_names())
+  with Hub = hub.new(layout.load(file, names)) {
     has_listened = listener.serve(
       address.host,
       address.port,
@@ -34,6 +38,12 @@ fn main() {
       port => Console.line("listening on {address.line_with_port(port)}"),
       connection => talk.handle_connection(edit connection, tokens),
       talk.send_goodbye,
+      background: () => settings.on_reload(
+        [file],
+        layout_check_interval,
+        _ => layout.load(file, names),
+        changed => Hub.set_layout(changed),
+      ),
     )
     if not has_listened { tasks.quit(1) }
   }

@@ -1,6 +1,8 @@
 // These tests run the real main on a simulated network and clock.
 import tasks
-import server/scenarios { checkpoint, close, run_command, send_sigterm, wait, write_bytes }
+import server/scenarios {
+  checkpoint, close, run_command, send_sigterm, wait, write_bytes, write_file,
+}
 
 with scenarios
 
@@ -195,6 +197,20 @@ test "two clients copy while the pointer crosses, and neither gets the other's t
 }
 
 // ## Settings
+
+test "an edit of the layout takes effect, unless it's wrong" {
+  with_everyone(() => {
+    write_file("layout.json", `{"rows": [["acme-mac/1", "acme/1"]]}`)
+    wait(3s)
+    expect send("desk", "move -100 0\n") == "focus acme-mac/1\n"
+
+    since = checkpoint()
+    write_file("layout.json", `{"rows": [["acme-mac/1", "globx/1"]]}`)
+    wait(3s)
+    expect since.was_logged("has no token")
+    expect send("desk", "move 100 0\n") == "focus acme/1\n"
+  })
+}
 
 // Starts the relay, and expects it to refuse its settings.
 fn expect_refusal(variables: [Text], layout_text: Str, flags: Str, complaint: Str) {

@@ -58,6 +58,11 @@ fn is_on(pointer: Spot?, machine: Str) -> Bool {
 
 pub fn Relay.new(take layout: Layout) -> Relay { Relay { layout } }
 
+pub fn Relay.set_layout(edit self, take layout: Layout) {
+  @clipboards.forget_regrouped(layout)
+  @layout = layout
+}
+
 pub fn Relay.focus(self) -> Focus? {
   Focus { screen: (try @pointer).screen.id, is_paused: @is_paused }
 }

@@ -246,3 +246,43 @@ test "text outlasts its machine's connection, and is sent again on a new one" {
     relay.connect("c", [small])
   }
 }
+
+// ## A new layout
+
+fn Relay.edit_layout(edit self, from: Str, to: Str) {
+  expect usual_layout.contains(from)
+  @set_layout(json.decode<Layout>(usual_layout.replace(from, to)))
+}
+
+test "a key is released as it was pressed, though its translation has changed" {
+  var relay = usual_relay()
+  relay.perform("jump c/1; down left-ctrl")
+  relay.edit_layout(`{"ctrl": "meta"}`, `{"ctrl": "alt"}`)
+  relay.perform("up left-ctrl; down left-ctrl")
+  expect relay.sent_to("c") == "enter 1 50 25; down left-meta; up left-meta; down left-alt"
+}
+
+test "a machine that changes group takes no text with it, and leaves none behind" {
+  var relay = usual_relay()
+  relay.store_copy("a", "plans")
+  relay.edit_layout(`"a": {"group": "acme"`, `"a": {"group": "globex"`)
+  relay.perform("jump b/1; jump c/1")
+  expect relay.sent_to("b") == "enter 1 200 100; leave"
+  expect relay.sent_to("c") == "enter 1 50 25"
+}
+
+test "text that was due isn't sent once its receiver has changed group" {
+  var relay = usual_relay()
+  relay.store_copy("a", "plans")
+  relay.perform("jump c/1")
+  relay.edit_layout(`"c": {"group": "acme"`, `"c": {"group": "globex"`)
+  expect relay.sent_to("c") == "enter 1 50 25"
+}
+
+test "a machine that joins a group gets its text" {
+  var relay = usual_relay()
+  relay.store_copy("a", "plans")
+  relay.edit_layout(`"globex"`, `"acme"`)
+  relay.perform("jump b/1")
+  expect relay.sent_to("b") == `clipboard "plans"; enter 1 200 100`
+}
