@@ -5,7 +5,11 @@ import ./layout { Layout }
 import ./outbox { Outbox }
 import ./screens { Extent, Screen, ScreenId, Spot }
 
-pub data Machine { extents: List<Extent> = [], outbox: Outbox = Outbox() }
+pub data Machine {
+  extents: List<Extent> = [],
+  outbox: Outbox = Outbox(),
+  is_too_slow: Bool = false,
+}
 
 pub data Machines { by_name: Map<Text, Machine> = Map() }
 

@@ -258,6 +258,16 @@ test "the relay won't start with no time for a client to speak" {
 
 // ## Hanging up
 
+test "a machine that stops reading loses the pointer, and still gets its releases" {
+  with_everyone(() => {
+    // The network holds 64 KB, which is some 6,000 of these, and the relay then holds 10,000.
+    expect send("desk", "down x\n" + "scroll 0 1\n".repeat(9_000)) == ""
+    expect send("desk", "scroll 0 1\n".repeat(9_000)) == "focus globex/1 paused\n"
+    expect receive("globex") == "enter 1 50 50\n"
+    expect receive("acme").ends_with("scroll 0 1\nup x\nleave\nbye too-slow\n(closed)")
+  })
+}
+
 test "a client stays for as long as it pings" {
   with_relay(() => {
     _ = send("a", "machine {token_of("acme")}\n")

@@ -77,6 +77,7 @@ pub type Goodbye =
   | already_connected
   | try_later
   | silent
+  | too_slow
   | shutting_down
 
 pub fn Goodbye.line(self) -> Text { "bye {@name.replace("_", "-")}\n" }

@@ -9,6 +9,7 @@ import ./outbox { Message }
 import ./screens { Axis, Distance, Extent, ScreenId, Spot }
 
 const max_pressed_keys = 256
+const max_waiting_messages = 10_000
 
 // What the user does at the desk.
 pub type Input =
@@ -24,7 +25,8 @@ pub type Refusal = no_such_screen | too_many_keys
 pub data Focus { screen: ScreenId, is_paused: Bool }
 
 // What a machine is to be sent next. The text goes first, since the messages may paste it.
-pub data Delivery { clip: Clip?, messages: List<Message> }
+// If `is_too_slow` is set, its connection has to end after these.
+pub data Delivery { clip: Clip?, messages: List<Message>, is_too_slow: Bool }
 
 pub type Relay {
   layout: Layout,
@@ -123,7 +125,7 @@ pub fn Relay.collect(edit self, name: Str) -> Delivery {
   clip: Clip? = @clip_due(name)
   if clip is some(due) { @clipboards.mark_sent(name, due) }
   edit machine = @machines.by_name.get(name) else not_connected()
-  Delivery { clip, messages: machine.outbox.collect() }
+  Delivery { clip, messages: machine.outbox.collect(), is_too_slow: machine.is_too_slow }
 }
 
 fn Relay.has_messages(self, name: Str) -> Bool {
@@ -153,6 +155,17 @@ pub fn Relay.handle(edit self, input: Input) {
     }
     :down(key) => @press(key)
     :up(key) => @release(key)
+  }
+
+  @abandon_if_too_slow()
+}
+
+// Dropping a slow machine's messages could lose a release, so it loses the pointer instead.
+fn Relay.abandon_if_too_slow(edit self) {
+  name: Text = (@pointer else return).machine()
+  if @machines.by_name[name].outbox.waiting.size > max_waiting_messages {
+    @machines.by_name[name].is_too_slow = true
+    @set_screens(name, [])
   }
 }
 

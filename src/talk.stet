@@ -82,20 +82,21 @@ fn serve_machine(edit connection: listener.Connection, name: Str, take extents: 
     // Taking away its screens releases its keys, and the machine has to get that before its
     // goodbye.
     Hub.set_screens(name, [])
-    connection.send(collect_lines(name))
+    connection.send(protocol.delivery_lines(Hub.collect(name)))
     connection.flush()
     connection.mark_idle()  // Or the listener would reset the connection, and lose those lines.
     fail ending
   }
 }
 
-fn collect_lines(name: Str) -> Text { protocol.delivery_lines(Hub.collect(name)) }
-
 fn converse(edit connection: listener.Connection, name: Str) {
   // If the machine's last connection broke, releases may have been lost with it.
   connection.send("welcome {name}\nrelease-all\n")
   loop {
-    connection.send(collect_lines(name))
+    delivery = Hub.collect(name)
+    connection.send(protocol.delivery_lines(delivery))
+    if delivery.is_too_slow { fail Goodbye.too_slow }
+
     connection.mark_idle()
     line = connection.read_line_or(max_copied_line_size, hub.changed, () => Hub.has_output(name))
       else continue
