@@ -5,7 +5,7 @@ import ./clipboards { Clip, Clipboards }
 import ./keyboard { Key }
 import ./layout { Layout }
 import ./machines { Machine, Machines }
-import ./outbox { Message }
+import ./outbox { Hold, Message }
 import ./screens { Axis, Distance, Extent, ScreenId, Spot }
 
 const max_pressed_keys = 256
@@ -86,6 +86,14 @@ pub fn Relay.remove_machine(edit self, name: Str) {
 }
 
 pub fn Relay.set_screens(edit self, name: Str, take extents: List<Extent>) {
+  // A machine with no screens has had all its keys released.
+  claim if (old extents).is_empty() {
+    @machines.by_name.get(name) is some(emptied) and emptied.outbox.held.is_empty()
+  }
+
+  // Input is paused whenever this takes the pointer off a machine.
+  claim if old @pointer is some(spot) { is_on(@pointer, spot.machine()) or @is_paused }
+
   edit machine = @machines.by_name.get(name) else not_connected()
   machine.extents = extents
   place = @machines.resting_place(@pointer, @layout)
@@ -145,6 +153,40 @@ fn not_connected() -> never { panic("a machine is only removed when its connecti
 // ## The desk
 
 pub fn Relay.handle(edit self, input: Input) {
+  @apply(input)
+  @abandon_if_too_slow()
+}
+
+fn Relay.apply(edit self, input: Input) {
+  // **Input goes only to the machine under the pointer.** No other machine hears of it, and just a
+  // move or a jump changes which machine that is.
+  claim every name: Text {
+    is_on(old @pointer, name)
+      or is_on(@pointer, name)
+      or identical(@machines.by_name.get(name), (old @machines).by_name.get(name))
+  }
+
+  claim input is :move(_, _) | :jump(_) or @pointer == old @pointer
+
+  // While input is paused, no machine gets a press or a scroll.
+  claim if old @is_paused and input is :down(_) | :scroll(_, _) {
+    identical(@machines, old @machines)
+  }
+
+  // Otherwise a new press does arrive, translated, if there's room for another key.
+  claim if input is :down(key)
+      and not (old @pressed).has(key)
+      and (old @pressed).size < max_pressed_keys {
+    if @pointer is some(spot) and not old @is_paused {
+      sent = @layout.translation_for(spot.machine()).apply(key)
+      @machines.by_name.get(spot.machine()) is some(machine)
+        and machine.outbox.held.has(Hold { key, sent })
+    }
+  }
+
+  // A key that she lets go of no longer counts as held.
+  claim if input is :up(key) { not @pressed.has(key) }
+
   match input {
     :move(dx, dy) => if @pointer is some(spot) and (dx != 0 or dy != 0) {
       @put_pointer(@slide(@slide(spot, :horizontal, dx), :vertical, dy))
@@ -156,8 +198,6 @@ pub fn Relay.handle(edit self, input: Input) {
     :down(key) => @press(key)
     :up(key) => @release(key)
   }
-
-  @abandon_if_too_slow()
 }
 
 // Dropping a slow machine's messages could lose a release, so it loses the pointer instead.

@@ -22,6 +22,17 @@ pub fn handle_connection(edit connection: listener.Connection, tokens: Tokens) {
 }
 
 fn serve_client(edit connection: listener.Connection, tokens: Tokens) {
+  // Input is only taken from a client that has shown the desk's token, and a machine's messages
+  // only go to one that has shown that machine's token.
+  claim before Hub.handle(_) { Tokens.verify_desk returned _ }
+  claim before Hub.collect(name) {
+    any Tokens.verify_machine returned owner { owner == name }
+  }
+
+  claim before Hub.store_copy(name, _) {
+    any Tokens.verify_machine returned owner { owner == name }
+  }
+
   connection.mark_idle()
   hello = protocol.parse_hello(connection.read_line(max_line_size)) else fail Goodbye.bad_line
   match take hello {
