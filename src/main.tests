@@ -1,4 +1,5 @@
 // These tests run the real main on a simulated network and clock.
+import json
 import tasks
 import server/scenarios {
   checkpoint, close, run_command, send_sigterm, wait, write_bytes, write_file,
@@ -179,6 +180,16 @@ test "text is pasted on the same client's Mac, and goes nowhere else" {
     expect receive("globex") == "enter 1 50 50\nleave\n"
     expect receive("acme-mac") == "clipboard {quoted}\nenter 1 50 50\ndown left-meta\ndown v\n"
     expect since.places_reached("merger").is_empty()
+  })
+}
+
+test "a machine can send a long text while it's being sent one" {
+  with_everyone(() => {
+    quoted = json.quote("x".repeat(500_000))
+    _ = send("desk", "jump acme-mac/1\n")
+    expect receive("acme-mac") == "enter 1 50 50\n"
+    _ = send("acme", "copied {quoted}\n")
+    expect send("acme-mac", "copied {quoted}\nping\n") == "clipboard {quoted}\npong\n"
   })
 }
 

@@ -93,8 +93,7 @@ fn serve_machine(edit connection: listener.Connection, name: Str, take extents: 
     // Taking away its screens releases its keys, and the machine has to get that before its
     // goodbye.
     Hub.set_screens(name, [])
-    connection.send(protocol.delivery_lines(Hub.collect(name)))
-    connection.flush()
+    send_to_machine(edit connection, protocol.delivery_lines(Hub.collect(name)))
     connection.mark_idle()  // Or the listener would reset the connection, and lose those lines.
     fail ending
   }
@@ -102,10 +101,10 @@ fn serve_machine(edit connection: listener.Connection, name: Str, take extents: 
 
 fn converse(edit connection: listener.Connection, name: Str) {
   // If the machine's last connection broke, releases may have been lost with it.
-  connection.send("welcome {name}\nrelease-all\n")
+  send_to_machine(edit connection, "welcome {name}\nrelease-all\n")
   loop {
     delivery = Hub.collect(name)
-    connection.send(protocol.delivery_lines(delivery))
+    send_to_machine(edit connection, protocol.delivery_lines(delivery))
     if delivery.is_too_slow { fail Goodbye.too_slow }
 
     connection.mark_idle()
@@ -113,11 +112,17 @@ fn converse(edit connection: listener.Connection, name: Str) {
       else continue
     request = protocol.parse_machine_line(line) else fail Goodbye.bad_line
     match take request {
-      :ping => connection.send("pong\n")
+      :ping => send_to_machine(edit connection, "pong\n")
       :screens(changed) => Hub.set_screens(name, changed)
       :copied(text) => Hub.store_copy(name, text)
     }
   }
+}
+
+// A machine may be sending a long text just as it's sent one. If the relay didn't go on reading,
+// each would wait for the other.
+fn send_to_machine(edit connection: listener.Connection, lines: Str) {
+  connection.send_while_reading(lines, max_buffered: 2 * max_copied_line_size)
 }
 
 // ## Hanging up
