@@ -1,0 +1,100 @@
+// Checks the built relay on real sockets, with many machines, a long burst and the longest text.
+// The program's path is in PROGRAM, and a free port in PORT.
+import exec
+import io
+import json
+import net
+import settings
+import streams
+import tasks
+
+const machine_count = 100
+const longest_line = 4 << 20
+const burst_size = 5_000
+
+unique type Client { socket: net.Conn, lines: streams.LineReader }
+
+fn token_of(name: Str) -> Text { "0123456789abcdef-{name}" }
+
+fn connect(port: net.Port, hello: Str) -> Client {
+  client = Client {
+    socket: net.connect("127.0.0.1", port),
+    lines: streams.LineReader.new(2 * longest_line),
+  }
+
+  client.send([hello])
+  client
+}
+
+fn Client.send(self, lines: [Str]) { @socket.add(lines.join("\n") + "\n") }
+
+fn Client.receive(edit self, expected: [Str]) {
+  for line in expected {
+    has_line = tasks.limit_waits(20s, () => @socket.next_line(edit @lines))
+    if not has_line or @lines.line() != line { panic("didn't get {line.first_bytes(40)}") }
+  }
+}
+
+// Puts the machines in one row, and in two groups by turns.
+fn save_layout(names: [Text]) {
+  var profiles = Map<Text, Map<Text, Text>>()
+  for index, name in names {
+    profiles[name] = Map.of_pairs([("group", "client-{index % 2}")])
+  }
+
+  rows: List<List<Text>> = [names.map(name => "{name}/1")]
+  io.save("layout.json", json.object().put("rows", rows).put("machines", profiles).finish())
+}
+
+fn main() {
+  program = Env.get("PROGRAM") else panic("PROGRAM isn't set")
+  port = settings.port("PORT") else panic("PORT isn't set")
+  names = List.filled_by(machine_count, index => "m{index}")
+  save_layout(names)
+  command = exec.any_program("env", [
+    "DESK_TOKEN={token_of("desk")}",
+    "MACHINE_TOKENS={names.map(name => "{name}:{token_of(name)}").join(",")}",
+    copy Str(program),
+    "--listen",
+    "127.0.0.1:{port}",
+    "--layout",
+    "layout.json",
+    "--timeout",
+    "5m",
+  ])
+  :started(relay) = exec.start(command, exec.Start { output: :pipe, error: :inherit })
+    else panic("the relay didn't start")
+  if Exec.stream(relay, :output)?.next() is none { panic("the relay didn't start") }
+
+  var machines = List<Client>()
+  for name in names {
+    var machine = connect(port, "machine {token_of(name)} 1000x1000")
+    machine.receive(["welcome {name}", "release-all"])
+    machines.push(machine)
+  }
+
+  var desk = connect(port, "desk {token_of("desk")}")
+  desk.receive(["welcome", "focus m0/1"])
+  machines[0].receive(["enter 1 500 500"])
+
+  // Nothing in a burst is lost or reordered.
+  desk.send(["down x\nup x\n".repeat(burst_size) + "ping"])
+  for _ in 0..burst_size { machines[0].receive(["down x", "up x"]) }
+  desk.receive(["pong"])
+
+  // The longest text goes to every second machine, as the pointer crosses the row with a key down.
+  quoted = json.quote("x".repeat(longest_line - `copied ""`.size))
+  machines[0].send(["copied {quoted}", "ping"])
+  machines[0].receive(["pong"])
+  for index in 1..machine_count {
+    desk.send(["down x", "move 1000 0", "up x"])
+    machines[index - 1].receive(["down x", "up x", "leave"])
+    if index % 2 == 0 { machines[index].receive(["clipboard {quoted}"]) }
+    machines[index].receive(["enter 1 500 500"])
+  }
+
+  desk.send(["down x"])
+  machines[machine_count - 1].receive(["down x"])
+  if exec.stop(relay, :term, 10s) is not :exited(0) { panic("the relay didn't stop cleanly") }
+  machines[machine_count - 1].receive(["up x"])
+}
