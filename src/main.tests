@@ -267,6 +267,10 @@ test "the relay won't start with no time for a client to speak" {
   expect_refusal(environment(), usual_layout, "--timeout 0s", "more than zero")
 }
 
+test "the relay won't start with half of what TLS needs" {
+  expect_refusal(environment(), usual_layout, each("--cert a.pem", "--key a.pem"), "go together")
+}
+
 // ## Hanging up
 
 test "a machine that stops reading loses the pointer, and still gets its releases" {

@@ -1,6 +1,7 @@
 // Handles one connection, from its first line to its goodbye.
 import net
 import tasks
+import tls { Tls }
 import server/listener
 import ./access { Tokens }
 import ./hub { Hub }
@@ -17,7 +18,15 @@ pub fn options(timeout: Duration) -> listener.Options {
   }
 }
 
-pub fn handle_connection(edit connection: listener.Connection, tokens: Tokens) {
+pub fn handle_connection(
+  edit connection: listener.Connection,
+  tokens: Tokens,
+  identity: tls.Identity?,
+) {
+  if identity is some(own) {
+    connection.start_tls(socket => Tls.accept(socket, own, [], none) is :secured)
+  }
+
   serve_client(edit connection, tokens) catch Goodbye(goodbye) { connection.send(goodbye.line()) }
 }
 
