@@ -3,7 +3,7 @@ must only panic explicitly
 
 import ./layout { Layout }
 import ./outbox { Outbox }
-import ./screens { Extent, Screen, ScreenId, Spot }
+import ./screens { Extent, Screen, ScreenId, Spot, is_on }
 
 pub data Machine {
   extents: List<Extent> = [],
@@ -31,6 +31,14 @@ pub spec fn Machines.has_screen(self, screen: Screen) -> Bool {
 
 pub spec fn Machines.has_no_screens(self) -> Bool {
   every _, machine in @by_name { machine.extents.is_empty() }
+}
+
+// Whether each earlier machine is still here, with all the messages that it had.
+pub spec fn Machines.only_adds_to(self, earlier: Machines) -> Bool {
+  every name, before in earlier.by_name {
+    @by_name.get(name) is some(after)
+      and before.outbox.history().is_prefix_of(after.outbox.history())
+  }
 }
 
 // Returns those of the screens that are connected, in the same order.
@@ -68,6 +76,10 @@ fn Machines.first_screen_of(self, machine: Str) -> Screen? {
 pub fn Machines.announce_move(edit self, from: Spot?, to: Spot?) {
   proved require if from is some(spot) { @by_name.has(spot.machine()) }
   proved require if to is some(spot) { @by_name.has(spot.machine()) }
+  claim @only_adds_to(old self)
+  claim every name: Text {
+    is_on(from, name) or is_on(to, name) or identical(@by_name.get(name), (old @by_name).get(name))
+  }
 
   if from is some(start) and to is some(end) and start.machine() == end.machine() {
     if start != end { @by_name[end.machine()].outbox.post(:move(end)) }

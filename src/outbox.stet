@@ -18,11 +18,14 @@ pub type Outbox {
   // **Every press is accounted for.** Once the machine has had all its messages, just the keys in
   // `held` are down there.
   claim every key: Key {
-    is_down(@collected + @waiting, key) == @held.any(hold => hold.sent == key)
+    is_down(@history(), key) == @held.any(hold => hold.sent == key)
   }
   claim every a in @held {
     every b in @held { a.key != b.key or a == b }
   }
+
+// Every message so far, in order.
+pub spec fn Outbox.history(self) -> [Message] { @collected + @waiting }
 
 // Whether these messages have a press of the key that no release follows.
 pub spec fn is_down(messages: [Message], key: Key) -> Bool {
@@ -50,6 +53,7 @@ pub fn Outbox.release(edit self, key: Key) {
 
 pub fn Outbox.release_all(edit self) {
   claim @held.is_empty()
+  claim (old self).history().is_prefix_of(@history())
 
   while @held.last() is some(hold) { @release(hold.key) }
 }

@@ -6,7 +6,7 @@ import ./keyboard { Key }
 import ./layout { Layout }
 import ./machines { Machine, Machines }
 import ./outbox { Hold, Message }
-import ./screens { Axis, Distance, Extent, ScreenId, Spot }
+import ./screens { Axis, Distance, Extent, ScreenId, Spot, is_on }
 
 const max_pressed_keys = 256
 const max_waiting_messages = 10_000
@@ -51,12 +51,11 @@ pub type Relay {
     every hold in machine.outbox.held { is_on(@pointer, name) and @pressed.has(hold.key) }
   }
 
+  // No message is taken back while its machine is connected, so a press can't be forgotten.
+  claim every method except [remove_machine] { @machines.only_adds_to(old @machines) }
+
   // A group's text always comes from a machine that is in that group.
   claim every group, clip in @clipboards.latest { @layout.group_of(clip.source) == group }
-
-fn is_on(pointer: Spot?, machine: Str) -> Bool {
-  pointer is some(spot) and spot.machine() == machine
-}
 
 pub fn Relay.new(take layout: Layout) -> Relay { Relay { layout } }
 
@@ -129,6 +128,9 @@ pub fn Relay.collect(edit self, name: Str) -> Delivery {
     @layout.machines.get(name)?.group == clip.group
       and @layout.machines.get(clip.source)?.group == clip.group
   }
+
+  // The machine gets every message that was waiting for it.
+  claim (old @machines).by_name.get(name)?.outbox.waiting == result.messages
 
   clip: Clip? = @clip_due(name)
   if clip is some(due) { @clipboards.mark_sent(name, due) }

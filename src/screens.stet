@@ -51,6 +51,10 @@ pub fn Screen.center(self) -> Spot {
 
 pub fn Spot.machine(self) -> Str { @screen.id.machine }
 
+pub fn is_on(pointer: Spot?, machine: Str) -> Bool {
+  pointer is some(spot) and spot.machine() == machine
+}
+
 fn Spot.position(self, axis: Axis) -> Position {
   if axis is :horizontal { @x } else { @y }
 }
