@@ -15,3 +15,16 @@ SPEC.md is a short brief, so these were decided without the owner.
 3. **One client never sees another's text.** Copied text only goes to a machine in the group where it was copied.
 4. **What I type goes only to the machine under the pointer.**
 5. **Nobody else can type, or pass for one of my machines.**
+
+## Other rules
+- A key that's held while the pointer crosses to another machine isn't pressed there, even if it's a modifier. She has to press it again. Between one machine's own screens it stays down, so a drag goes on.
+- Keys are released in the reverse of the order in which they were pressed.
+- A second `down` for a key that's already down is ignored, and so is an `up` for one that isn't.
+- If two modifiers become the same key, that stays down until both are up.
+- A diagonal move goes along the row first, and then along the column. A machine that it only passes over hears nothing.
+- When the pointer's screen changes size, the pointer keeps its place in proportion. When that screen goes, it moves to the middle of the machine's first screen, or else of the first connected screen in the layout, or else of any.
+- A screen that the layout leaves out has no neighbors, so only `jump` moves the pointer to it or from it.
+- Each group has one text, the latest. It's kept in memory only, even after its machine disconnects, and is never logged.
+- A machine that dials in while its old connection is still open is refused, so after a network failure it may have to retry until the timeout has passed.
+- A machine loses the pointer and is sent away if over 10,000 messages are waiting for it. One that reads nothing for the length of the timeout is cut off with no goodbye.
+- The layout may only name machines that have a token, and a change of tokens needs a restart.

@@ -1,3 +1,103 @@
 # One Keyboard, Many Machines
 
-A TCP relay that carries one mouse and keyboard across several computers' screens.
+A TCP relay that carries one mouse and keyboard across several computers' screens. The *desk* sends what the mouse and keyboard do, and each *machine* dials in with its screens' sizes. The relay follows the pointer across shared edges, scales its position, translates modifier keys, and sends input to the machine under the pointer. Copied text follows the pointer, but only within one client's group.
+
+This is the relay alone. The programs that read a real keyboard, and that feed input to an operating system, are its clients.
+
+## Running it
+```sh
+stet build
+export DESK_TOKEN=demo-token-for-desk
+export MACHINE_TOKENS=acme-pc:demo-token-acme-pc,acme-mac:demo-token-acme-mac,globex:demo-token-globex
+tmp/main --listen 127.0.0.1:24800 --layout layout.example.json
+```
+
+For real use, make each token with `openssl rand -hex 16`. Add `--cert FILE --key FILE` to require TLS, since otherwise anyone on the network can read the tokens and the keystrokes. `--timeout` (10s by default) is how long a client may be silent.
+
+To try it, play two machines and the desk from bash, in another terminal:
+
+```bash
+relay=/dev/tcp/127.0.0.1/24800
+exec 3<>$relay; echo 'machine demo-token-acme-pc 1920x1080' >&3; echo 'copied "hello"' >&3; sleep 0.2
+exec 4<>$relay; echo 'machine demo-token-acme-mac 3024x1964' >&4; sleep 0.2
+exec 5<>$relay; printf '%s\n' 'desk demo-token-for-desk' 'down a' 'move 1000 0' 'down left-ctrl' 'down v' >&5
+head -6 <&3; echo; head -6 <&4
+```
+```text
+welcome acme-pc
+release-all
+enter 1 960 540
+down a
+up a
+leave
+
+welcome acme-mac
+release-all
+clipboard "hello"
+enter 1 40 982
+down left-meta
+down v
+```
+
+## The layout
+[layout.example.json](layout.example.json) shows every field, and all are optional. The relay takes up an edit within a few seconds, or at once on SIGHUP. If the edited file is wrong, it logs why and keeps the last good layout, with its groups.
+
+- `rows` lists screens from left to right, and `columns` from top to bottom. `globex/2` is the second screen that globex reported. A screen can be in one row and one column. Neighbors share a whole edge, whatever their sizes, and a screen that isn't connected is passed over.
+- `group` is the client that a machine belongs to. A machine without one shares no text.
+- `modifiers` says what the desk's `shift`, `ctrl`, `alt` and `meta` (Windows or Command) become on that machine.
+
+## The protocol
+Each message is a line of UTF-8. Any client has to send something, such as `ping` (answered by `pong`), more often than the timeout. There's one desk at a time, and one connection for each machine.
+
+| The desk sends | |
+|-|-|
+| `desk TOKEN` | Its first line, answered by `welcome` |
+| `move DX DY` | Moves the pointer by that many pixels, to the right and down |
+| `jump NAME/N` | Puts the pointer in the middle of a screen |
+| `down KEY`, `up KEY` | Presses or releases a key or a mouse button |
+| `scroll DX DY` | Turns the wheel |
+
+| The desk is sent | |
+|-|-|
+| `focus NAME/N`, `focus none` | Which screen has the pointer, at first and when that changes |
+| `focus NAME/N paused` | The pointer was forced here, so presses and scrolling are dropped until a `move` or a `jump` |
+| `error no-such-screen`, `error too-many-keys` | A `jump` or a `down` was refused. Up to 256 keys can be down |
+
+| A machine sends | |
+|-|-|
+| `machine TOKEN WxH…` | Its first line, with its screens' sizes, answered by `welcome NAME` |
+| `screens WxH…` | Its screens have changed. There may be none |
+| `copied "TEXT"` | The user has just copied this, as a JSON string. Never report text that came from the relay, or that was there before connecting |
+
+| A machine is sent | |
+|-|-|
+| `release-all` | Lift any key that an earlier connection left down. Do that too whenever the relay is lost |
+| `enter N X Y`, `move N X Y`, `leave` | The pointer has arrived on screen N, moved or gone. X and Y count from that screen's top left corner |
+| `down KEY`, `up KEY`, `scroll DX DY` | Input. The machine does its own auto-repeat |
+| `clipboard "TEXT"` | Put this JSON string on the clipboard |
+
+A key's name has up to 32 lower-case letters, digits and hyphens, as in `a`, `page-up` or `mouse-left`. The relay passes names on unchanged, apart from `left-` and `right-` followed by a modifier. Sizes and distances go up to a million pixels. A line can have 1,024 bytes, or 4 MiB for `copied`.
+
+Before it hangs up, the relay sends a machine its releases, and then sends any client `bye` and one of `bad-line`, `too-long`, `bad-token`, `already-connected`, `try-later`, `silent`, `too-slow` and `shutting-down`.
+
+## What's proved
+These are about the messages that the relay prepares for each machine, before they're written as lines.
+- **No key is stuck.** If a machine's messages have a press with no release after it, then the pointer is on that machine and the key is still held at the desk. So the release is there as soon as she lets go, the pointer leaves, or the machine loses its screens.
+- **The pointer is never lost.** It's on a pixel of a connected screen, unless there's no such screen.
+- **Text stays with its client.** It's only handed to a machine in the group where it was copied.
+- **Input goes only to the machine under the pointer,** and a new press does go there, unless input is paused or 256 keys are down. Input is paused whenever the pointer is forced off a machine.
+- **Crossing an edge keeps the pointer's place** in proportion, and loses no distance along a given line of screens.
+- Input is only taken from a connection that passed the check of the desk's token, and a machine's messages and copied text are only exchanged with one that passed that machine's.
+
+**Only tested:** reading the layout, finding a screen's neighbors, what each modifier becomes, that text does follow the pointer, the checks of tokens, TLS, reading and writing lines, and everything about ending a connection, including sending its last releases and releasing keys when the desk goes. No release can reach a machine whose connection has broken, which is what `release-all` is for.
+
+**Checked at run time:** that a connection's machine is still in the relay's table. Only a bug could make that false, and it would stop the relay. Nothing else in the rules can panic.
+
+## The source
+| In src/ | |
+|-|-|
+| relay.stet | The state, and the rules that tie its parts together |
+| screens.stet, keyboard.stet, layout.stet | Geometry, keys and the layout file |
+| machines.stet, outbox.stet, clipboards.stet | The connected machines, their messages and held keys, and each group's text |
+| protocol.stet, talk.stet, access.stet | Lines, connections and tokens |
+| hub.stet, main.stet | The relay that connections share, and startup |
