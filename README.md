@@ -12,7 +12,7 @@ export MACHINE_TOKENS=acme-pc:demo-token-acme-pc,acme-mac:demo-token-acme-mac,gl
 tmp/main --listen 127.0.0.1:24800 --layout layout.example.json
 ```
 
-For real use, make each token with `openssl rand -hex 16`. Add `--cert FILE --key FILE` to require TLS, since otherwise anyone on the network can read the tokens and the keystrokes. `--timeout` (10s by default) is how long a client may be silent.
+For real use, make each token with `openssl rand -hex 16`. Add `--cert FILE --key FILE` to require TLS, since otherwise anyone on the network can read the tokens and the keystrokes. `--timeout` (10s by default) is how long a client may be silent. If you move the program, keep the TLS helper that's built beside it in the same folder.
 
 To try it, play two machines and the desk from bash, in another terminal:
 
@@ -85,7 +85,7 @@ These are about the messages that the relay prepares for each machine, before th
 - **No key is stuck.** If a machine's messages have a press with no release after it, then the pointer is on that machine and the key is still held at the desk. So the release is there as soon as she lets go, the pointer leaves, or the machine loses its screens.
 - **The pointer is never lost.** It's on a pixel of a connected screen, unless there's no such screen.
 - **Text stays with its client.** It's only handed to a machine in the group where it was copied.
-- **Input goes only to the machine under the pointer,** and a new press does go there, unless input is paused or 256 keys are down. Input is paused whenever the pointer is forced off a machine.
+- **Input goes only to the machine under the pointer,** and a new press does go there, unless input is paused or 256 keys are down. Input is paused whenever a change of screens forces the pointer off a machine.
 - **Crossing an edge keeps the pointer's place** in proportion, and loses no distance along a given line of screens.
 - Input is only taken from a connection that passed the check of the desk's token, and a machine's messages and copied text are only exchanged with one that passed that machine's.
 
