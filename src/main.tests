@@ -2,7 +2,7 @@
 import json
 import tasks
 import server/scenarios {
-  checkpoint, close, run_command, send_sigterm, wait, write_bytes, write_file,
+  checkpoint, close, reload_config, run_command, send_sigterm, wait, write_bytes, write_file,
 }
 
 with scenarios
@@ -156,6 +156,29 @@ test "a machine that falls silent gets its releases first, even in the middle of
     _ = send("desk", "down x\n")
     wait(6s)
     expect receive("acme") == "down x\nup x\nleave\nbye silent\n(closed)"
+  })
+}
+
+test "a password that's being typed as its machine hangs up doesn't reach the next one" {
+  with_everyone(() => {
+    keys = ["s", "e", "c", "r", "e", "t"]
+    simulate(
+      only: [],
+      () => tasks.all(
+        () => {
+          for key in keys { _ = send("desk", "down {key}\nup {key}\n") }
+        },
+        () => close("acme"),
+      ),
+    )
+
+    // Nor does it help to edit the layout, to lose another machine or to bring in a new desk.
+    reload_config([("layout.json", usual_layout.replace("meta", "alt"))])
+    close("acme-mac")
+    close("desk")
+    expect receive("globex") == "enter 1 50 50\n"
+    expect send("desk", "desk {token_of("desk")}\ndown x\n") == "welcome\nfocus globex/1 paused\n"
+    expect receive("globex") == ""
   })
 }
 

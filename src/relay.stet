@@ -51,11 +51,44 @@ pub type Relay {
     every hold in machine.outbox.held { is_on(@pointer, name) and @pressed.has(hold.key) }
   }
 
+  // **Only she ends a pause.** Away from the desk's input, a pause begins just when the pointer is
+  // forced off its machine, and nothing ends one. `handle` says what her input does.
+  claim every pub method except [handle] {
+    @is_paused == (old @is_paused or has_left(old @pointer, @pointer))
+  }
+
   // No message is taken back while its machine is connected, so a press can't be forgotten.
   claim every method except [remove_machine] { @machines.only_adds_to(old @machines) }
 
   // A group's text always comes from a machine that is in that group.
   claim every group, clip in @clipboards.latest { @layout.group_of(clip.source) == group }
+
+// Whether the pointer was on a machine, and is no longer on that one.
+spec fn has_left(before: Spot?, after: Spot?) -> Bool {
+  before is some(spot) and not is_on(after, spot.machine())
+}
+
+// Whether this input is the user choosing where the pointer is to be.
+spec fn Relay.is_steered_by(self, input: Input) -> Bool {
+  match input {
+    :move(dx, dy) => @pointer is not none and (dx, dy) != (0, 0)
+    :jump(id) =>
+      @machines.by_name.get(id.machine) is some(machine) and 1 <= id.number <= machine.extents.size
+    :scroll(_, _) | :down(_) | :up(_) => false
+  }
+}
+
+// Whether every machine has room for another message.
+spec fn Relay.has_room(self) -> Bool {
+  every _, machine in @machines.by_name { machine.outbox.waiting.size < max_waiting_messages }
+}
+
+// Whether too many messages are waiting for the machine under the pointer.
+spec fn Relay.is_overrun(self) -> Bool {
+  @pointer is some(spot)
+    and @machines.by_name.get(spot.machine()) is some(machine)
+    and machine.outbox.waiting.size > max_waiting_messages
+}
 
 pub fn Relay.new(take layout: Layout) -> Relay { Relay { layout } }
 
@@ -155,6 +188,14 @@ fn not_connected() -> never { panic("a machine is only removed when its connecti
 // ## The desk
 
 pub fn Relay.handle(edit self, input: Input) {
+  // Only a move or a jump ends a pause, and it has to be one that steers the pointer.
+  claim if not (old self).is_steered_by(input) {
+    @is_paused == (old @is_paused or has_left(old @pointer, @pointer))
+  }
+
+  // That does end it, unless a machine has fallen too far behind.
+  claim if (old self).is_steered_by(input) and (old self).has_room() { not @is_paused }
+
   @apply(input)
   @abandon_if_too_slow()
 }
@@ -189,6 +230,9 @@ fn Relay.apply(edit self, input: Input) {
   // A key that she lets go of no longer counts as held.
   claim if input is :up(key) { not @pressed.has(key) }
 
+  claim @is_paused == (old @is_paused and not (old self).is_steered_by(input))
+  claim if (old self).has_room() { not @is_overrun() }
+
   match input {
     :move(dx, dy) => if @pointer is some(spot) and (dx != 0 or dy != 0) {
       @put_pointer(@slide(@slide(spot, :horizontal, dx), :vertical, dy))
@@ -204,6 +248,8 @@ fn Relay.apply(edit self, input: Input) {
 
 // Dropping a slow machine's messages could lose a release, so it loses the pointer instead.
 fn Relay.abandon_if_too_slow(edit self) {
+  claim (old self).is_overrun() or identical(self, old self)
+
   name: Text = (@pointer else return).machine()
   if @machines.by_name[name].outbox.waiting.size > max_waiting_messages {
     @machines.by_name[name].is_too_slow = true
@@ -220,6 +266,8 @@ pub fn Relay.release_all(edit self) {
 }
 
 fn Relay.press(edit self, key: Key) {
+  claim if (old self).has_room() { not @is_overrun() }
+
   // This is the desk's own auto-repeat, which mustn't follow the pointer to another machine.
   if @pressed.has(key) { return }
 
@@ -232,6 +280,8 @@ fn Relay.press(edit self, key: Key) {
 }
 
 fn Relay.release(edit self, key: Key) {
+  claim if (old self).has_room() { not @is_overrun() }
+
   if @pointer is some(spot) { @machines.by_name[spot.machine()].outbox.release(key) }
   @pressed.swap_remove(key)
 }
@@ -247,6 +297,13 @@ fn Relay.slide(self, spot: Spot, axis: Axis, distance: Distance) -> Spot {
 
 fn Relay.put_pointer(edit self, take spot: Spot) {
   proved require @machines.has_screen(spot.screen)
+  claim not @is_paused and @pointer == old spot
+  claim if (old self).has_room() { not @is_overrun() }
+  claim every name: Text {
+    is_on(old @pointer, name)
+      or is_on(@pointer, name)
+      or identical(@machines.by_name.get(name), (old @machines).by_name.get(name))
+  }
 
   @machines.announce_move(@pointer, spot)
   @pointer = spot

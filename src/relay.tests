@@ -180,6 +180,32 @@ test "input stays paused through a time with no screens" {
   expect relay.sent_to("b") == "enter 1 200 100; down y"
 }
 
+test "nothing but a move or a jump ends a pause" {
+  var relay = usual_relay()
+  relay.set_screens("a", [])
+  match each("layout", "desk", "leaves", "joins", "returns", "resizes", "copies", "input") {
+    "layout" => relay.edit_layout(`"d/1"`, `"c/1"`)
+    "desk" => relay.release_all()
+    "leaves" => relay.remove_machine(each("a", "c"))
+    "joins" => relay.connect("d", [small])
+    "returns" => relay.set_screens("a", [small])
+    "resizes" => relay.set_screens("b", [large, small])
+    "copies" => relay.store_copy("b", "plans")
+    else => {
+      relay.perform("down y; up y; up z; scroll 1 1; move 0 0")
+      expect relay.perform("jump a/1") fails :no_such_screen
+    }
+  }
+
+  expect relay.sent_to("b") == "enter 1 200 100"
+  relay.perform("down x; up x; scroll 0 1")
+  expect relay.sent_to("b") == ""
+  expect relay.focus() == Focus { screen: screen_id("b", 1), is_paused: true }
+
+  relay.perform(each("move 0 1", "move 1 0", "jump b/1") + "; down x")
+  expect relay.sent_to("b").ends_with("down x")
+}
+
 // ## Modifiers
 
 test "modifiers are translated for each machine, as they're pressed and as they're released" {
