@@ -11,6 +11,9 @@ import ./screens { Extent }
 // Every change wakes every connection, which is cheap for the few machines that fit on a desk.
 pub const changed = tasks.Notify.new()
 
+// A claim can name this function, and can't name `wake_all`.
+fn wake_connections() { changed.wake_all() }
+
 pub shared port Hub = State {
   set_layout,
   add_machine,
@@ -26,29 +29,34 @@ pub shared port Hub = State {
 }
 
 pub type State { relay: Relay, has_desk: Bool = false }
+  // **No connection sleeps through a change.** The methods that are left out give no other
+  // connection anything to do.
+  claim every method except [add_machine, collect, add_desk] {
+    if succeeds { wake_connections called }
+  }
 
 pub fn new(take layout: Layout) -> State { State { relay: Relay(layout) } }
 
 fn State.set_layout(edit self, take layout: Layout) {
   @relay.set_layout(layout)
-  changed.wake_all()
+  wake_connections()
 }
 
 fn State.add_machine(edit self, name: Str) -> Bool { @relay.add_machine(name) }
 
 fn State.remove_machine(edit self, name: Str) {
   @relay.remove_machine(name)
-  changed.wake_all()
+  wake_connections()
 }
 
 fn State.set_screens(edit self, name: Str, take extents: List<Extent>) {
   @relay.set_screens(name, extents)
-  changed.wake_all()
+  wake_connections()
 }
 
 fn State.store_copy(edit self, name: Str, take text: Text) {
   @relay.store_copy(name, text)
-  changed.wake_all()
+  wake_connections()
 }
 
 fn State.has_output(self, name: Str) -> Bool { @relay.has_output(name) }
@@ -61,12 +69,12 @@ fn State.add_desk(edit self) -> Bool { not replace(edit @has_desk, true) }
 fn State.remove_desk(edit self) {
   @has_desk = false
   @relay.release_all()
-  changed.wake_all()
+  wake_connections()
 }
 
 fn State.handle(edit self, input: Input) fails relay.Refusal {
   @relay.handle(input)
-  changed.wake_all()
+  wake_connections()
 }
 
 fn State.focus(self) -> Focus? { @relay.focus() }

@@ -116,6 +116,14 @@ test "the pointer leaves a machine that hangs up, which can then come back" {
   })
 }
 
+test "the desk and the next machine are told at once when a machine loses its screens" {
+  with_everyone(() => {
+    expect send("acme", "screens\n") == "leave\n"
+    expect receive("globex") == "enter 1 50 50\n"
+    expect receive("desk") == "focus globex/1 paused\n"
+  })
+}
+
 // ## Keys
 
 test "keys are released however the desk goes" {
@@ -203,6 +211,25 @@ test "text is pasted on the same client's Mac, and goes nowhere else" {
     expect receive("globex") == "enter 1 50 50\nleave\n"
     expect receive("acme-mac") == "clipboard {quoted}\nenter 1 50 50\ndown left-meta\ndown v\n"
     expect since.places_reached("merger").is_empty()
+  })
+}
+
+test "the machine under the pointer gets a text as soon as it's copied" {
+  with_everyone(() => {
+    _ = send("desk", "jump acme-mac/1\n")
+    expect receive("acme-mac") == "enter 1 50 50\n"
+    _ = send("acme", "copied \"plans\"\n")
+    expect receive("acme-mac") == "clipboard \"plans\"\n"
+  })
+}
+
+test "the machine under the pointer gets a group's text as soon as it joins that group" {
+  with_everyone(() => {
+    _ = send("acme", "copied \"plans\"\n")
+    _ = send("desk", "jump globex/1\n")
+    expect receive("globex") == "enter 1 50 50\n"
+    reload_config([("layout.json", usual_layout.replace(`"group": "globex"`, `"group": "acme"`))])
+    expect receive("globex") == "clipboard \"plans\"\n"
   })
 }
 

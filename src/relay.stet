@@ -150,6 +150,7 @@ pub fn Relay.store_copy(edit self, name: Str, take text: Text) {
   if @layout.group_of(name) is some(group) { @clipboards.store(group, name, text) }
 }
 
+// A connection sleeps until this is true, so it has to agree with `collect`.
 pub fn Relay.has_output(self, name: Str) -> Bool {
   @has_messages(name) or @clip_due(name) is not none
 }
@@ -164,6 +165,10 @@ pub fn Relay.collect(edit self, name: Str) -> Delivery {
 
   // The machine gets every message that was waiting for it.
   claim (old @machines).by_name.get(name)?.outbox.waiting == result.messages
+
+  // Its connection neither sleeps while there's something to send, nor spins when there isn't.
+  claim (old self).has_output(name) == (result.clip is not none or not result.messages.is_empty())
+  claim not @has_output(name)
 
   clip: Clip? = @clip_due(name)
   if clip is some(due) { @clipboards.mark_sent(name, due) }
