@@ -2,7 +2,7 @@
 must only panic explicitly
 
 import ./layout { Layout }
-import ./outbox { Outbox }
+import ./outbox { Message, Outbox }
 import ./screens { Extent, Screen, ScreenId, Spot, is_on }
 
 pub data Machine {
@@ -33,11 +33,34 @@ pub spec fn Machines.has_no_screens(self) -> Bool {
   every _, machine in @by_name { machine.extents.is_empty() }
 }
 
+pub spec fn Machines.has_same_screens_as(self, other: Machines) -> Bool {
+  every name: Text {
+    @by_name.get(name)?.extents == other.by_name.get(name)?.extents
+  }
+}
+
 // Whether each earlier machine is still here, with all the messages that it had.
 pub spec fn Machines.only_adds_to(self, earlier: Machines) -> Bool {
   every name, before in earlier.by_name {
     @by_name.get(name) is some(after)
       and before.outbox.history().is_prefix_of(after.outbox.history())
+  }
+}
+
+// Every press and turn of the wheel that a machine has been given on its present connection.
+pub spec fn Machines.typed_on(self, name: Str) -> [Message] {
+  if @by_name.get(name) is some(machine) { machine.outbox.typed() } else { [] }
+}
+
+// Whether no machine has been given a press or a turn of the wheel since then.
+pub spec fn Machines.has_no_input_since(self, earlier: Machines) -> Bool {
+  every name, _ in @by_name { @typed_on(name) == earlier.typed_on(name) }
+}
+
+// Whether every machine is as it was, apart from those under the two pointers.
+pub spec fn Machines.differs_only_under(self, from: Spot?, to: Spot?, earlier: Machines) -> Bool {
+  every name: Text {
+    is_on(from, name) or is_on(to, name) or identical(@by_name.get(name), earlier.by_name.get(name))
   }
 }
 
@@ -52,6 +75,7 @@ pub fn Machines.screens_among(self, ids: [ScreenId]) -> List<Screen> {
 // can, or else on its own machine.
 pub fn Machines.resting_place(self, pointer: Spot?, layout: Layout) -> Spot? {
   claim if result is some(spot) { @has_screen(spot.screen) } else { @has_no_screens() }
+  claim if pointer is some(spot) and @has_screen(spot.screen) { result == spot }
 
   if pointer is some(spot) {
     if @screen(spot.screen.id) is some(same) { return spot.scaled_to(same) }
@@ -77,9 +101,9 @@ pub fn Machines.announce_move(edit self, from: Spot?, to: Spot?) {
   proved require if from is some(spot) { @by_name.has(spot.machine()) }
   proved require if to is some(spot) { @by_name.has(spot.machine()) }
   claim @only_adds_to(old self)
-  claim every name: Text {
-    is_on(from, name) or is_on(to, name) or identical(@by_name.get(name), (old @by_name).get(name))
-  }
+  claim @has_no_input_since(old self)
+  claim @has_same_screens_as(old self)
+  claim @differs_only_under(from, to, old self)
 
   if from is some(start) and to is some(end) and start.machine() == end.machine() {
     if start != end { @by_name[end.machine()].outbox.post(:move(end)) }

@@ -27,6 +27,11 @@ pub type Outbox {
 // Every message so far, in order.
 pub spec fn Outbox.history(self) -> [Message] { @collected + @waiting }
 
+// Every press and turn of the wheel so far, in order.
+pub spec fn Outbox.typed(self) -> [Message] {
+  @history().filter(message => message is :down(_) | :mouse(:scroll(_, _)))
+}
+
 // Whether these messages have a press of the key that no release follows.
 pub spec fn is_down(messages: [Message], key: Key) -> Bool {
   last = messages.last() else return false
@@ -54,6 +59,7 @@ pub fn Outbox.release(edit self, key: Key) {
 pub fn Outbox.release_all(edit self) {
   claim @held.is_empty()
   claim (old self).history().is_prefix_of(@history())
+  claim @typed() == (old self).typed()
 
   while @held.last() is some(hold) { @release(hold.key) }
 }

@@ -57,6 +57,17 @@ pub type Relay {
     @is_paused == (old @is_paused or has_left(old @pointer, @pointer))
   }
 
+  // **Only the desk can type.** Nothing else gives any machine a press or a turn of the wheel.
+  claim every pub method except [handle] { @machines.has_no_input_since(old @machines) }
+
+  // Only the desk moves the pointer while its screen is still there.
+  claim every pub method except [handle] {
+    if old @pointer is some(spot) and @machines.has_screen(spot.screen) { @pointer == spot }
+  }
+
+  // Only the desk changes which keys count as held.
+  claim every pub method except [handle, release_all] { identical(@pressed, old @pressed) }
+
   // No message is taken back while its machine is connected, so a press can't be forgotten.
   claim every method except [remove_machine] { @machines.only_adds_to(old @machines) }
 
@@ -88,6 +99,21 @@ spec fn Relay.is_overrun(self) -> Bool {
   @pointer is some(spot)
     and @machines.by_name.get(spot.machine()) is some(machine)
     and machine.outbox.waiting.size > max_waiting_messages
+}
+
+// The presses and turns of the wheel that this input is to give a machine.
+spec fn Relay.input_for(self, name: Str, input: Input) -> [Message] {
+  if @is_paused or not is_on(@pointer, name) { return [] }
+  machine = @machines.by_name.get(name) else return []
+  match input {
+    :scroll(dx, dy) => [:mouse(:scroll(dx, dy))]
+    :down(key) => {
+      sent = @layout.translation_for(name).apply(key)
+      is_new = not @pressed.has(key) and not machine.outbox.held.any(hold => hold.sent == sent)
+      if is_new and @pressed.size < max_pressed_keys { [:down(sent)] } else { [] }
+    }
+    :move(_, _) | :jump(_) | :up(_) => []
+  }
 }
 
 pub fn Relay.new(take layout: Layout) -> Relay { Relay { layout } }
@@ -193,6 +219,42 @@ fn not_connected() -> never { panic("a machine is only removed when its connecti
 // ## The desk
 
 pub fn Relay.handle(edit self, input: Input) {
+  // **What she types goes only to the machine under the pointer,** and nowhere during a pause.
+  claim every name: Text {
+    (is_on(old @pointer, name) and not old @is_paused)
+      or @machines.typed_on(name) == (old @machines).typed_on(name)
+  }
+
+  // It does arrive there, once, and nothing else is typed.
+  claim every name: Text {
+    @machines.typed_on(name) == (old @machines).typed_on(name) + (old self).input_for(name, input)
+  }
+
+  // A key counts as held from when she presses it until she lets go.
+  claim every key: Key {
+    fails
+      or @pressed.has(key)
+        == (input == :down(key) or ((old @pressed).has(key) and input != :up(key)))
+  }
+
+  // No other machine hears of it at all, unless one has fallen too far behind.
+  claim if (old self).has_room() {
+    @machines.differs_only_under(old @pointer, @pointer, old @machines)
+  }
+
+  // Only she moves the pointer, unless a machine has fallen too far behind.
+  claim if not (old self).is_steered_by(input) and (old self).has_room() {
+    @pointer == old @pointer
+  }
+
+  // A refusal changes nothing, and there are just two reasons for one.
+  claim if fails { identical(self, old self) }
+  claim fails == match input {
+    :jump(_) => not (old self).is_steered_by(input)
+    :down(key) => not (old @pressed).has(key) and (old @pressed).size >= max_pressed_keys
+    :move(_, _) | :scroll(_, _) | :up(_) => false
+  }
+
   // Only a move or a jump ends a pause, and it has to be one that steers the pointer.
   claim if not (old self).is_steered_by(input) {
     @is_paused == (old @is_paused or has_left(old @pointer, @pointer))
@@ -201,19 +263,17 @@ pub fn Relay.handle(edit self, input: Input) {
   // That does end it, unless a machine has fallen too far behind.
   claim if (old self).is_steered_by(input) and (old self).has_room() { not @is_paused }
 
+  // If this takes the screens from such a machine, input is paused, even after a move or a jump.
+  claim @is_paused or @machines.has_same_screens_as(old @machines)
+
   @apply(input)
   @abandon_if_too_slow()
 }
 
 fn Relay.apply(edit self, input: Input) {
-  // **Input goes only to the machine under the pointer.** No other machine hears of it, and just a
-  // move or a jump changes which machine that is.
-  claim every name: Text {
-    is_on(old @pointer, name)
-      or is_on(@pointer, name)
-      or identical(@machines.by_name.get(name), (old @machines).by_name.get(name))
-  }
-
+  // Only the machine under the pointer hears of input, and just a move or a jump changes which
+  // machine that is.
+  claim @machines.differs_only_under(old @pointer, @pointer, old @machines)
   claim input is :move(_, _) | :jump(_) or @pointer == old @pointer
 
   // While input is paused, no machine gets a press or a scroll.
@@ -235,8 +295,13 @@ fn Relay.apply(edit self, input: Input) {
   // A key that she lets go of no longer counts as held.
   claim if input is :up(key) { not @pressed.has(key) }
 
+  // `handle` relies on these.
+  claim @machines.has_same_screens_as(old @machines)
   claim @is_paused == (old @is_paused and not (old self).is_steered_by(input))
   claim if (old self).has_room() { not @is_overrun() }
+  claim every name: Text {
+    @machines.typed_on(name) == (old @machines).typed_on(name) + (old self).input_for(name, input)
+  }
 
   match input {
     :move(dx, dy) => if @pointer is some(spot) and (dx != 0 or dy != 0) {
@@ -253,7 +318,8 @@ fn Relay.apply(edit self, input: Input) {
 
 // Dropping a slow machine's messages could lose a release, so it loses the pointer instead.
 fn Relay.abandon_if_too_slow(edit self) {
-  claim (old self).is_overrun() or identical(self, old self)
+  claim if (old self).is_overrun() { @is_paused } else { identical(self, old self) }
+  claim @machines.has_no_input_since(old @machines)
 
   name: Text = (@pointer else return).machine()
   if @machines.by_name[name].outbox.waiting.size > max_waiting_messages {
@@ -271,6 +337,11 @@ pub fn Relay.release_all(edit self) {
 }
 
 fn Relay.press(edit self, key: Key) {
+  claim every name: Text {
+    @machines.typed_on(name)
+      == (old @machines).typed_on(name) + (old self).input_for(name, :down(key))
+  }
+
   claim if (old self).has_room() { not @is_overrun() }
 
   // This is the desk's own auto-repeat, which mustn't follow the pointer to another machine.
@@ -285,6 +356,7 @@ fn Relay.press(edit self, key: Key) {
 }
 
 fn Relay.release(edit self, key: Key) {
+  claim @machines.has_no_input_since(old @machines)
   claim if (old self).has_room() { not @is_overrun() }
 
   if @pointer is some(spot) { @machines.by_name[spot.machine()].outbox.release(key) }
@@ -303,12 +375,10 @@ fn Relay.slide(self, spot: Spot, axis: Axis, distance: Distance) -> Spot {
 fn Relay.put_pointer(edit self, take spot: Spot) {
   proved require @machines.has_screen(spot.screen)
   claim not @is_paused and @pointer == old spot
+  claim @machines.has_same_screens_as(old @machines)
+  claim @machines.has_no_input_since(old @machines)
   claim if (old self).has_room() { not @is_overrun() }
-  claim every name: Text {
-    is_on(old @pointer, name)
-      or is_on(@pointer, name)
-      or identical(@machines.by_name.get(name), (old @machines).by_name.get(name))
-  }
+  claim @machines.differs_only_under(old @pointer, @pointer, old @machines)
 
   @machines.announce_move(@pointer, spot)
   @pointer = spot

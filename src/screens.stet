@@ -62,6 +62,7 @@ fn Spot.position(self, axis: Axis) -> Position {
 // Returns the same place in proportion, on a screen that may have another size.
 pub fn Spot.scaled_to(self, screen: Screen) -> Spot {
   claim result.screen == screen
+  claim if screen == @screen { result == self }
   claim is_in_proportion(self, result, :horizontal) and is_in_proportion(self, result, :vertical)
 
   Spot {
@@ -75,6 +76,7 @@ pub fn Spot.scaled_to(self, screen: Screen) -> Spot {
 fn scale(position: Position, from: Length, to: Length) -> Position {
   require position < from
   claim result < to
+  claim if from == to { result == position }
 
   (2 * position + 1) * to / (2 * from)
 }
