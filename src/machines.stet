@@ -47,6 +47,15 @@ pub spec fn Machines.only_adds_to(self, earlier: Machines) -> Bool {
   }
 }
 
+// Whether each machine that is still here has all the messages that were waiting for it, in order.
+pub spec fn Machines.keeps_waiting(self, earlier: Machines) -> Bool {
+  every name, after in @by_name {
+    if earlier.by_name.get(name) is some(before) {
+      before.outbox.waiting.is_prefix_of(after.outbox.waiting)
+    }
+  }
+}
+
 // Every press and turn of the wheel that a machine has been given on its present connection.
 pub spec fn Machines.typed_on(self, name: Str) -> [Message] {
   if @by_name.get(name) is some(machine) { machine.outbox.typed() } else { [] }
@@ -101,6 +110,7 @@ pub fn Machines.announce_move(edit self, from: Spot?, to: Spot?) {
   proved require if from is some(spot) { @by_name.has(spot.machine()) }
   proved require if to is some(spot) { @by_name.has(spot.machine()) }
   claim @only_adds_to(old self)
+  claim @keeps_waiting(old self)
   claim @has_no_input_since(old self)
   claim @has_same_screens_as(old self)
   claim @differs_only_under(from, to, old self)

@@ -59,6 +59,7 @@ pub fn Outbox.release(edit self, key: Key) {
 pub fn Outbox.release_all(edit self) {
   claim @held.is_empty()
   claim (old self).history().is_prefix_of(@history())
+  claim (old @waiting).is_prefix_of(@waiting)
   claim @typed() == (old self).typed()
 
   while @held.last() is some(hold) { @release(hold.key) }

@@ -69,7 +69,11 @@ pub type Relay {
   claim every pub method except [handle, release_all] { identical(@pressed, old @pressed) }
 
   // No message is taken back while its machine is connected, so a press can't be forgotten.
+  // `remove_machine` claims the same of the machines that stay.
   claim every method except [remove_machine] { @machines.only_adds_to(old @machines) }
+
+  // A message only leaves an outbox through `collect`, which hands it to the connection.
+  claim every method except [collect] { @machines.keeps_waiting(old @machines) }
 
   // A group's text always comes from a machine that is in that group.
   claim every group, clip in @clipboards.latest { @layout.group_of(clip.source) == group }
@@ -137,6 +141,16 @@ pub fn Relay.add_machine(edit self, name: Str) -> Bool {
 }
 
 pub fn Relay.remove_machine(edit self, name: Str) {
+  claim not @machines.by_name.has(name)
+
+  // Every other machine stays, with its screens and all its messages.
+  claim every other, before in (old @machines).by_name {
+    other == name
+      or (@machines.by_name.get(other) is some(after)
+        and after.extents == before.extents
+        and before.outbox.history().is_prefix_of(after.outbox.history()))
+  }
+
   if not @machines.by_name.has(name) { return }
   @set_screens(name, [])
   @machines.by_name.swap_remove(name)
@@ -147,6 +161,12 @@ pub fn Relay.set_screens(edit self, name: Str, take extents: List<Extent>) {
   // A machine with no screens has had all its keys released.
   claim if (old extents).is_empty() {
     @machines.by_name.get(name) is some(emptied) and emptied.outbox.held.is_empty()
+  }
+
+  // Only this machine's screens change.
+  claim every other, before in (old @machines).by_name {
+    @machines.by_name.get(other)?.extents
+      == if other == name { old extents } else { before.extents }
   }
 
   // Input is paused whenever this takes the pointer off a machine.
@@ -189,8 +209,11 @@ pub fn Relay.collect(edit self, name: Str) -> Delivery {
       and @layout.machines.get(clip.source)?.group == clip.group
   }
 
-  // The machine gets every message that was waiting for it.
+  // The machine gets every message that was waiting for it, and none of another's.
   claim (old @machines).by_name.get(name)?.outbox.waiting == result.messages
+  claim every other: Text {
+    other == name or identical(@machines.by_name.get(other), (old @machines).by_name.get(other))
+  }
 
   // Its connection neither sleeps while there's something to send, nor spins when there isn't.
   claim (old self).has_output(name) == (result.clip is not none or not result.messages.is_empty())

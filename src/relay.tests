@@ -154,6 +154,15 @@ test "a machine that loses its last screen has its keys released" {
   expect relay.sent_to("a") == "down x; up x; leave"
 }
 
+test "one machine's leaving takes nothing from those that stay" {
+  var relay = usual_relay()
+  relay.perform("down x; jump b/1; down y")
+  relay.remove_machine(each("c", "stranger"))
+  relay.perform("up y")
+  expect relay.sent_to("a") == "down x; up x; leave"
+  expect relay.sent_to("b") == "enter 1 200 100; down y; up y"
+}
+
 test "only so many keys can be down at once" {
   var relay = usual_relay()
   for n in 0..256 { relay.perform("down key-{n}") }
