@@ -30,6 +30,7 @@ pub data Delivery { clip: Clip?, messages: List<Message>, is_too_slow: Bool }
 
 pub type Relay {
   layout: Layout,
+  max_waiting: Size,  // How many messages may wait for a machine before it's too slow.
   machines: Machines = Machines {},
   pub readonly pointer: Spot? = none,
   // Set when the pointer is forced off a machine, until the user moves it herself. What she was
@@ -75,6 +76,8 @@ pub type Relay {
   // A message only leaves an outbox through `collect`, which hands it to the connection.
   claim every method except [collect] { @machines.keeps_waiting(old @machines) }
 
+  claim every method { @max_waiting == old @max_waiting }
+
   // A group's text always comes from a machine that is in that group.
   claim every group, clip in @clipboards.latest { @layout.group_of(clip.source) == group }
 
@@ -95,14 +98,14 @@ spec fn Relay.is_steered_by(self, input: Input) -> Bool {
 
 // Whether every machine has room for another message.
 spec fn Relay.has_room(self) -> Bool {
-  every _, machine in @machines.by_name { machine.outbox.waiting.size < max_waiting_messages }
+  every _, machine in @machines.by_name { machine.outbox.waiting.size < @max_waiting }
 }
 
 // Whether too many messages are waiting for the machine under the pointer.
 spec fn Relay.is_overrun(self) -> Bool {
   @pointer is some(spot)
     and @machines.by_name.get(spot.machine()) is some(machine)
-    and machine.outbox.waiting.size > max_waiting_messages
+    and machine.outbox.waiting.size > @max_waiting
 }
 
 // The presses and turns of the wheel that this input is to give a machine.
@@ -120,7 +123,10 @@ spec fn Relay.input_for(self, name: Str, input: Input) -> [Message] {
   }
 }
 
-pub fn Relay.new(take layout: Layout) -> Relay { Relay { layout } }
+// Tests pass a small limit, so that short sessions reach it.
+pub fn Relay.new(take layout: Layout, max_waiting: Size = max_waiting_messages) -> Relay {
+  Relay { layout, max_waiting }
+}
 
 pub fn Relay.set_layout(edit self, take layout: Layout) {
   @clipboards.forget_regrouped(layout)
@@ -345,7 +351,7 @@ fn Relay.abandon_if_too_slow(edit self) {
   claim @machines.has_no_input_since(old @machines)
 
   name: Text = (@pointer else return).machine()
-  if @machines.by_name[name].outbox.waiting.size > max_waiting_messages {
+  if @machines.by_name[name].outbox.waiting.size > @max_waiting {
     @machines.by_name[name].is_too_slow = true
     @set_screens(name, [])
   }

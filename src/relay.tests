@@ -215,6 +215,31 @@ test "nothing but a move or a jump ends a pause" {
   expect relay.sent_to("b").ends_with("down x")
 }
 
+// ## A slow machine
+
+test "a machine is too slow once over 10,000 messages are waiting for it" {
+  var relay = usual_relay()
+  for _ in 0..10_000 { relay.handle(:scroll(0, 1)) }
+  expect relay.focus() == Focus { screen: screen_id("a", 1), is_paused: false }
+
+  relay.perform("down x; down y")
+  delivery = relay.collect("a")
+  expect delivery.is_too_slow
+  expect delivery.messages[10_000..] == [Message.down("x"), :up("x"), :mouse(:leave)]
+  expect relay.sent_to("b") == "enter 1 200 100"
+}
+
+test "a jump to a machine that's too slow doesn't send her typing to another" {
+  var relay = Relay(json.decode<Layout>(usual_layout), max_waiting: 2)
+  relay.connect("b", [large])
+  relay.connect("a", [small])
+  relay.perform("jump a/1")
+  _ = relay.sent_to("a")
+  relay.perform("jump b/1; down x")
+  expect relay.focus() == Focus { screen: screen_id("a", 1), is_paused: true }
+  expect relay.sent_to("a") == "leave; enter 1 50 25"
+}
+
 // ## Modifiers
 
 test "modifiers are translated for each machine, as they're pressed and as they're released" {
