@@ -1,8 +1,8 @@
-// Plays random sessions, and judges them only by the lines that the machines receive.
+// Plays random sessions, and judges them only by what the desk and the machines are told.
 import json
 import ./layout { Layout, Profile }
 import ./protocol
-import ./relay { Relay }
+import ./relay { Delivery, Input, Relay }
 import ./screens { Extent, ScreenId }
 
 // There are few of each thing, so that steps often meet.
@@ -11,6 +11,7 @@ type Client = acme | globex
 type Shape = dot | wide | tall
 type Number = Int where 1 <= it <= 2
 type Nudge = Int where -12 <= it <= 12
+type Backlog = Int where 1 <= it <= 8
 
 table DeskKey | text: Str {
   letter      | "x"
@@ -26,6 +27,7 @@ type Step =
   | describe(Name, Client?, is_mac: Bool)
   | move(Nudge, Nudge)
   | jump(Name, Number)
+  | scroll(Nudge, Nudge)
   | down(DeskKey)
   | up(DeskKey)
   | desk_leaves
@@ -36,20 +38,40 @@ table extent_of(shape: Shape) -> Extent {
   :tall => Extent { width: 3, height: 7 }
 }
 
-// What a connected machine knows from its own screens and the lines that it has read.
+// A connected machine, as it will be once it has read every line that's waiting for it.
 data Laptop {
   extents: List<Extent> = [],
   pointer: (Int, Int, Int)? = none,
   down: Set<Text> = Set(),
+  unread: List<Text> = [],
+  is_too_slow: Bool = false,
 }
 
 type Office {
-  relay: Relay = Relay(Layout {}),
+  relay: Relay,
+  max_waiting: Size,
   laptops: Map<Text, Laptop> = Map(),
   groups: Map<Text, Text> = Map(),
   macs: Set<Text> = Set(),
   fingers: Set<Text> = Set(),
+  // What each finger is holding down on the machine under the pointer.
+  holds: Map<Text, Text> = Map(),
+  // Whether the pointer has been forced off a machine since she last steered it.
+  is_paused: Bool = false,
 }
+
+// Connects a, b and c, with two screens each. b is globex's, and c is acme's Mac.
+fn Office.new(max_waiting: Size) -> Office {
+  var office = Office { relay: Relay(Layout {}, max_waiting), max_waiting }
+  for name in Name.all {
+    office.take_step(:describe(name, if name is :b { :globex } else { :acme }, name is :c))
+    office.take_step(:plug(name, :wide, :tall))
+  }
+
+  office
+}
+
+// ## What happens
 
 fn Office.take_step(edit self, step: Step) {
   match step {
@@ -57,13 +79,7 @@ fn Office.take_step(edit self, step: Step) {
       if @relay.add_machine(name.name) { @laptops[name.name] = Laptop {} }
       @plug(name.name, [first, second].filter_map(shape => extent_of(try shape)))
     }
-    :hang_up(name) => if @laptops.has(name.name) {
-      @plug(name.name, [])
-      @catch_up(name.name)
-      expect @laptops[name.name].down.is_empty()
-      @relay.remove_machine(name.name)
-      @laptops.swap_remove(name.name)
-    }
+    :hang_up(name) => if @laptops.has(name.name) { @hang_up(name.name) }
     :catch_up(name) => if @laptops.has(name.name) { @catch_up(name.name) }
 
     // The text is the name of the client that it belongs to.
@@ -80,26 +96,32 @@ fn Office.take_step(edit self, step: Step) {
       if is_mac { @macs.add(name.name) } else { @macs.swap_remove(name.name) }
       @describe()
     }
-    :move(dx, dy) => @relay.handle(:move(dx, dy))
-    :jump(name, number) => @relay.handle(:jump(ScreenId {
-      machine: name.name,
-      number,
-    })) catch :no_such_screen {
-      expect (@laptops.get(name.name)?.extents.size else 0) < number
+    :move(dx, dy) =>
+      @perform(:move(dx, dy), is_steering: (dx, dy) != (0, 0) and @under_pointer() is not none)
+    :jump(name, number) => {
+      input = Input.jump(ScreenId { machine: name.name, number })
+      if number <= (@laptops.get(name.name)?.extents.size else 0) {
+        @perform(input, is_steering: true)
+      } else {
+        expect @relay.handle(input) fails :no_such_screen
+      }
     }
-    :down(key) => {
-      @fingers.add(key.text)
-      @relay.handle(:down(key.text))
-    }
+    :scroll(dx, dy) => @perform(:scroll(dx, dy), typed: "scroll {dx} {dy}")
+    :down(key) => @press(key)
     :up(key) => {
       @fingers.swap_remove(key.text)
-      @relay.handle(:up(key.text))
+      @holds.swap_remove(key.text)
+      @perform(:up(key.text))
     }
     :desk_leaves => {
       @fingers.clear()
+      @holds.clear()
       @relay.release_all()
     }
   }
+
+  @read_new_lines()
+  @expect_no_harm()
 }
 
 fn Office.plug(edit self, name: Str, extents: [Extent]) {
@@ -119,51 +141,155 @@ fn Office.describe(edit self) {
   @relay.set_layout(layout)
 }
 
+fn Office.hang_up(edit self, name: Str) {
+  @plug(name, [])
+  @read_new_lines()
+  @collect(name)
+  expect @laptops[name].down.is_empty()
+  @relay.remove_machine(name)
+  @laptops.swap_remove(name)
+}
+
 fn Office.catch_up(edit self, name: Str) {
-  lines = protocol.delivery_lines(@relay.collect(name))
-  edit laptop = @laptops[name]
-  for line in lines.lines() {
-    words = line.words().list()
-    expect (laptop.pointer is none) == (words[0] == "enter") or words[0] == "clipboard"
-    match words {
-      ["clipboard", quoted] => expect @groups.get(name) == json.decode<Text>(quoted)
-      ["enter" | "move", screen, x, y] => laptop.pointer = (number(screen), number(x), number(y))
-      ["down", key] => expect laptop.down.add(key)
-      ["up", key] => expect laptop.down.swap_remove(key)
-      ["leave"] => {
-        expect laptop.down.is_empty()
-        laptop.pointer = none
-      }
-      else => panic("a machine can't read {line}")
+  @collect(name)
+  if @laptops[name].is_too_slow { @hang_up(name) }
+}
+
+fn Office.collect(edit self, name: Str) {
+  var lines = protocol.delivery_lines(@relay.collect(name)).lines().map(line => copy line)
+  if lines.first()?.strip_prefix("clipboard ") is some(quoted) {
+    expect @groups.get(name) == json.decode<Text>(quoted)
+    lines.remove(0)
+  }
+
+  expect lines == replace(edit @laptops[name].unread, [])
+}
+
+fn Office.press(edit self, key: DeskKey) {
+  var typed: Text? = none
+  if @fingers.add(key.text) and @aim() is some(name) {
+    sent: Text = if key is :ctrl and @macs.has(name) { "left-meta" } else { key.text }
+    if not @holds.values().has(sent) { typed = "down {sent}" }
+    @holds[key.text] = sent
+  }
+
+  @perform(:down(key.text), typed)
+}
+
+// Gives the relay some input. `typed` is the line that this is to give the machine she's aiming at.
+fn Office.perform(edit self, input: Input, typed: Text? = none, is_steering: Bool = false) {
+  aim = @aim()
+  @relay.handle(input)
+  if is_steering { @is_paused = false }
+  @read_new_lines(aim, typed, is_steering)
+
+  // A backlog can't go on growing.
+  if @aim() is some(name) { expect @laptops[name].unread.size <= @max_waiting }
+}
+
+// ## What the machines and the desk are told
+
+fn Office.under_pointer(self) -> Text? {
+  @laptops.keys().first_where(name => @laptops[name].pointer is not none)
+}
+
+// The machine that she means her typing for.
+fn Office.aim(self) -> Text? {
+  if @is_paused { none } else { @under_pointer() }
+}
+
+// Reads ahead in a copy of the relay, so that each step is judged by its own lines, even while they
+// pile up.
+fn Office.read_new_lines(
+  edit self,
+  aim: Text? = none,
+  typed: Text? = none,
+  is_steering: Bool = false,
+) {
+  for name in @laptops.keys() {
+    var preview = copy @relay
+    delivery = preview.collect(name)
+    all_lines = protocol.delivery_lines(Delivery { ..delivery, clip: none })
+    lines = all_lines.lines().map(line => copy line)
+    edit laptop = @laptops[name]
+    expect lines.first_items(laptop.unread.size) == laptop.unread
+    new_lines = lines[laptop.unread.size..]
+    expect new_lines.filter(line => line.starts_with("down") or line.starts_with("scroll"))
+      == if aim == name and typed is some(line) { [line] } else { [] }
+    for line in new_lines { laptop.read(line) }
+
+    // A machine only has its screens taken away for being too slow.
+    is_abandoned = not laptop.extents.is_empty() and not has_screens(edit preview, name)
+    if is_abandoned {
+      expect laptop.unread.size > @max_waiting
+      laptop.extents.clear()
+      laptop.is_too_slow = true
     }
+
+    expect delivery.is_too_slow == laptop.is_too_slow
+    if new_lines.has("leave") {
+      @holds.clear()
+      if is_abandoned or not is_steering { @is_paused = true }
+    }
+  }
+}
+
+fn has_screens(edit preview: Relay, machine: Str) -> Bool {
+  preview.handle(:jump(ScreenId { machine, number: 1 })) catch :no_such_screen { return false }
+  true
+}
+
+fn Laptop.read(edit self, line: Str) {
+  @unread.push(line)
+  words = line.words().list()
+  expect (@pointer is none) == (words[0] == "enter")
+  match words {
+    ["enter" | "move", screen, x, y] => @pointer = (number(screen), number(x), number(y))
+    ["scroll", _, _] => {}
+    ["down", key] => expect @down.add(key)
+    ["up", key] => expect @down.swap_remove(key)
+    ["leave"] => {
+      expect @down.is_empty()
+      @pointer = none
+    }
+    else => panic("a machine can't read {line}")
   }
 }
 
 fn number(word: Str) -> Int { word.to_int() else panic("{word} isn't a number") }
 
-fn Office.expect_no_harm(edit self) {
-  for name in @laptops.keys() { @catch_up(name) }
-  has_screens = @laptops.any((_, laptop) => not laptop.extents.is_empty())
+fn Office.expect_no_harm(self) {
+  has_any_screen = @laptops.any((_, laptop) => not laptop.extents.is_empty())
   expect @laptops.count((_, laptop) => laptop.pointer is not none)
-    == if has_screens { 1 } else { 0 }
-  for _, laptop in @laptops {
-    expect laptop.down.size <= @fingers.size
-    if laptop.pointer is some((screen, x, y)) {
-      extent = laptop.extents[screen - 1]
-      expect 0 <= x < extent.width and 0 <= y < extent.height
-    }
+    == if has_any_screen { 1 } else { 0 }
+  var focus = "none"
+  for name, laptop in @laptops {
+    some((screen, x, y)) = laptop.pointer else continue
+    extent = laptop.extents[screen - 1]
+    expect 0 <= x < extent.width and 0 <= y < extent.height
+    expect laptop.down == Set.of(@holds.values())
+    focus = "{name}/{screen}" + if @is_paused { " paused" } else { "" }
+  }
+
+  expect protocol.focus_line(@relay.focus()) == "focus {focus}\n"
+}
+
+// ## The sessions
+
+// Every machine catches up after each burst.
+fn Office.play(edit self, bursts: [List<Step>]) {
+  for burst in bursts {
+    for step in burst { @take_step(step) }
+    for name in Name.all { @take_step(:catch_up(name)) }
   }
 }
 
-test "no key sticks, the pointer isn't lost and no text strays" (bursts: List<List<Step>>) {
-  var office = Office {}
-  for name in Name.all {
-    office.take_step(:describe(name, if name is :b { :globex } else { :acme }, name is :c))
-    office.take_step(:plug(name, :wide, :tall))
-  }
+test "no key sticks, the pointer isn't lost and nothing strays" (bursts: List<List<Step>>) {
+  var office = Office(max_waiting: 10_000)
+  office.play(bursts)
+}
 
-  for burst in bursts {
-    for step in burst { office.take_step(step) }
-    office.expect_no_harm()
-  }
+test "nor when machines fall too far behind" (max_waiting: Backlog, bursts: List<List<Step>>) {
+  var office = Office(max_waiting)
+  office.play(bursts)
 }
