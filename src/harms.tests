@@ -58,6 +58,8 @@ type Office {
   holds: Map<Text, Text> = Map(),
   // Whether the pointer has been forced off a machine since she last steered it.
   is_paused: Bool = false,
+  // All that each machine has been sent.
+  transcripts: Map<Text, Text> = Map(),
 }
 
 // Connects a, b and c, with two screens each. b is globex's, and c is acme's Mac.
@@ -156,7 +158,9 @@ fn Office.catch_up(edit self, name: Str) {
 }
 
 fn Office.collect(edit self, name: Str) {
-  var lines = protocol.delivery_lines(@relay.collect(name)).lines().map(line => copy line)
+  sent = protocol.delivery_lines(@relay.collect(name))
+  @transcripts.get_or_insert(name, "").add(sent)
+  var lines = sent.lines().map(line => copy line)
   if lines.first()?.strip_prefix("clipboard ") is some(quoted) {
     expect @groups.get(name) == json.decode<Text>(quoted)
     lines.remove(0)
@@ -292,4 +296,22 @@ test "no key sticks, the pointer isn't lost and nothing strays" (bursts: List<Li
 test "nor when machines fall too far behind" (max_waiting: Backlog, bursts: List<List<Step>>) {
   var office = Office(max_waiting)
   office.play(bursts)
+}
+
+test "a machine that is never globex's can't tell what globex copies" (bursts: List<List<Step>>) {
+  var busy = Office(max_waiting: 8), quiet = Office(max_waiting: 8)
+  var outsiders: List<Name> = [:a, :c]
+  for burst in bursts {
+    for step in burst + Name.all.map(name => Step.catch_up(name)) {
+      if step is :describe(name, some(:globex), _) { outsiders.retain(other => other != name) }
+      is_secret = step is :copy_text(copier) and busy.groups.get(copier.name) != "acme"
+      busy.take_step(step)
+      if not is_secret { quiet.take_step(step) }
+
+      expect busy.relay.focus() == quiet.relay.focus()
+      for name in outsiders {
+        expect busy.transcripts.get(name.name) == quiet.transcripts.get(name.name)
+      }
+    }
+  }
 }

@@ -81,6 +81,11 @@ pub type Relay {
   // A group's text always comes from a machine that is in that group.
   claim every group, clip in @clipboards.latest { @layout.group_of(clip.source) == group }
 
+  // Text only gets into a group by being copied there.
+  claim every pub method except [store_copy] {
+    every group, clip in @clipboards.latest { (old @clipboards).latest.get(group) == clip }
+  }
+
 // Whether the pointer was on a machine, and is no longer on that one.
 spec fn has_left(before: Spot?, after: Spot?) -> Bool {
   before is some(spot) and not is_on(after, spot.machine())
@@ -215,6 +220,9 @@ pub fn Relay.collect(edit self, name: Str) -> Delivery {
       and @layout.machines.get(clip.source)?.group == clip.group
   }
 
+  // It's that group's own text.
+  claim if result.clip is some(clip) { (old @clipboards).latest.get(clip.group) == clip }
+
   // The machine gets every message that was waiting for it, and none of another's.
   claim (old @machines).by_name.get(name)?.outbox.waiting == result.messages
   claim every other: Text {
@@ -229,6 +237,28 @@ pub fn Relay.collect(edit self, name: Str) -> Delivery {
   if clip is some(due) { @clipboards.mark_sent(name, due) }
   edit machine = @machines.by_name.get(name) else not_connected()
   Delivery { clip, messages: machine.outbox.collect(), is_too_slow: machine.is_too_slow }
+}
+
+// **A machine outside the group can't even tell that something was copied.** Only the prover uses
+// this.
+pub fn keeps_copy_hidden(
+  take relay: Relay,
+  copier: Str,
+  text: Str,
+  outsider: Str,
+) -> ProofOnly<Bool> fails nothing {
+  claim result
+
+  group = relay.layout.machines.get(copier)?.group
+  if group is not none and group == relay.layout.machines.get(outsider)?.group {
+    return proof_only(true)
+  }
+
+  var with_copy = copy relay, without = relay
+  with_copy.store_copy(copier, text)
+  seen = (with_copy.focus(), with_copy.has_output(outsider), with_copy.collect(outsider))
+  usual = (without.focus(), without.has_output(outsider), without.collect(outsider))
+  proof_only(identical(seen, usual))
 }
 
 fn Relay.has_messages(self, name: Str) -> Bool {
