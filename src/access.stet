@@ -29,9 +29,23 @@ pub fn tokens_from_env() -> Tokens {
 
 pub fn Tokens.machine_names(self) -> List<Text> { @machines.names() }
 
-pub fn Tokens.verify_desk(self, socket: net.Conn, token: Str) { _ = owner_of(socket, token, @desk) }
+pub fn Tokens.verify_desk(self, socket: net.Conn, token: Str) {
+  claim if succeeds {
+    any auth_throttle.verify_token_text(_, shown, known) returned :valid(_) {
+      shown == token and identical(known, @desk)
+    }
+  }
+
+  _ = owner_of(socket, token, @desk)
+}
 
 pub fn Tokens.verify_machine(self, socket: net.Conn, token: Str) -> Text {
+  claim if succeeds {
+    any auth_throttle.verify_token_text(_, shown, known) returned :valid(owner) {
+      shown == token and identical(known, @machines) and owner == result
+    }
+  }
+
   owner_of(socket, token, @machines)
 }
 

@@ -15,6 +15,9 @@ import ./hub { Hub }
 import ./layout
 import ./talk
 
+// The rules on who may do what are claims of `serve_client`, so nothing may go around it.
+claim never uses Hub except [talk.serve_client, Hub.set_layout]
+
 const layout_check_interval = 1s
 
 data Options is cli.Cli {

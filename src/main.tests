@@ -86,6 +86,23 @@ test "of those who dial in at once with one token, just one gets in" {
   })
 }
 
+test "a client that is refused doesn't disturb the one that it claimed to be" {
+  (hello, reason) = each(
+    ("desk {token_of("desk")}", "already-connected"),
+    ("machine {token_of("acme")} 5x5", "already-connected"),
+    ("desk {token_of("desk")}x", "bad-token"),
+    ("machine acme 5x5", "bad-token"),
+  )
+  with_everyone(() => {
+    since = checkpoint()
+    _ = send("desk", "down x\n")
+    expect send("intruder", "{hello}\ndown y\n") == "bye {reason}\n(closed)"
+    expect send("desk", "move 1 0\n") == ""
+    expect receive("acme") == "down x\nmove 1 51 50\n"
+    expect since.places_reached(token_of("")).is_empty()
+  })
+}
+
 test "a machine can't send input" {
   with_everyone(() => {
     expect send("globex", "move 1 1\n") == "bye bad-line\n(closed)"

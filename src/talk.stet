@@ -42,6 +42,20 @@ fn serve_client(edit connection: listener.Connection, tokens: Tokens) {
     any Tokens.verify_machine returned owner { owner == name }
   }
 
+  // The same goes for taking a seat.
+  claim before Hub.add_desk() { Tokens.verify_desk returned _ }
+  claim before Hub.add_machine(name) {
+    any Tokens.verify_machine returned owner { owner == name }
+  }
+
+  // Only a connection that got its seat can use it. Giving one up is a cleanup, which a claim can't
+  // cover.
+  claim before Hub.handle(_) { Hub.add_desk returned true }
+  claim before Hub.focus() { Hub.add_desk returned true }
+  claim before Hub.set_screens(name, _) { Hub.add_machine(name) returned true }
+  claim before Hub.store_copy(name, _) { Hub.add_machine(name) returned true }
+  claim before Hub.collect(name) { Hub.add_machine(name) returned true }
+
   connection.mark_idle()
   hello = protocol.parse_hello(connection.read_line(max_line_size)) else fail Goodbye.bad_line
   match take hello {
