@@ -4,6 +4,9 @@ import tasks
 import server/scenarios {
   checkpoint, close, reload_config, run_command, send_sigterm, wait, write_bytes, write_file,
 }
+import ./protocol
+import ./relay { Relay }
+import ./screens { Extent }
 
 with scenarios
 
@@ -271,6 +274,118 @@ test "two clients copy while the pointer crosses, and neither gets the other's t
     expect replies[0] + receive("acme") == "leave\n"
     expect replies[1] + receive("globex") == "enter 1 50 50\ndown x\nup x\nleave\n"
     expect receive("acme-mac").lines().sorted() == [`clipboard "ours"`, "enter 1 50 50"]
+  })
+}
+
+// ## Drawn sessions
+
+// harms.tests judges what a Relay prepares. This checks that the connections pass on just that, and
+// without waiting for anything else to happen.
+
+table Member | text: Str {
+  acme       | "acme"
+  mac        | "acme-mac"
+  globex     | "globex"
+}
+
+table DeskLine | text: Str {
+  left         | "move -100 0"
+  right        | "move 100 1"
+  jump         | "jump acme-mac/1"
+  scroll       | "scroll 1 -2"
+  press        | "down left-ctrl"
+  release      | "up left-ctrl"
+}
+
+type Action =
+  | input(DeskLine)
+  | new_desk
+  | plug(Member, has_screen: Bool)
+  | hang_up(Member)
+  | copy_text(Member)
+  | regroup(is_globex_acmes: Bool)
+
+type Actions = List<Action> where it.size <= 24
+
+// A Relay of the test's own, which is told all that the running one is.
+type Mirror { relay: Relay, connected: Set<Text> = Set() }
+
+// Does this in both relays. Returns the connection that did it, and what that has been sent since.
+fn Mirror.act(edit self, action: Action, number: Int) -> (Text, Text)? {
+  match action {
+    :input(line) => {
+      some(:input(input)) = protocol.parse_desk_line(line.text) else panic("that isn't input")
+      reply = send("desk", "{line.text}\n")
+      @relay.handle(input) catch refusal {
+        expect reply == protocol.refusal_line(refusal)
+        return none
+      }
+
+      ("desk", reply)
+    }
+    :new_desk => {
+      close("desk")
+      wait(100ms)
+      @relay.release_all()
+      expect send("desk", "desk {token_of("desk")}\n")
+        == "welcome\n{protocol.focus_line(@relay.focus())}"
+      none
+    }
+    :plug(member, has_screen) => (member.text, @plug(member.text, has_screen))
+    :hang_up(member) => {
+      if @connected.swap_remove(member.text) { close(member.text) }
+      @relay.remove_machine(member.text)
+      none
+    }
+    :copy_text(member) => {
+      if not @connected.has(member.text) { return none }
+      @relay.store_copy(member.text, "text {number}")
+      (member.text, send(member.text, "copied \"text {number}\"\n"))
+    }
+    :regroup(is_globex_acmes) => {
+      group = if is_globex_acmes { "acme" } else { "globex" }
+      text = usual_layout.replace(`"group": "globex"`, "\"group\": \"{group}\"")
+      reload_config([("layout.json", text)])
+      @relay.set_layout(json.decode<layout.Layout>(text))
+      none
+    }
+  }
+}
+
+// Connects the machine if it isn't connected. Returns what it's sent, apart from its welcome.
+fn Mirror.plug(edit self, name: Str, has_screen: Bool) -> Text {
+  is_new = @connected.add(name)
+  if is_new { expect @relay.add_machine(name) }
+  @relay.set_screens(name, if has_screen { [Extent { width: 100, height: 100 }] } else { [] })
+  sizes = if has_screen { "100x100" } else { "" }
+  if not is_new { return send(name, "screens {sizes}\n") }
+
+  reply = send(name, "machine {token_of(name)} {sizes}\n")
+  reply.strip_prefix("welcome {name}\nrelease-all\n") else panic("{name} was sent {reply}")
+}
+
+test "each client is sent just what the relay has for it, at once" (actions: Actions) {
+  settings = environment() + ["--listen", "127.0.0.1:8090", "--layout", "layout.json"]
+  files: List<(Str, [u8])> = [("layout.json", usual_layout)]
+  scenarios.run(main, settings: settings + ["--timeout", "1h"], files: files, () => {
+    var mirror = Mirror { relay: Relay(json.decode<layout.Layout>(usual_layout)) }
+    expect send("desk", "desk {token_of("desk")}\n") == "welcome\nfocus none\n"
+    for number, action in Member.all.map(member => Action.plug(member, true)) + actions {
+      earlier_focus = mirror.relay.focus()
+      reply = mirror.act(action, number)
+      for name in mirror.connected.keys() + ["desk"] {
+        expected = if name != "desk" {
+          protocol.delivery_lines(mirror.relay.collect(name))
+        } else if mirror.relay.focus() != earlier_focus {
+          protocol.focus_line(mirror.relay.focus())
+        } else {
+          ""
+        }
+
+        early = if reply is some((actor, text)) and actor == name { text } else { "" }
+        expect early + receive(name) == expected
+      }
+    }
   })
 }
 
