@@ -147,13 +147,15 @@ test "the desk and the next machine are told at once when a machine loses its sc
 // ## Keys
 
 test "keys are released however the desk goes" {
-  ending = each("closes", "sends nonsense", "falls silent")
+  ending = each("closes", "sends nonsense", "sends too much", "falls silent")
   with_everyone(() => {
     expect send("desk", "down x\ndown y\n") == ""
     expect receive("acme") == "down x\ndown y\n"
     match ending {
       "closes" => close("desk")
       "sends nonsense" => expect send("desk", "down X!\n") == "bye bad-line\n(closed)"
+      "sends too much" =>
+        expect send("desk", "ping".pad_end(1025) + "\n") == "bye too-long\n(closed)"
       else => {
         wait(5s)
         expect send("acme", "ping\n") == "pong\n"
@@ -207,6 +209,15 @@ test "a password that's being typed as its machine hangs up doesn't reach the ne
     expect receive("globex") == "enter 1 50 50\n"
     expect send("desk", "desk {token_of("desk")}\ndown x\n") == "welcome\nfocus globex/1 paused\n"
     expect receive("globex") == ""
+  })
+}
+
+test "what she types isn't logged, even in a bad line" {
+  with_everyone(() => {
+    since = checkpoint()
+    expect send("desk", "down hunter2\nup hunter2\ndown hunter2!\n") == "bye bad-line\n(closed)"
+    expect receive("acme") == "down hunter2\nup hunter2\n"
+    expect since.places_reached("hunter2").is_empty()
   })
 }
 
@@ -462,6 +473,19 @@ test "a machine that stops reading loses the pointer, and still gets its release
     expect send("desk", "scroll 0 1\n".repeat(9_000)) == "focus globex/1 paused\n"
     expect receive("globex") == "enter 1 50 50\n"
     expect receive("acme").ends_with("scroll 0 1\nup x\nleave\nbye too-slow\n(closed)")
+  })
+}
+
+test "a machine that reads nothing until the timeout is cut off, and input is paused" {
+  with_everyone(() => {
+    // This fills the network, and leaves too few waiting for the machine to count as too slow.
+    expect send("desk", "down x\n" + "scroll 0 1\n".repeat(9_000)) == ""
+    wait(6s)
+    for name in ["desk", "globex"] { expect send(name, "ping\n") == "pong\n" }
+    wait(6s)
+    expect send("desk", "down y\n") == "focus globex/1 paused\n"
+    expect receive("globex") == "enter 1 50 50\n"
+    expect send("new acme", "machine {token_of("acme")}\n") == "welcome acme\nrelease-all\n"
   })
 }
 

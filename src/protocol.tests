@@ -13,6 +13,12 @@ test "distances are checked as they come in" {
   expect parse_desk_line(each("move 1", "move 1 2 3", "move 1.5 2", "move 0 -1000001")) is none
 }
 
+test "a key's name is checked as it comes in, since it's written to another machine" {
+  longest = "x".repeat(32)
+  expect parse_desk_line("down {longest}") == :input(:down(longest))
+  expect Key.of(each("", "{longest}x", "X", "a b", "a\nclipboard", "a\r", "é")) is none
+}
+
 test "no line makes a parser panic" (line: List<u8>) {
   _ = parse_hello(line)
   _ = parse_desk_line(line)

@@ -339,6 +339,16 @@ test "text that was due isn't sent once its receiver has changed group" {
   expect relay.sent_to("c") == "enter 1 50 25"
 }
 
+test "a machine that has had one group's text gets another's when it's moved there" {
+  var relay = usual_relay()
+  relay.store_copy("a", "plans")
+  relay.store_copy("b", "rival plans")
+  relay.perform("jump c/1")
+  expect relay.sent_to("c") == `clipboard "plans"; enter 1 50 25`
+  relay.edit_layout(`"c": {"group": "acme"`, `"c": {"group": "globex"`)
+  expect relay.sent_to("c") == `clipboard "rival plans"`
+}
+
 test "a machine that joins a group gets its text" {
   var relay = usual_relay()
   relay.store_copy("a", "plans")

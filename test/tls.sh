@@ -1,5 +1,5 @@
-#!/bin/sh
-# Checks, with OpenSSL as the client, that a relay with a certificate speaks TLS.
+#!/usr/bin/env bash
+# Checks, with OpenSSL as the client, that a relay with a certificate speaks TLS, and only TLS.
 set -e
 
 if ! command -v openssl > /dev/null; then
@@ -30,6 +30,14 @@ DESK_TOKEN=0123456789abcdef-desk MACHINE_TOKENS=acme:0123456789abcdef-acme "$PRO
 relay=$!
 trap 'kill $relay 2> /dev/null || true' EXIT
 wait_for relay.out listening
+
+exec 3<> "/dev/tcp/127.0.0.1/$PORT"
+echo 'desk 0123456789abcdef-desk' >&3
+if head -1 <&3 2> /dev/null | grep -aq welcome; then
+  echo "a client got in without TLS" >&2
+  exit 1
+fi
+exec 3>&-
 
 dial 'machine 0123456789abcdef-acme 100x100' > machine.out &
 wait_for machine.out enter
