@@ -13,7 +13,7 @@ SPEC.md is a short brief, so these were decided without the owner.
 1. **No key is left stuck down.** Every press sent to a machine is followed by its release there, even if the pointer leaves first.
 2. **I never lose the pointer.** It always lies on a connected screen, if there is one.
 3. **One client never sees another's text.** Copied text only goes to a machine in the group where it was copied.
-4. **What I type goes only to the machine under the pointer.**
+4. **What I type goes only to the machine under the pointer.** If the pointer is forced off a machine, it goes nowhere until I move the pointer or jump.
 5. **Nobody else can type, or pass for one of my machines.**
 
 ## Other rules
@@ -27,4 +27,6 @@ SPEC.md is a short brief, so these were decided without the owner.
 - Each group has one text, the latest. It's kept in memory only, even after its machine disconnects, and is never logged.
 - A machine that dials in while its old connection is still open is refused, so after a network failure it may have to retry until the timeout has passed.
 - A machine loses the pointer and is sent away if over 10,000 messages are waiting for it. One that reads nothing for the length of the timeout is cut off with no goodbye.
+- Keystrokes are never logged.
+- Wrong tokens are only slowed down if they come from a public address. On a local network, all that protects a token is that it's random.
 - The layout may only name machines that have a token, and a change of tokens needs a restart.

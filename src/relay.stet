@@ -76,6 +76,7 @@ pub type Relay {
   // A message only leaves an outbox through `collect`, which hands it to the connection.
   claim every method except [collect] { @machines.keeps_waiting(old @machines) }
 
+  // The limit that `handle`'s claims refer to is fixed.
   claim every method { @max_waiting == old @max_waiting }
 
   // A group's text always comes from a machine that is in that group.
