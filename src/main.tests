@@ -264,6 +264,17 @@ test "the machine under the pointer gets a group's text as soon as it joins that
   })
 }
 
+test "text that's on its way as its machine changes group doesn't reach the new group" {
+  with_everyone(() => {
+    _ = send("acme", `copied "acme's pl`)
+    regrouped = usual_layout.replace(`"acme": {"group": "acme"`, `"acme": {"group": "globex"`)
+    reload_config([("layout.json", regrouped)])
+    _ = send("acme", "ans\"\n")
+    _ = send("desk", "jump globex/1\n")
+    expect receive("globex") == "enter 1 50 50\n"
+  })
+}
+
 test "a machine can send a long text while it's being sent one" {
   with_everyone(() => {
     quoted = json.quote("x".repeat(500_000))
