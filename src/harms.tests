@@ -23,7 +23,7 @@ type Step =
   | plug(Name, Shape?, Shape?)
   | hang_up(Name)
   | catch_up(Name)
-  | copy_text(Name)
+  | copy_text(Name, is_delayed: Bool)
   | describe(Name, Client?, is_mac: Bool)
   | move(Nudge, Nudge)
   | jump(Name, Number)
@@ -44,6 +44,7 @@ data Laptop {
   pointer: (Int, Int, Int)? = none,
   down: Set<Text> = Set(),
   unread: List<Text> = [],
+  unreported: List<Text> = [],  // The texts copied here that are still on their way to the relay.
   is_too_slow: Bool = false,
 }
 
@@ -85,8 +86,9 @@ fn Office.take_step(edit self, step: Step) {
     :catch_up(name) => if @laptops.has(name.name) { @catch_up(name.name) }
 
     // The text is the name of the client that it belongs to.
-    :copy_text(name) => if @laptops.has(name.name) {
-      @relay.store_copy(name.name, @groups.get(name.name) else "nobody")
+    :copy_text(name, is_delayed) => if @laptops.has(name.name) {
+      @laptops[name.name].unreported.push(@groups.get(name.name) else "nobody")
+      if not is_delayed { @report_copies(name.name) }
     }
     :describe(name, client, is_mac) => {
       if client is some(group) {
@@ -152,7 +154,12 @@ fn Office.hang_up(edit self, name: Str) {
   @laptops.swap_remove(name)
 }
 
+fn Office.report_copies(edit self, name: Str) {
+  for text in replace(edit @laptops[name].unreported, []) { @relay.store_copy(name, text) }
+}
+
 fn Office.catch_up(edit self, name: Str) {
+  @report_copies(name)
   @collect(name)
   if @laptops[name].is_too_slow { @hang_up(name) }
 }
@@ -304,7 +311,7 @@ test "a machine that is never globex's can't tell what globex copies" (bursts: L
   for burst in bursts {
     for step in burst + Name.all.map(name => Step.catch_up(name)) {
       if step is :describe(name, some(:globex), _) { outsiders.retain(other => other != name) }
-      is_secret = step is :copy_text(copier) and busy.groups.get(copier.name) != "acme"
+      is_secret = step is :copy_text(copier, _) and busy.groups.get(copier.name) != "acme"
       busy.take_step(step)
       if not is_secret { quiet.take_step(step) }
 
