@@ -43,7 +43,7 @@ down v
 [layout.example.json](layout.example.json) shows every field, and all are optional. The relay takes up an edit within a few seconds, or at once on SIGHUP. If the edited file is wrong, it logs why and keeps the last good layout, with its groups.
 
 - `rows` lists screens from left to right, and `columns` from top to bottom. `globex/2` is the second screen that globex reported. A screen can be in one row and one column. Neighbors share a whole edge, whatever their sizes, and a screen that isn't connected is passed over.
-- `group` is the client that a machine belongs to. A machine without one shares no text.
+- `group` is the client that a machine belongs to. A machine without one shares no text. If you change this, the machine is sent `bye regrouped`, and dials in again.
 - `modifiers` says what the desk's `shift`, `ctrl`, `alt` and `meta` (Windows or Command) become on that machine.
 
 ## The protocol
@@ -67,7 +67,7 @@ Each message is a line of UTF-8. Any client has to send something, such as `ping
 |-|-|
 | `machine TOKEN WxH…` | Its first line, with its screens' sizes, answered by `welcome NAME` |
 | `screens WxH…` | Its screens have changed. There may be none |
-| `copied "TEXT"` | The user has just copied this, as a JSON string. Never report text that came from the relay, or that was there before connecting |
+| `copied "TEXT"` | The user has just copied this, as a JSON string. Never report text that came from the relay, or that was there before this connection's `welcome` |
 
 | A machine is sent | |
 |-|-|
@@ -78,7 +78,7 @@ Each message is a line of UTF-8. Any client has to send something, such as `ping
 
 A key's name has up to 32 lower-case letters, digits and hyphens, as in `a`, `page-up` or `mouse-left`. The relay passes names on unchanged, apart from `left-` and `right-` followed by a modifier. Sizes and distances go up to a million pixels. A line can have 1,024 bytes, or 4 MiB for `copied`.
 
-Before it hangs up, the relay sends a machine its releases, and then sends any client `bye` and one of `bad-line`, `too-long`, `bad-token`, `already-connected`, `try-later`, `silent`, `too-slow` and `shutting-down`.
+Before it hangs up, the relay sends a machine its releases, and then sends any client `bye` and one of `bad-line`, `too-long`, `bad-token`, `already-connected`, `try-later`, `silent`, `too-slow`, `regrouped` and `shutting-down`.
 
 ## What's proved
 These are about the messages that the relay prepares for each machine, before they're written as lines.

@@ -1,6 +1,7 @@
 // Plays random sessions, and judges them only by what the desk and the machines are told.
 import json
 import ./layout { Layout, Profile }
+import ./machines { Dismissal }
 import ./protocol
 import ./relay { Delivery, Input, Relay }
 import ./screens { Extent, ScreenId }
@@ -45,7 +46,7 @@ data Laptop {
   down: Set<Text> = Set(),
   unread: List<Text> = [],
   unreported: List<Text> = [],  // The texts copied here that are still on their way to the relay.
-  is_too_slow: Bool = false,
+  dismissal: Dismissal? = none,
 }
 
 type Office {
@@ -91,6 +92,10 @@ fn Office.take_step(edit self, step: Step) {
       if not is_delayed { @report_copies(name.name) }
     }
     :describe(name, client, is_mac) => {
+      if @laptops.has(name.name) and @groups.get(name.name) != client?.name {
+        @laptops[name.name].dismissal = :regrouped
+      }
+
       if client is some(group) {
         @groups[name.name] = group.name
       } else {
@@ -161,7 +166,7 @@ fn Office.report_copies(edit self, name: Str) {
 fn Office.catch_up(edit self, name: Str) {
   @report_copies(name)
   @collect(name)
-  if @laptops[name].is_too_slow { @hang_up(name) }
+  if @laptops[name].dismissal is not none { @hang_up(name) }
 }
 
 fn Office.collect(edit self, name: Str) {
@@ -234,10 +239,10 @@ fn Office.read_new_lines(
     if is_abandoned {
       expect laptop.unread.size > @max_waiting
       laptop.extents.clear()
-      laptop.is_too_slow = true
+      laptop.dismissal = :too_slow
     }
 
-    expect delivery.is_too_slow == laptop.is_too_slow
+    expect delivery.dismissal == laptop.dismissal
     if new_lines.has("leave") {
       @holds.clear()
       if is_abandoned or not is_steering { @is_paused = true }

@@ -5,10 +5,13 @@ import ./layout { Layout }
 import ./outbox { Message, Outbox }
 import ./screens { Extent, Screen, ScreenId, Spot, is_on }
 
+// Why a machine's connection has to end.
+pub type Dismissal = too_slow | regrouped
+
 pub data Machine {
   extents: List<Extent> = [],
   outbox: Outbox = Outbox(),
-  is_too_slow: Bool = false,
+  dismissal: Dismissal? = none,
 }
 
 pub data Machines { by_name: Map<Text, Machine> = Map() }
@@ -21,6 +24,11 @@ pub fn Machines.screen(self, id: ScreenId) -> Screen? {
   } else {
     none
   }
+}
+
+// Whether this machine is connected, and is being sent away.
+pub fn Machines.is_dismissed(self, name: Str) -> Bool {
+  @by_name.get(name) is some(machine) and machine.dismissal is not none
 }
 
 // Whether a connected machine has this screen, at this size.

@@ -254,13 +254,19 @@ test "the machine under the pointer gets a text as soon as it's copied" {
   })
 }
 
-test "the machine under the pointer gets a group's text as soon as it joins that group" {
+test "a machine that changes group gets its releases, is sent away, and comes back in that group" {
   with_everyone(() => {
     _ = send("acme", "copied \"plans\"\n")
-    _ = send("desk", "jump globex/1\n")
-    expect receive("globex") == "enter 1 50 50\n"
+    _ = send("desk", "jump globex/1\ndown x\n")
+    expect receive("globex") == "enter 1 50 50\ndown x\n"
     reload_config([("layout.json", usual_layout.replace(`"group": "globex"`, `"group": "acme"`))])
-    expect receive("globex") == "clipboard \"plans\"\n"
+    expect receive("globex") == "clipboard \"plans\"\nup x\nleave\nbye regrouped\n(closed)"
+    expect receive("desk") == "focus acme/1 paused\n"
+
+    close("globex")
+    expect dial_in("globex") == "welcome globex\nrelease-all\n"
+    _ = send("globex", "copied \"more plans\"\n")
+    expect receive("acme") == "leave\nenter 1 50 50\nclipboard \"more plans\"\n"
   })
 }
 
@@ -330,7 +336,7 @@ type Action =
 type Actions = List<Action> where it.size <= 24
 
 // A Relay of the test's own, which is told all that the running one is.
-type Mirror { relay: Relay, connected: Set<Text> = Set() }
+type Mirror { relay: Relay, connected: Set<Text> = Set(), is_globex_acmes: Bool = false }
 
 // Does this in both relays. Returns the connection that did it, and what that has been sent since.
 fn Mirror.act(edit self, action: Action, number: Int) -> (Text, Text)? {
@@ -369,9 +375,21 @@ fn Mirror.act(edit self, action: Action, number: Int) -> (Text, Text)? {
       text = usual_layout.replace(`"group": "globex"`, "\"group\": \"{group}\"")
       reload_config([("layout.json", text)])
       @relay.set_layout(json.decode<layout.Layout>(text))
+      if is_globex_acmes != replace(edit @is_globex_acmes, is_globex_acmes) { @dismiss("globex") }
       none
     }
   }
+}
+
+// Expects a machine whose group has changed to be sent away, if it's connected.
+fn Mirror.dismiss(edit self, name: Str) {
+  if not @connected.swap_remove(name) { return }
+  var lines = protocol.delivery_lines(@relay.collect(name))
+  @relay.set_screens(name, [])
+  lines.add(protocol.delivery_lines(@relay.collect(name)))
+  @relay.remove_machine(name)
+  expect receive(name) == "{lines}bye regrouped\n(closed)"
+  close(name)
 }
 
 // Connects the machine if it isn't connected. Returns what it's sent, apart from its welcome.
@@ -415,7 +433,8 @@ test "each client is sent just what the relay has for it, at once" (actions: Act
 
 test "an edit of the layout takes effect, unless it's wrong" {
   with_everyone(() => {
-    write_file("layout.json", `{"rows": [["acme-mac/1", "acme/1"]]}`)
+    row = `"acme/1", "acme/2", "globex/1", "acme-mac/1"`
+    write_file("layout.json", usual_layout.replace(row, `"acme-mac/1", "acme/1"`))
     wait(3s)
     expect send("desk", "move -100 0\n") == "focus acme-mac/1\n"
 

@@ -78,6 +78,7 @@ pub type Goodbye =
   | try_later
   | silent
   | too_slow
+  | regrouped
   | shutting_down
 
 pub fn Goodbye.line(self) -> Text { "bye {@name.replace("_", "-")}\n" }

@@ -4,7 +4,7 @@ must only panic explicitly
 import ./clipboards { Clip, Clipboards }
 import ./keyboard { Key }
 import ./layout { Layout }
-import ./machines { Machine, Machines }
+import ./machines { Dismissal, Machine, Machines }
 import ./outbox { Hold, Message }
 import ./screens { Axis, Distance, Extent, ScreenId, Spot, is_on }
 
@@ -25,8 +25,8 @@ pub type Refusal = no_such_screen | too_many_keys
 pub data Focus { screen: ScreenId, is_paused: Bool }
 
 // What a machine is to be sent next. The text goes first, since the messages may paste it.
-// If `is_too_slow` is set, its connection has to end after these.
-pub data Delivery { clip: Clip?, messages: List<Message>, is_too_slow: Bool }
+// If there's a dismissal, its connection has to end after these.
+pub data Delivery { clip: Clip?, messages: List<Message>, dismissal: Dismissal? }
 
 pub type Relay {
   layout: Layout,
@@ -82,6 +82,17 @@ pub type Relay {
   // A group's text always comes from a machine that is in that group.
   claim every group, clip in @clipboards.latest { @layout.group_of(clip.source) == group }
 
+  // **A connection only ever speaks for one group.** Unless a machine is being sent away, it has
+  // been in its present group since it dialed in, so all that it reports was copied there.
+  claim every pub method {
+    every name, _ in @machines.by_name {
+      if (old @machines).by_name.has(name) and not @machines.is_dismissed(name) {
+        not (old @machines).is_dismissed(name)
+          and @layout.group_of(name) == (old @layout).group_of(name)
+      }
+    }
+  }
+
   // Text only gets into a group by being copied there.
   claim every pub method except [store_copy] {
     every group, clip in @clipboards.latest { (old @clipboards).latest.get(group) == clip }
@@ -134,7 +145,19 @@ pub fn Relay.new(take layout: Layout, max_waiting: Size = max_waiting_messages) 
   Relay { layout, max_waiting }
 }
 
+// A machine whose group changes is sent away, to dial in again. Text may be on its way from there,
+// and nothing would tell whether that was copied before the change or after it.
 pub fn Relay.set_layout(edit self, take layout: Layout) {
+  // No other machine is sent away.
+  claim every name: Text {
+    @layout.group_of(name) != (old @layout).group_of(name)
+      or @machines.is_dismissed(name) == (old @machines).is_dismissed(name)
+  }
+
+  for name, edit machine in @machines.by_name {
+    if layout.group_of(name) != @layout.group_of(name) { machine.dismissal = :regrouped }
+  }
+
   @clipboards.forget_regrouped(layout)
   @layout = layout
 }
@@ -194,7 +217,7 @@ pub fn Relay.set_screens(edit self, name: Str, take extents: List<Extent>) {
 
 pub fn Relay.store_copy(edit self, name: Str, take text: Text) {
   // The text is kept for this machine's group, and for no other.
-  claim if @layout.group_of(name) is some(group) {
+  claim if @layout.group_of(name) is some(group) and not @machines.is_dismissed(name) {
     @clipboards.latest.get(group) is some(clip)
       and clip.source == name
       and clip.text.value == old text
@@ -205,12 +228,16 @@ pub fn Relay.store_copy(edit self, name: Str, take text: Text) {
       or @clipboards.latest.get(other) == (old @clipboards).latest.get(other)
   }
 
+  // A machine that is being sent away may have been another client's when this was copied.
+  claim if (old @machines).is_dismissed(name) { identical(self, old self) }
+
+  if @machines.is_dismissed(name) { return }
   if @layout.group_of(name) is some(group) { @clipboards.store(group, name, text) }
 }
 
 // A connection sleeps until this is true, so it has to agree with `collect`.
 pub fn Relay.has_output(self, name: Str) -> Bool {
-  @has_messages(name) or @clip_due(name) is not none
+  @has_messages(name) or @clip_due(name) is not none or @machines.is_dismissed(name)
 }
 
 pub fn Relay.collect(edit self, name: Str) -> Delivery {
@@ -231,13 +258,14 @@ pub fn Relay.collect(edit self, name: Str) -> Delivery {
   }
 
   // Its connection neither sleeps while there's something to send, nor spins when there isn't.
-  claim (old self).has_output(name) == (result.clip is not none or not result.messages.is_empty())
-  claim not @has_output(name)
+  claim (old self).has_output(name)
+    == (result.clip is not none or not result.messages.is_empty() or result.dismissal is not none)
+  claim @has_output(name) == (result.dismissal is not none)
 
   clip: Clip? = @clip_due(name)
   if clip is some(due) { @clipboards.mark_sent(name, due) }
   edit machine = @machines.by_name.get(name) else not_connected()
-  Delivery { clip, messages: machine.outbox.collect(), is_too_slow: machine.is_too_slow }
+  Delivery { clip, messages: machine.outbox.collect(), dismissal: machine.dismissal }
 }
 
 // **A machine outside the group can't even tell that something was copied.** Only the prover uses
@@ -383,7 +411,7 @@ fn Relay.abandon_if_too_slow(edit self) {
 
   name: Text = (@pointer else return).machine()
   if @machines.by_name[name].outbox.waiting.size > @max_waiting {
-    @machines.by_name[name].is_too_slow = true
+    @machines.by_name[name].dismissal = :too_slow
     @set_screens(name, [])
   }
 }

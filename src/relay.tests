@@ -224,7 +224,7 @@ test "a machine is too slow once over 10,000 messages are waiting for it" {
 
   relay.perform("down x; down y")
   delivery = relay.collect("a")
-  expect delivery.is_too_slow
+  expect delivery.dismissal == :too_slow
   expect delivery.messages[10_000..] == [Message.down("x"), :up("x"), :mouse(:leave)]
   expect relay.sent_to("b") == "enter 1 200 100"
 }
@@ -329,6 +329,21 @@ test "a machine that changes group takes no text with it, and leaves none behind
   relay.perform("jump b/1; jump c/1")
   expect relay.sent_to("b") == "enter 1 200 100; leave"
   expect relay.sent_to("c") == "enter 1 50 25"
+}
+
+test "a machine that changes group isn't believed again until it dials in, even if it's put back" {
+  var relay = usual_relay()
+  relay.edit_layout(`"a": {"group": "acme"`, `"a": {"group": "globex"`)
+  relay.set_layout(json.decode<Layout>(usual_layout))
+  relay.store_copy("a", "rival plans")
+  relay.perform("jump c/1")
+  expect relay.sent_to("c") == "enter 1 50 25"
+  expect relay.collect("a").dismissal == :regrouped
+
+  relay.remove_machine("a")
+  relay.connect("a", [small])
+  relay.store_copy("a", "plans")
+  expect relay.sent_to("c") == `clipboard "plans"`
 }
 
 test "text that was due isn't sent once its receiver has changed group" {

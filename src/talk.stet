@@ -128,7 +128,11 @@ fn converse(edit connection: listener.Connection, name: Str) {
   loop {
     delivery = Hub.collect(name)
     send_to_machine(edit connection, protocol.delivery_lines(delivery))
-    if delivery.is_too_slow { fail Goodbye.too_slow }
+    match delivery.dismissal {
+      some(:too_slow) => fail Goodbye.too_slow
+      some(:regrouped) => fail Goodbye.regrouped
+      none => {}
+    }
 
     connection.mark_idle()
     line = connection.read_line_or(max_copied_line_size, hub.changed, () => Hub.has_output(name))
