@@ -212,6 +212,21 @@ test "a password that's being typed as its machine hangs up doesn't reach the ne
   })
 }
 
+test "a password that's being typed as the relay restarts doesn't reach the first machine back" {
+  with_everyone(() => {
+    _ = send("desk", "down s\nup s\n")
+    expect receive("acme") == "down s\nup s\n"
+    if each(true, false) { send_sigterm() } else { scenarios.kill() }
+    for name in machine_names + ["desk"] { close(name) }
+    scenarios.start([])
+
+    expect dial_in("globex") == "welcome globex\nrelease-all\nenter 1 50 50\n"
+    _ = dial_in("acme")
+    _ = send("desk", "desk {token_of("desk")}\ndown e\nup e\n")
+    expect receive("globex") == ""
+  })
+}
+
 test "what she types isn't logged, even in a bad line" {
   with_everyone(() => {
     since = checkpoint()
