@@ -58,6 +58,12 @@ pub type Relay {
     @is_paused == (old @is_paused or has_left(old @pointer, @pointer))
   }
 
+  // **She only types on a machine that she chose.** If the pointer comes to a machine in any other
+  // way, from anywhere or from nowhere, input is paused.
+  claim every pub method except [handle] {
+    if @pointer is some(spot) and not is_on(old @pointer, spot.machine()) { @is_paused }
+  }
+
   // **Only the desk can type.** Nothing else gives any machine a press or a turn of the wheel.
   claim every pub method except [handle] { @machines.has_no_input_since(old @machines) }
 
