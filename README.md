@@ -18,9 +18,9 @@ To try it, play two machines and the desk from bash, in another terminal:
 
 ```bash
 relay=/dev/tcp/127.0.0.1/24800
-exec 3<>$relay; echo 'machine demo-token-acme-pc 1920x1080' >&3; echo 'copied "hello"' >&3; sleep 0.2
+exec 3<>$relay; echo 'machine demo-token-acme-pc 1920x1080' >&3; sleep 0.2; echo 'copied "hello"' >&3
 exec 4<>$relay; echo 'machine demo-token-acme-mac 3024x1964' >&4; sleep 0.2
-exec 5<>$relay; printf '%s\n' 'desk demo-token-for-desk' 'down a' 'move 1000 0' 'down left-ctrl' 'down v' >&5
+exec 5<>$relay; printf '%s\n' 'desk demo-token-for-desk' 'jump acme-pc/1' 'down a' 'move 1000 0' 'down left-ctrl' 'down v' >&5
 head -6 <&3; echo; head -6 <&4
 ```
 ```text
@@ -60,7 +60,7 @@ Each message is a line of UTF-8. Any client has to send something, such as `ping
 | The desk is sent | |
 |-|-|
 | `focus NAME/N`, `focus none` | Which screen has the pointer, at first and when that changes |
-| `focus NAME/N paused` | The pointer was forced here, so presses and scrolling are dropped until a `move` or a `jump` |
+| `focus NAME/N paused` | She didn't put the pointer here, as when a machine has gone or the relay has just started, so presses and scrolling are dropped until a `move` or a `jump` |
 | `error no-such-screen`, `error too-many-keys` | A `jump` or a `down` was refused. Up to 256 keys can be down |
 
 | A machine sends | |

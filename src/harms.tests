@@ -58,13 +58,13 @@ type Office {
   fingers: Set<Text> = Set(),
   // What each finger is holding down on the machine under the pointer.
   holds: Map<Text, Text> = Map(),
-  // Whether the pointer has been forced off a machine since she last steered it.
-  is_paused: Bool = false,
+  // Whether she has yet to steer the pointer, at all or since it was forced off a machine.
+  is_paused: Bool = true,
   // All that each machine has been sent.
   transcripts: Map<Text, Text> = Map(),
 }
 
-// Connects a, b and c, with two screens each. b is globex's, and c is acme's Mac.
+// Connects a, b and c, with two screens each, and aims at a. b is globex's, and c is acme's Mac.
 fn Office.new(max_waiting: Size) -> Office {
   var office = Office { relay: Relay(Layout {}, max_waiting), max_waiting }
   for name in Name.all {
@@ -72,6 +72,7 @@ fn Office.new(max_waiting: Size) -> Office {
     office.take_step(:plug(name, :wide, :tall))
   }
 
+  office.take_step(:jump(:a, 1))
   office
 }
 

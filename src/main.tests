@@ -49,11 +49,12 @@ fn send(connection: Str, text: Str) -> Text {
 fn receive(connection: Str) -> Text { send(connection, "") }
 
 // Connects the desk, and each machine with a screen of 100x100. Connections have their clients'
-// names, and the pointer is in the middle of acme's screen.
+// names, and she has put the pointer in the middle of acme's screen.
 fn with_everyone(scene: fn()) {
   with_relay(() => {
     for name in machine_names { _ = dial_in(name) }
-    expect send("desk", "desk {token_of("desk")}\n") == "welcome\nfocus acme/1\n"
+    expect send("desk", "desk {token_of("desk")}\n") == "welcome\nfocus acme/1 paused\n"
+    expect send("desk", "jump acme/1\n") == "focus acme/1\n"
     scene()
   })
 }
@@ -425,7 +426,8 @@ test "each client is sent just what the relay has for it, at once" (actions: Act
   scenarios.run(main, settings: settings + ["--timeout", "1h"], files: files, () => {
     var mirror = Mirror { relay: Relay(json.decode<layout.Layout>(usual_layout)) }
     expect send("desk", "desk {token_of("desk")}\n") == "welcome\nfocus none\n"
-    for number, action in Member.all.map(member => Action.plug(member, true)) + actions {
+    opening = Member.all.map(member => Action.plug(member, true)) + [Action.input(:left)]
+    for number, action in opening + actions {
       earlier_focus = mirror.relay.focus()
       reply = mirror.act(action, number)
       for name in mirror.connected.keys() + ["desk"] {

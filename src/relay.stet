@@ -34,8 +34,9 @@ pub type Relay {
   machines: Machines = Machines {},
   pub readonly pointer: Spot? = none,
   // Set when the pointer is forced off a machine, until the user moves it herself. What she was
-  // typing is meant for that machine, and the next one may be another client's.
-  is_paused: Bool = false,
+  // typing is meant for that machine, and the next one may be another client's. It's set at first
+  // too, since the relay may have been restarted as she typed.
+  is_paused: Bool = true,
   pressed: Set<Key> = Set(),  // The keys that are down at the desk.
   clipboards: Clipboards = Clipboards(),
 }
@@ -63,6 +64,9 @@ pub type Relay {
   claim every pub method except [handle] {
     if @pointer is some(spot) and not is_on(old @pointer, spot.machine()) { @is_paused }
   }
+
+  // So it's paused already while the pointer is nowhere.
+  claim if @pointer is none { @is_paused }
 
   // **Only the desk can type.** Nothing else gives any machine a press or a turn of the wheel.
   claim every pub method except [handle] { @machines.has_no_input_since(old @machines) }

@@ -26,12 +26,14 @@ fn Relay.sent_to(edit self, name: Str) -> Text {
   protocol.delivery_lines(@collect(name)).lines().join("; ")
 }
 
-// Returns a relay with a, b and c connected, and the pointer in the middle of a's only screen.
+// Returns a relay with a, b and c connected, and the pointer in the middle of a's only screen,
+// where she has put it.
 fn usual_relay() -> Relay {
   var relay = Relay(json.decode<Layout>(usual_layout))
   relay.connect("a", [small])
   relay.connect("b", [large])
   relay.connect("c", [small])
+  relay.handle(:jump(screen_id("a", 1)))
   expect relay.sent_to("a") == "enter 1 50 25"
   relay
 }

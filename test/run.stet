@@ -74,7 +74,9 @@ fn main() {
   }
 
   var desk = connect(port, "desk {token_of("desk")}")
-  desk.receive(["welcome", "focus m0/1"])
+  desk.receive(["welcome", "focus m0/1 paused"])
+  desk.send(["jump m0/1"])
+  desk.receive(["focus m0/1"])
   machines[0].receive(["enter 1 500 500"])
 
   // Nothing in a burst is lost or reordered.

@@ -41,7 +41,7 @@ exec 3>&-
 
 dial 'machine 0123456789abcdef-acme 100x100' > machine.out &
 wait_for machine.out enter
-dial 'desk 0123456789abcdef-desk' 'down x' > desk.out &
+dial 'desk 0123456789abcdef-desk' 'jump acme/1' 'down x' > desk.out &
 wait_for machine.out 'down x'
 kill $relay
 wait
