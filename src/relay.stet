@@ -158,6 +158,8 @@ pub fn Relay.new(take layout: Layout, max_waiting: Size = max_waiting_messages) 
 // A machine whose group changes is sent away, to dial in again. Text may be on its way from there,
 // and nothing would tell whether that was copied before the change or after it.
 pub fn Relay.set_layout(edit self, take layout: Layout) {
+  claim identical(@layout, old layout)
+
   // No other machine is sent away.
   claim every name: Text {
     @layout.group_of(name) != (old @layout).group_of(name)
