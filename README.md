@@ -12,7 +12,7 @@ export MACHINE_TOKENS=acme-pc:demo-token-acme-pc,acme-mac:demo-token-acme-mac,gl
 tmp/main --listen 127.0.0.1:24800 --layout layout.example.json
 ```
 
-For real use, make each token with `openssl rand -hex 16`. Add `--cert FILE --key FILE` to require TLS, since otherwise anyone on the network can read the tokens and the keystrokes. `--timeout` (10s by default) is how long a client may be silent. If you move the program, keep the TLS helper that's built beside it in the same folder.
+For real use, make each token with `openssl rand -hex 16`. One with a space in it can't be used to sign in. Add `--cert FILE --key FILE` to require TLS, since otherwise anyone on the network can read the tokens and the keystrokes. `--timeout` (10s by default) is how long a client may be silent. If you move the program, keep the TLS helper that's built beside it in the same folder.
 
 To try it, play two machines and the desk from bash, in another terminal:
 
@@ -84,19 +84,19 @@ Before it hangs up, the relay sends a machine its releases, and then sends any c
 These are about the messages that the relay prepares for each machine, before they're written as lines.
 - **No key is stuck.** If a machine's messages have a press with no release after it, then the pointer is on that machine and the key is still held at the desk. So the release is there as soon as she lets go, the pointer leaves, or the machine loses its screens.
 - **The pointer is never lost.** It's on a pixel of a connected screen, unless there's no such screen.
-- **Text stays with its client.** It's only handed to a machine in the group where it was copied.
-- **A machine outside a group can't tell that something was copied in it.** The copy makes no difference to what that machine is handed next, or to the desk's focus. That it makes none later in a session is only tested.
+- **Text stays with its client.** It's only handed to a machine in the group where it was copied. Text is only taken from a machine that has been in one group ever since it dialed in, so that holds even if its group changes while the text is on its way. The relay has to trust a machine not to report text from before its `welcome`.
+- **A copy makes no difference to what a machine outside the group is handed next,** or to the desk's focus. That it makes none later in a session is only tested. A long text can delay everyone's messages by some milliseconds.
 - **Presses and scrolling go only to the machine under the pointer,** and nowhere during a pause. Only the desk's input causes any. Each does go there, once, unless input is paused, 256 keys are down or that key is down already.
-- **Only she ends a pause.** Input is paused whenever the pointer is forced off a machine, even one that's sent away for being too slow. Nothing ends that but a `move` of some distance while there's a pointer, or a `jump` to a connected screen. Those do end it, provided that no machine has 10,000 messages waiting.
+- **Only she ends a pause.** Input is paused whenever the pointer comes to a machine without her putting it there, as when the relay starts, or when the machine that had it goes or is sent away. Nothing ends that but a `move` of some distance while there's a pointer, or a `jump` to a connected screen. Those do end it, provided that no machine has 10,000 messages waiting.
 - **No machine can take the pointer from another.** While its screen is still there, at the same size, only the desk's input moves it.
 - **No message is taken back.** It waits, in order, until its own machine's connection collects it or that machine is removed. Removing one machine takes nothing from the others.
-- **Crossing an edge keeps the pointer's place** in proportion, and loses no distance along a given line of screens.
+- **Sliding along a row or a column keeps the pointer's place** in proportion, and loses no distance at an edge. That a `move` slides it the right way, along the right screens, is only tested.
 
 These are about the connections.
 - **Nobody else can type, or pass for a machine.** Input is only taken from a connection whose token the library accepted as the desk's. A machine's screens, messages and copied text are only exchanged with one whose token it accepted as that machine's. Either also has to have been given its role's one seat.
-- **Accepted input, a copy, a new layout, a change of screens and a client's leaving each call for the connections to be woken.** A machine's connection then finds that it has output just when there's some to collect. That the call does wake them, and that they then send it, is only tested.
+- **Accepted input, a copy, a new layout, a change of screens and a client's leaving each call for the connections to be woken.** A machine's connection then finds that it has output just when there's some to collect, or it's being sent away. That the call does wake them, and that they then send it, is only tested.
 
-**Only tested:** reading the layout, finding a screen's neighbors, the positions that machines are told, what each modifier becomes, that a key stays down for as long as she holds it, that text does follow the pointer, when a machine counts as too slow, that hub.stet passes each call on unchanged, that a seat is given to one connection at a time, comparing tokens, TLS, reading and writing lines, keeping text and keystrokes out of the log, and everything about ending a connection, including sending its last releases and releasing keys when the desk goes. No release can reach a machine whose connection has broken, which is what `release-all` is for.
+**Only tested:** reading the tokens and the layout, noticing an edit of the layout, telling machines where the pointer is, what each modifier becomes, that a key stays down for as long as she holds it, that text does follow the pointer, when a machine counts as too slow, that hub.stet passes each call on unchanged, that a seat is given to one connection at a time, comparing tokens, TLS, reading and writing lines, keeping text and keystrokes out of the log, and everything about ending a connection, including sending its last releases and releasing keys when the desk goes. No release can reach a machine whose connection has broken, which is what `release-all` is for.
 
 harms.tests plays drawn sessions, and judges each step by the lines that it causes. main.tests plays others through the real connections, and expects each client to be sent just what the relay has for it.
 
