@@ -25,16 +25,16 @@ const usual_layout = """
   }
   """
 
-fn environment() -> List<Text> {
-  machine_tokens = machine_names.map(name => "{name}:{token_of(name)}").join(",")
+fn environment(names: [Text] = machine_names) -> List<Text> {
+  machine_tokens = names.map(name => "{name}:{token_of(name)}").join(",")
   ["DESK_TOKEN={token_of("desk")}", "MACHINE_TOKENS={machine_tokens}"]
 }
 
-fn with_relay(scene: fn()) {
+fn with_relay(names: [Text] = machine_names, layout_text: Str = usual_layout, scene: fn()) {
   scenarios.run(
     main,
-    settings: environment() + ["--listen", "127.0.0.1:8090", "--layout", "layout.json"],
-    files: [("layout.json", usual_layout)],
+    settings: environment(names) + ["--listen", "127.0.0.1:8090", "--layout", "layout.json"],
+    files: [("layout.json", layout_text)],
     scene,
   )
 }
@@ -59,7 +59,28 @@ fn with_everyone(scene: fn()) {
   })
 }
 
-fn dial_in(name: Str) -> Text { send(name, "machine {token_of(name)} 100x100\n") }
+fn dial_in(name: Str, size: Str = "100x100") -> Text {
+  send(name, "machine {token_of(name)} {size}\n")
+}
+
+// The machines are in one row, and the middle one is another client's.
+const row_layout = """
+  \{
+    "rows": [["a/1", "b/1", "c/1"]],
+    "machines": \{"a": \{"group": "acme"}, "b": \{"group": "globex"}, "c": \{"group": "acme"}}
+  }
+  """
+
+const row_names: List<Text> = ["a", "b", "c"]
+
+// Connects the desk, and that row's machines with full-size screens. She has jumped to a.
+fn with_row(scene: fn()) {
+  with_relay(row_names, row_layout, () => {
+    for name in row_names { _ = dial_in(name, "1920x1080") }
+    expect send("desk", "desk {token_of("desk")}\njump a/1\n").ends_with("focus a/1\n")
+    scene()
+  })
+}
 
 // ## Signing in
 
@@ -318,6 +339,38 @@ test "two clients copy while the pointer crosses, and neither gets the other's t
     expect replies[0] + receive("acme") == "leave\n"
     expect replies[1] + receive("globex") == "enter 1 50 50\ndown x\nup x\nleave\n"
     expect receive("acme-mac").lines().sorted() == [`clipboard "ours"`, "enter 1 50 50"]
+  })
+}
+
+// ## A refused layout
+
+fn with_c_moved(after_group: Str = "") -> Text {
+  row_layout.replace(`"c": {"group": "acme"`, `"c": {"group": "globex"` + after_group)
+}
+
+// She moves c to globex but leaves a stray comma, and then copies on a and jumps to c.
+fn with_stray_comma(scene: fn()) {
+  with_row(() => {
+    reload_config([("layout.json", with_c_moved(after_group: ","))])
+    told = receive("desk")
+    expect send("a", "copied \"secret\"\n") == ""
+    expect send("desk", "jump c/1\ndown x\n") == "focus c/1\n"
+    expect receive("c") == "enter 1 960 540\ndown x\n"
+    expect told == "layout refused\n"
+    scene()
+  })
+}
+
+test "a laptop that's moved to another client by an edit with a typo never gets the old one's text" {
+  with_stray_comma(() => {
+    reload_config([("layout.json", with_c_moved())])
+    expect receive("desk").lines().sorted() == ["focus a/1 paused", "layout ok"]
+    expect receive("c") == "up x\nleave\nbye regrouped\n(closed)"
+
+    close("c")
+    expect dial_in("c", "1920x1080") == "welcome c\nrelease-all\n"
+    expect send("desk", "jump c/1\n") == "focus c/1\n"
+    expect receive("c") == "enter 1 960 540\n"
   })
 }
 
