@@ -2,7 +2,8 @@
 import json
 import tasks
 import server/scenarios {
-  checkpoint, close, reload_config, run_command, send_sigterm, wait, write_bytes, write_file,
+  checkpoint, close, reload_config, remove_file, run_command, send_sigterm, wait, write_bytes,
+  write_file,
 }
 import ./protocol
 import ./relay { Relay }
@@ -394,6 +395,25 @@ table DeskLine | text: Str {
   release      | "up left-ctrl"
 }
 
+// The ways in which a layout file can be bad.
+type Flaw = missing | blank | cut_short | unknown_field | unknown_machine | repeated_screen
+
+fn spoil_layout(flaw: Flaw) {
+  text: Text = match flaw {
+    :missing => {
+      remove_file("layout.json")
+      return reload_config([])
+    }
+    :blank => "\n"
+    :cut_short => `{"rows": [`
+    :unknown_field => usual_layout.replace("group", "grope")
+    :unknown_machine => usual_layout.replace("globex/1", "globx/1")
+    :repeated_screen => usual_layout.replace("acme/2", "acme/1")
+  }
+
+  reload_config([("layout.json", text)])
+}
+
 type Action =
   | input(DeskLine)
   | new_desk
@@ -401,11 +421,17 @@ type Action =
   | hang_up(Member)
   | copy_text(Member)
   | regroup(is_globex_acmes: Bool)
+  | spoil(Flaw)
 
 type Actions = List<Action> where it.size <= 24
 
 // A Relay of the test's own, which is told all that the running one is.
-type Mirror { relay: Relay, connected: Set<Text> = Set(), is_globex_acmes: Bool = false }
+type Mirror {
+  relay: Relay,
+  connected: Set<Text> = Set(),
+  is_globex_acmes: Bool = false,
+  is_file_bad: Bool = false,
+}
 
 // Does this in both relays. Returns the connection that did it, and what that has been sent since.
 fn Mirror.act(edit self, action: Action, number: Int) -> (Text, Text)? {
@@ -443,8 +469,14 @@ fn Mirror.act(edit self, action: Action, number: Int) -> (Text, Text)? {
       group = if is_globex_acmes { "acme" } else { "globex" }
       text = usual_layout.replace(`"group": "globex"`, "\"group\": \"{group}\"")
       reload_config([("layout.json", text)])
+      @is_file_bad = false
       @relay.set_layout(json.decode<layout.Layout>(text))
       if is_globex_acmes != replace(edit @is_globex_acmes, is_globex_acmes) { @dismiss("globex") }
+      none
+    }
+    :spoil(flaw) => {
+      spoil_layout(flaw)
+      @is_file_bad = true
       none
     }
   }
@@ -473,7 +505,7 @@ fn Mirror.plug(edit self, name: Str, has_screen: Bool) -> Text {
   reply.strip_prefix("welcome {name}\nrelease-all\n") else panic("{name} was sent {reply}")
 }
 
-test "each client is sent just what the relay has for it, at once" (actions: Actions) {
+fn play(actions: [Action]) {
   settings = environment() + ["--listen", "127.0.0.1:8090", "--layout", "layout.json"]
   files: List<(Str, [u8])> = [("layout.json", usual_layout)]
   scenarios.run(main, settings: settings + ["--timeout", "1h"], files: files, () => {
@@ -493,10 +525,22 @@ test "each client is sent just what the relay has for it, at once" (actions: Act
         }
 
         early = if reply is some((actor, text)) and actor == name { text } else { "" }
-        expect early + receive(name) == expected
+        sent = early + receive(name)
+
+        // Nobody knows which groups she meant while the file is bad, whatever a Relay says.
+        expect not (mirror.is_file_bad and sent.contains("clipboard"))
+        expect sent == expected
       }
     }
   })
+}
+
+test "each client is sent just what the relay has for it, at once" (actions: Actions) {
+  play(actions)
+}
+
+test "no machine is sent text while the layout file is bad" (flaw: Flaw, actions: Actions) {
+  play([Action.copy_text(:acme), :spoil(flaw)] + actions)
 }
 
 // ## Settings
