@@ -40,7 +40,7 @@ down v
 ```
 
 ## The layout
-[layout.example.json](layout.example.json) shows every field, and all are optional. The relay takes up an edit within a few seconds, or at once on SIGHUP. If the edited file is wrong, it logs why and keeps the last good layout, with its groups.
+[layout.example.json](layout.example.json) shows every field, and all are optional. The relay takes up an edit within a few seconds, or at once on SIGHUP. If the file is then wrong, missing or unreadable, it logs why, and the layout is *refused* until it next takes up a good one. Meanwhile the pointer and the keys go on under the last good layout, and copies are taken in, but no machine is sent any text. A wrong layout at startup stops the relay.
 
 - `rows` lists screens from left to right, and `columns` from top to bottom. `globex/2` is the second screen that globex reported. A screen can be in one row and one column. Neighbors share a whole edge, whatever their sizes, and a screen that isn't connected is passed over.
 - `group` is the client that a machine belongs to. A machine without one shares no text. If you change this, the machine is sent `bye regrouped`, and dials in again.
@@ -61,6 +61,7 @@ Each message is a line of UTF-8. Any client has to send something, such as `ping
 |-|-|
 | `focus NAME/N`, `focus none` | Which screen has the pointer, at first and when that changes |
 | `focus NAME/N paused` | She didn't put the pointer here, as when a machine has gone or the relay has just started, so presses and scrolling are dropped until a `move` or a `jump` |
+| `layout refused`, `layout ok` | The layout has been refused, or that has ended. A desk that signs in during a refusal is told just after its first focus line |
 | `error no-such-screen`, `error too-many-keys` | A `jump` or a `down` was refused. Up to 256 keys can be down |
 
 | A machine sends | |
@@ -85,6 +86,7 @@ These are about the messages that the relay prepares for each machine, before th
 - **No key is stuck.** If a machine's messages have a press with no release after it, then the pointer is on that machine and the key is still held at the desk. So the release is there as soon as she lets go, the pointer leaves, or the machine loses its screens.
 - **The pointer is never lost.** It's on a pixel of a connected screen, unless there's no such screen.
 - **Text stays with its client.** It's only handed to a machine in the group where it was copied. Text is only taken from a machine that has been in one group ever since it dialed in, so that holds even if its group changes while the text is on its way. The relay has to trust a machine not to report text from before its `welcome`.
+- **No machine is handed text while the layout is refused.** Each failure to load the file again refuses it, and only taking up a layout ends that. Text that a connection collected earlier may still be on its way.
 - **A copy makes no difference to what a machine outside the group is handed next,** or to the desk's focus. That it makes none later in a session is only tested. A long text can delay everyone's messages by some milliseconds.
 - **Presses and scrolling go only to the machine under the pointer,** and nowhere during a pause. Only the desk's input causes any. Each does go there, once, unless input is paused, 256 keys are down or that key is down already.
 - **Only she ends a pause.** Input is paused whenever the pointer comes to a machine without her putting it there, as when the relay starts, or when the machine that had it goes or is sent away. Nothing ends that but a `move` of some distance while there's a pointer, or a `jump` to a connected screen. Those do end it, provided that no machine has 10,000 messages waiting.
@@ -94,9 +96,9 @@ These are about the messages that the relay prepares for each machine, before th
 
 These are about the connections.
 - **Nobody else can type, or pass for a machine.** Input is only taken from a connection whose token the library accepted as the desk's. A machine's screens, messages and copied text are only exchanged with one whose token it accepted as that machine's. Either also has to have been given its role's one seat.
-- **Accepted input, a copy, a new layout, a change of screens and a client's leaving each call for the connections to be woken.** A machine's connection then finds that it has output just when there's some to collect, or it's being sent away. That the call does wake them, and that they then send it, is only tested.
+- **Accepted input, a copy, a new or refused layout, a change of screens and a client's leaving each call for the connections to be woken.** A machine's connection then finds that it has output just when there's some to collect, or it's being sent away. That the call does wake them, and that they then send it, is only tested.
 
-**Only tested:** reading the tokens and the layout, noticing an edit of the layout, telling machines where the pointer is, what each modifier becomes, that a key stays down for as long as she holds it, that text does follow the pointer, when a machine counts as too slow, that hub.stet passes each call on unchanged, that a seat is given to one connection at a time, comparing tokens, TLS, reading and writing lines, keeping text and keystrokes out of the log, and everything about ending a connection, including sending its last releases and releasing keys when the desk goes. No release can reach a machine whose connection has broken, which is what `release-all` is for.
+**Only tested:** reading the tokens and the layout, noticing an edit of the layout, telling the desk of a refusal, telling machines where the pointer is, what each modifier becomes, that a key stays down for as long as she holds it, that text does follow the pointer, when a machine counts as too slow, that hub.stet passes each call on unchanged, that a seat is given to one connection at a time, comparing tokens, TLS, reading and writing lines, keeping text and keystrokes out of the log, and everything about ending a connection, including sending its last releases and releasing keys when the desk goes. No release can reach a machine whose connection has broken, which is what `release-all` is for.
 
 harms.tests plays drawn sessions, and judges each step by the lines that it causes. main.tests plays others through the real connections, and expects each client to be sent just what the relay has for it.
 

@@ -26,6 +26,7 @@ type Step =
   | catch_up(Name)
   | copy_text(Name, is_delayed: Bool)
   | describe(Name, Client?, is_mac: Bool)
+  | spoil_layout
   | move(Nudge, Nudge)
   | jump(Name, Number)
   | scroll(Nudge, Nudge)
@@ -55,6 +56,7 @@ type Office {
   laptops: Map<Text, Laptop> = Map(),
   groups: Map<Text, Text> = Map(),
   macs: Set<Text> = Set(),
+  is_file_bad: Bool = false,
   fingers: Set<Text> = Set(),
   // What each finger is holding down on the machine under the pointer.
   holds: Map<Text, Text> = Map(),
@@ -106,6 +108,10 @@ fn Office.take_step(edit self, step: Step) {
       if is_mac { @macs.add(name.name) } else { @macs.swap_remove(name.name) }
       @describe()
     }
+    :spoil_layout => {
+      @is_file_bad = true
+      @relay.refuse_layout()
+    }
     :move(dx, dy) =>
       @perform(:move(dx, dy), is_steering: (dx, dy) != (0, 0) and @under_pointer() is not none)
     :jump(name, number) => {
@@ -148,6 +154,7 @@ fn Office.describe(edit self) {
     if @macs.has(name.name) { profile.modifiers.ctrl = :meta }
   }
 
+  @is_file_bad = false
   @relay.set_layout(layout)
 }
 
@@ -175,6 +182,7 @@ fn Office.collect(edit self, name: Str) {
   @transcripts.get_or_insert(name, "").add(sent)
   var lines = sent.lines().map(line => copy line)
   if lines.first()?.strip_prefix("clipboard ") is some(quoted) {
+    expect not @is_file_bad
     expect @groups.get(name) == json.decode<Text>(quoted)
     lines.remove(0)
   }

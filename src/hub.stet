@@ -4,7 +4,7 @@
 must only panic explicitly
 
 import tasks
-import ./layout { Layout }
+import ./layout { Layout, Verdict }
 import ./relay { Delivery, Focus, Input, Relay }
 import ./screens { Extent }
 
@@ -16,6 +16,7 @@ fn wake_connections() { changed.wake_all() }
 
 pub shared port Hub = State {
   set_layout,
+  refuse_layout,
   add_machine,
   remove_machine,
   set_screens,
@@ -26,19 +27,34 @@ pub shared port Hub = State {
   remove_desk,
   handle,
   focus,
+  has_verdicts,
+  collect_verdicts,
 }
 
-pub type State { relay: Relay, has_desk: Bool = false }
+pub type State {
+  relay: Relay,
+  has_desk: Bool = false,
+  verdicts: List<Verdict> = [],  // Those that the desk has yet to be sent.
+}
   // **No connection sleeps through a change.** The methods that are left out give no other
   // connection anything to do.
-  claim every method except [add_machine, collect, add_desk] {
+  claim every method except [add_machine, collect, add_desk, collect_verdicts] {
     if succeeds { wake_connections called }
   }
 
 pub fn new(take layout: Layout) -> State { State { relay: Relay(layout) } }
 
 fn State.set_layout(edit self, take layout: Layout) {
+  if @has_desk and @relay.is_layout_refused { @verdicts.push(:ok) }
   @relay.set_layout(layout)
+  wake_connections()
+}
+
+fn State.refuse_layout(edit self) {
+  claim @relay.is_layout_refused
+
+  if @has_desk and not @relay.is_layout_refused { @verdicts.push(:refused) }
+  @relay.refuse_layout()
   wake_connections()
 }
 
@@ -64,7 +80,12 @@ fn State.has_output(self, name: Str) -> Bool { @relay.has_output(name) }
 fn State.collect(edit self, name: Str) -> Delivery { @relay.collect(name) }
 
 // Returns false if there's a desk already.
-fn State.add_desk(edit self) -> Bool { not replace(edit @has_desk, true) }
+fn State.add_desk(edit self) -> Bool {
+  if @has_desk { return false }
+  @has_desk = true
+  @verdicts = if @relay.is_layout_refused { [:refused] } else { [] }
+  true
+}
 
 fn State.remove_desk(edit self) {
   @has_desk = false
@@ -78,3 +99,7 @@ fn State.handle(edit self, input: Input) fails relay.Refusal {
 }
 
 fn State.focus(self) -> Focus? { @relay.focus() }
+
+fn State.has_verdicts(self) -> Bool { not @verdicts.is_empty() }
+
+fn State.collect_verdicts(edit self) -> List<Verdict> { replace(edit @verdicts, []) }

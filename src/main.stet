@@ -12,11 +12,11 @@ import server/config
 import server/listener
 import ./access
 import ./hub { Hub }
-import ./layout
+import ./layout { Layout }
 import ./talk
 
 // The rules on who may do what are claims of `serve_client`, so nothing may go around it.
-claim never uses Hub except [talk.serve_client, Hub.set_layout]
+claim never uses Hub except [talk.serve_client, Hub.set_layout, Hub.refuse_layout]
 
 const layout_check_interval = 1s
 
@@ -40,6 +40,16 @@ fn load_identity(cert: cli.File?, key: cli.File?) -> tls.Identity? {
   none
 }
 
+// `on_reload` only logs a failure, so this is where the relay hears of one.
+fn reload_layout(file: Path, machine_names: [Text]) -> Layout {
+  claim if succeeds { layout.load returned _ } else { Hub.refuse_layout called }
+
+  layout.load(file, machine_names) catch problem {
+    Hub.refuse_layout()
+    fail problem
+  }
+}
+
 // The exit code is 2 for a bad setting, and 1 for any other failure.
 fn main() {
   Options { listen: address, layout: layout_file, timeout, cert, key } = cli.read<Options>("relay")
@@ -61,7 +71,7 @@ fn main() {
       background: () => settings.on_reload(
         [file],
         layout_check_interval,
-        _ => layout.load(file, names),
+        _ => reload_layout(file, names),
         changed => Hub.set_layout(changed),
       ),
     )

@@ -6,7 +6,7 @@ import server/scenarios {
   write_file,
 }
 import ./protocol
-import ./relay { Relay }
+import ./relay { Focus, Relay }
 import ./screens { Extent }
 
 with scenarios
@@ -353,11 +353,10 @@ fn with_c_moved(after_group: Str = "") -> Text {
 fn with_stray_comma(scene: fn()) {
   with_row(() => {
     reload_config([("layout.json", with_c_moved(after_group: ","))])
-    told = receive("desk")
+    expect receive("desk") == "layout refused\n"
     expect send("a", "copied \"secret\"\n") == ""
     expect send("desk", "jump c/1\ndown x\n") == "focus c/1\n"
     expect receive("c") == "enter 1 960 540\ndown x\n"
-    expect told == "layout refused\n"
     scene()
   })
 }
@@ -372,6 +371,75 @@ test "a laptop that's moved to another client by an edit with a typo never gets 
     expect dial_in("c", "1920x1080") == "welcome c\nrelease-all\n"
     expect send("desk", "jump c/1\n") == "focus c/1\n"
     expect receive("c") == "enter 1 960 540\n"
+  })
+}
+
+test "text that was copied during a refusal arrives as soon as the old layout is put back" {
+  with_stray_comma(() => {
+    reload_config([("layout.json", row_layout)])
+    expect receive("desk") == "layout ok\n"
+    expect receive("c") == "clipboard \"secret\"\n"
+  })
+}
+
+test "text that's copied during a refusal on a laptop that she has moved goes to neither client" {
+  with_stray_comma(() => {
+    expect send("c", "copied \"rival plans\"\n") == ""
+    expect send("desk", "jump a/1\n") == "focus a/1\n"
+    reload_config([("layout.json", with_c_moved())])
+    expect receive("desk") == "layout ok\n"
+    expect send("desk", "jump b/1\n") == "focus b/1\n"
+    expect receive("a") == "leave\nenter 1 960 540\nleave\n"
+    expect receive("b") == "enter 1 960 540\n"
+  })
+}
+
+test "each desk is told of a refusal once" {
+  with_row(() => {
+    spoil_layout(:missing)
+    expect receive("desk") == "layout refused\n"
+    spoil_layout(:cut_short)
+    expect receive("desk") == ""
+    expect send("intruder", "desk {token_of("desk")}\n") == "bye already-connected\n(closed)"
+    expect receive("desk") == ""
+
+    close("desk")
+    wait(100ms)
+    expect send("desk", "desk {token_of("desk")}\nping\n")
+      == "welcome\nfocus a/1\nlayout refused\npong\n"
+  })
+}
+
+test "a bad file is refused without a SIGHUP, and an empty one is passed over" {
+  with_relay(() => {
+    _ = send("desk", "desk {token_of("desk")}\n")
+    edits = [("", ""), ("\{", "layout refused\n"), ("", ""), (usual_layout, "layout ok\n")]
+    for (text, told) in edits {
+      write_file("layout.json", text)
+      wait(3s)
+      expect send("desk", "ping\n") == "{told}pong\n"
+    }
+
+    remove_file("layout.json")
+    wait(3s)
+    expect receive("desk") == "layout refused\n"
+  })
+}
+
+test "a desk that's behind with its reading still hears of each refusal" {
+  with_relay(() => {
+    // The network can't hold all the replies, so the desk's connection has to wait.
+    _ = write_bytes("desk", "desk {token_of("desk")}\n" + "jump a/1\n".repeat(6_000), 0s)
+    for _ in 0..2 {
+      wait(100ms)
+      spoil_layout(:cut_short)
+      wait(100ms)
+      reload_config([("layout.json", usual_layout)])
+    }
+
+    wait(100ms)
+    expect receive("desk").lines().filter(line => line.starts_with("layout"))
+      == ["layout refused", "layout ok", "layout refused", "layout ok"]
   })
 }
 
@@ -452,6 +520,7 @@ fn Mirror.act(edit self, action: Action, number: Int) -> (Text, Text)? {
       @relay.release_all()
       expect send("desk", "desk {token_of("desk")}\n")
         == "welcome\n{protocol.focus_line(@relay.focus())}"
+          + if @is_file_bad { "layout refused\n" } else { "" }
       none
     }
     :plug(member, has_screen) => (member.text, @plug(member.text, has_screen))
@@ -477,6 +546,7 @@ fn Mirror.act(edit self, action: Action, number: Int) -> (Text, Text)? {
     :spoil(flaw) => {
       spoil_layout(flaw)
       @is_file_bad = true
+      @relay.refuse_layout()
       none
     }
   }
@@ -505,6 +575,15 @@ fn Mirror.plug(edit self, name: Str, has_screen: Bool) -> Text {
   reply.strip_prefix("welcome {name}\nrelease-all\n") else panic("{name} was sent {reply}")
 }
 
+// What the desk is to be told of the changes since then.
+fn Mirror.desk_lines(self, earlier_focus: Focus?, was_file_bad: Bool) -> Text {
+  var lines = ""
+  if @is_file_bad and not was_file_bad { lines.add("layout refused\n") }
+  if was_file_bad and not @is_file_bad { lines.add("layout ok\n") }
+  if @relay.focus() != earlier_focus { lines.add(protocol.focus_line(@relay.focus())) }
+  lines
+}
+
 fn play(actions: [Action]) {
   settings = environment() + ["--listen", "127.0.0.1:8090", "--layout", "layout.json"]
   files: List<(Str, [u8])> = [("layout.json", usual_layout)]
@@ -513,15 +592,13 @@ fn play(actions: [Action]) {
     expect send("desk", "desk {token_of("desk")}\n") == "welcome\nfocus none\n"
     opening = Member.all.map(member => Action.plug(member, true)) + [Action.input(:left)]
     for number, action in opening + actions {
-      earlier_focus = mirror.relay.focus()
+      (earlier_focus, was_file_bad) = (mirror.relay.focus(), mirror.is_file_bad)
       reply = mirror.act(action, number)
       for name in mirror.connected.keys() + ["desk"] {
         expected = if name != "desk" {
           protocol.delivery_lines(mirror.relay.collect(name))
-        } else if mirror.relay.focus() != earlier_focus {
-          protocol.focus_line(mirror.relay.focus())
         } else {
-          ""
+          mirror.desk_lines(earlier_focus, was_file_bad)
         }
 
         early = if reply is some((actor, text)) and actor == name { text } else { "" }
@@ -556,7 +633,7 @@ test "an edit of the layout takes effect, unless it's wrong" {
     write_file("layout.json", `{"rows": [["acme-mac/1", "globx/1"]]}`)
     wait(3s)
     expect since.was_logged("has no token")
-    expect send("desk", "move 100 0\n") == "focus acme/1\n"
+    expect send("desk", "move 100 0\n") == "layout refused\nfocus acme/1\n"
   })
 }
 

@@ -1,6 +1,7 @@
 // The lines that clients send and are sent. README.md says what each one means.
 import json
 import ./keyboard { Key }
+import ./layout { Verdict }
 import ./outbox { Message }
 import ./relay { Delivery, Focus, Input, Refusal }
 import ./screens { Distance, Extent, Length, ScreenId, Spot }
@@ -84,6 +85,8 @@ pub type Goodbye =
 pub fn Goodbye.line(self) -> Text { "bye {@name.replace("_", "-")}\n" }
 
 pub fn refusal_line(refusal: Refusal) -> Text { "error {refusal.name.replace("_", "-")}\n" }
+
+pub fn verdict_line(verdict: Verdict) -> Text { "layout {verdict.name}\n" }
 
 pub fn delivery_lines(delivery: Delivery) -> Text {
   var lines = ""

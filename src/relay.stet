@@ -29,7 +29,9 @@ pub data Focus { screen: ScreenId, is_paused: Bool }
 pub data Delivery { clip: Clip?, messages: List<Message>, dismissal: Dismissal? }
 
 pub type Relay {
-  layout: Layout,
+  layout: Layout,  // The last good one.
+  // Set while the layout file is bad. She may have meant to move any machine to another client.
+  pub readonly is_layout_refused: Bool = false,
   max_waiting: Size,  // How many messages may wait for a machine before it's too slow.
   machines: Machines = Machines {},
   pub readonly pointer: Spot? = none,
@@ -88,6 +90,11 @@ pub type Relay {
 
   // The limit that `handle`'s claims refer to is fixed.
   claim every method { @max_waiting == old @max_waiting }
+
+  // Only a good layout ends a refusal, and nothing else begins one.
+  claim every pub method except [set_layout, refuse_layout] {
+    @is_layout_refused == old @is_layout_refused
+  }
 
   // A group's text always comes from a machine that is in that group.
   claim every group, clip in @clipboards.latest { @layout.group_of(clip.source) == group }
@@ -158,7 +165,7 @@ pub fn Relay.new(take layout: Layout, max_waiting: Size = max_waiting_messages) 
 // A machine whose group changes is sent away, to dial in again. Text may be on its way from there,
 // and nothing would tell whether that was copied before the change or after it.
 pub fn Relay.set_layout(edit self, take layout: Layout) {
-  claim identical(@layout, old layout)
+  claim identical(@layout, old layout) and not @is_layout_refused
 
   // No other machine is sent away.
   claim every name: Text {
@@ -172,6 +179,13 @@ pub fn Relay.set_layout(edit self, take layout: Layout) {
 
   @clipboards.forget_regrouped(layout)
   @layout = layout
+  @is_layout_refused = false
+}
+
+pub fn Relay.refuse_layout(edit self) {
+  claim identical(self, Relay { ..old self, is_layout_refused: true })
+
+  @is_layout_refused = true
 }
 
 pub fn Relay.focus(self) -> Focus? {
@@ -263,6 +277,9 @@ pub fn Relay.collect(edit self, name: Str) -> Delivery {
   // It's that group's own text.
   claim if result.clip is some(clip) { (old @clipboards).latest.get(clip.group) == clip }
 
+  // **No text is handed out while the layout is refused.**
+  claim if old @is_layout_refused { result.clip is none }
+
   // The machine gets every message that was waiting for it, and none of another's.
   claim (old @machines).by_name.get(name)?.outbox.waiting == result.messages
   claim every other: Text {
@@ -310,7 +327,7 @@ fn Relay.has_messages(self, name: Str) -> Bool {
 // Text follows the pointer. A machine with messages waiting has just had the pointer, even if that
 // has since moved on. Text never waits in an outbox, where it could outlast a change of group.
 fn Relay.clip_due(self, name: Str) -> read Clip? {
-  if not (is_on(@pointer, name) or @has_messages(name)) { return none }
+  if @is_layout_refused or not (is_on(@pointer, name) or @has_messages(name)) { return none }
   @clipboards.news_for(name, try @layout.group_of(name))
 }
 

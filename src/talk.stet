@@ -6,6 +6,7 @@ import server/listener
 import ./access { Tokens }
 import ./hub { Hub }
 import ./protocol { Goodbye, max_copied_line_size, max_line_size }
+import ./relay { Focus }
 import ./screens { Extent }
 
 pub fn options(timeout: Duration) -> listener.Options {
@@ -52,6 +53,7 @@ fn serve_client(edit connection: listener.Connection, tokens: Tokens) {
   // cover.
   claim before Hub.handle(_) { Hub.add_desk returned true }
   claim before Hub.focus() { Hub.add_desk returned true }
+  claim before Hub.collect_verdicts() { Hub.add_desk returned true }
   claim before Hub.set_screens(name, _) { Hub.add_machine(name) returned true }
   claim before Hub.store_copy(name, _) { Hub.add_machine(name) returned true }
   claim before Hub.collect(name) { Hub.add_machine(name) returned true }
@@ -81,9 +83,9 @@ fn serve_desk(edit connection: listener.Connection) {
   var focus = Hub.focus()
   connection.send("welcome\n{protocol.focus_line(focus)}")
   loop {
+    for verdict in Hub.collect_verdicts() { connection.send(protocol.verdict_line(verdict)) }
     connection.mark_idle()
-    if connection.read_line_or(max_line_size, hub.changed, () => Hub.focus() != focus)
-        is some(line) {
+    if connection.read_line_or(max_line_size, hub.changed, () => has_news(focus)) is some(line) {
       handle_desk_line(edit connection, line)
     }
 
@@ -93,6 +95,8 @@ fn serve_desk(edit connection: listener.Connection) {
     }
   }
 }
+
+fn has_news(known: Focus?) -> Bool { Hub.focus() != known or Hub.has_verdicts() }
 
 fn handle_desk_line(edit connection: listener.Connection, line: [u8]) {
   request = protocol.parse_desk_line(line) else fail Goodbye.bad_line
