@@ -268,6 +268,22 @@ test "a shutdown releases the keys" {
   })
 }
 
+// ## A pause
+
+test "a nudge doesn't end a pause, and moves that add up to 100 pixels do" {
+  with_row(() => {
+    close("a")
+    expect receive("b") == "enter 1 960 540\n"
+    expect receive("desk") == "focus b/1 paused\n"
+    told = send("desk", "move 1 0\ndown s\nup s\n")
+    expect receive("b") == "move 1 961 540\n"
+    expect told + send("desk", "move 98 -99\n") == ""
+    expect receive("b") == "move 1 1059 441\n"
+    expect send("desk", "move 1 0\ndown s\n") == "focus b/1\n"
+    expect receive("b") == "move 1 1060 441\ndown s\n"
+  })
+}
+
 // ## Copied text
 
 test "text is pasted on the same client's Mac, and goes nowhere else" {
