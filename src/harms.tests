@@ -14,6 +14,15 @@ type Number = Int where 1 <= it <= 2
 type Nudge = Int where -12 <= it <= 12
 type Backlog = Int where 1 <= it <= 8
 
+// Longer moves, which add up to either side of what ends a pause.
+table Sweep | pixels: Int {
+  still     | 0
+  part      | 40
+  rest      | 60
+  almost    | 99
+  whole     | 100
+}
+
 table DeskKey | text: Str {
   letter      | "x"
   ctrl        | "left-ctrl"
@@ -28,6 +37,7 @@ type Step =
   | describe(Name, Client?, is_mac: Bool)
   | spoil_layout
   | move(Nudge, Nudge)
+  | sweep(Sweep, Sweep, is_backward: Bool)
   | jump(Name, Number)
   | scroll(Nudge, Nudge)
   | down(DeskKey)
@@ -60,8 +70,10 @@ type Office {
   fingers: Set<Text> = Set(),
   // What each finger is holding down on the machine under the pointer.
   holds: Map<Text, Text> = Map(),
-  // Whether she has yet to steer the pointer, at all or since it was forced off a machine.
+  // Whether she has yet to choose a machine, at all or since the pointer was forced off one.
   is_paused: Bool = true,
+  // Her moves since the pointer last came to a machine without her putting it there.
+  moves: List<(Int, Int)> = [],
   // All that each machine has been sent.
   transcripts: Map<Text, Text> = Map(),
 }
@@ -112,11 +124,15 @@ fn Office.take_step(edit self, step: Step) {
       @is_file_bad = true
       @relay.refuse_layout()
     }
-    :move(dx, dy) =>
-      @perform(:move(dx, dy), is_steering: (dx, dy) != (0, 0) and @under_pointer() is not none)
+    :move(dx, dy) => @move(dx, dy)
+    :sweep(across, down, is_backward) => {
+      sign = if is_backward { -1 } else { 1 }
+      @move(sign * across.pixels, sign * down.pixels)
+    }
     :jump(name, number) => {
       input = Input.jump(ScreenId { machine: name.name, number })
       if number <= (@laptops.get(name.name)?.extents.size else 0) {
+        @is_paused = false
         @perform(input, is_steering: true)
       } else {
         expect @relay.handle(input) fails :no_such_screen
@@ -190,6 +206,16 @@ fn Office.collect(edit self, name: Str) {
   expect lines == replace(edit @laptops[name].unread, [])
 }
 
+fn Office.move(edit self, dx: Int, dy: Int) {
+  has_pointer = @under_pointer() is not none
+  if has_pointer { @moves.push((dx, dy)) }
+  if @moves.sum(move => move.0).abs() >= 100 or @moves.sum(move => move.1).abs() >= 100 {
+    @is_paused = false
+  }
+
+  @perform(:move(dx, dy), is_steering: has_pointer and (dx, dy) != (0, 0))
+}
+
 fn Office.press(edit self, key: DeskKey) {
   var typed: Text? = none
   if @fingers.add(key.text) and @aim() is some(name) {
@@ -205,7 +231,6 @@ fn Office.press(edit self, key: DeskKey) {
 fn Office.perform(edit self, input: Input, typed: Text? = none, is_steering: Bool = false) {
   aim = @aim()
   @relay.handle(input)
-  if is_steering { @is_paused = false }
   @read_new_lines(aim, typed, is_steering)
 
   // A backlog can't go on growing.
@@ -254,7 +279,10 @@ fn Office.read_new_lines(
     expect delivery.dismissal == laptop.dismissal
     if new_lines.has("leave") {
       @holds.clear()
-      if is_abandoned or not is_steering { @is_paused = true }
+      if is_abandoned or not is_steering {
+        @is_paused = true
+        @moves.clear()
+      }
     }
   }
 }
@@ -317,6 +345,14 @@ test "no key sticks, the pointer isn't lost and nothing strays" (bursts: List<Li
 test "nor when machines fall too far behind" (max_waiting: Backlog, bursts: List<List<Step>>) {
   var office = Office(max_waiting)
   office.play(bursts)
+}
+
+test "it takes a jump or 100 pixels to end a pause" (moves: List<(Sweep, Sweep, Bool, Step)>) {
+  var office = Office(max_waiting: 10_000)
+  office.take_step(:hang_up(:a))
+  for (across, down, is_backward, step) in moves {
+    office.play([[:sweep(across, down, is_backward), step]])
+  }
 }
 
 test "a machine that is never globex's can't tell what globex copies" (bursts: List<List<Step>>) {
