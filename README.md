@@ -60,7 +60,7 @@ Each message is a line of UTF-8. Any client has to send something, such as `ping
 | The desk is sent | |
 |-|-|
 | `focus NAME/N`, `focus none` | Which screen has the pointer, at first and when that changes |
-| `focus NAME/N paused` | She didn't put the pointer here, as when a machine has gone or the relay has just started, so presses and scrolling are dropped until a `move` or a `jump` |
+| `focus NAME/N paused` | She didn't put the pointer here, as when a machine has gone or the relay has just started, so presses and scrolling are dropped until a `jump`, or until her moves add up to 100 pixels across or down, either way |
 | `layout refused`, `layout ok` | The layout has been refused, or that has ended. A desk that signs in during a refusal is told just after its first focus line |
 | `error no-such-screen`, `error too-many-keys` | A `jump` or a `down` was refused. Up to 256 keys can be down |
 
@@ -89,7 +89,7 @@ These are about the messages that the relay prepares for each machine, before th
 - **No machine is handed text while the layout is refused.** Each failure to load the file again refuses it, and only taking up a layout ends that. Text that a connection collected earlier may still be on its way.
 - **A copy makes no difference to what a machine outside the group is handed next,** or to the desk's focus. That it makes none later in a session is only tested. A long text can delay everyone's messages by some milliseconds.
 - **Presses and scrolling go only to the machine under the pointer,** and nowhere during a pause. Only the desk's input causes any. Each does go there, once, unless input is paused, 256 keys are down or that key is down already.
-- **Only she ends a pause.** Input is paused whenever the pointer comes to a machine without her putting it there, as when the relay starts, or when the machine that had it goes or is sent away. Nothing ends that but a `move` of some distance while there's a pointer, or a `jump` to a connected screen. Those do end it, provided that no machine has 10,000 messages waiting.
+- **Only she ends a pause.** Input is paused whenever the pointer comes to a machine without her putting it there, as when the relay starts, or when the machine that had it goes or is sent away. Her moves then count from zero. Nothing ends the pause but a `jump` to a connected screen, or a `move` that takes the sum of their DX or of their DY to 100 pixels either way. Moves while there's no pointer don't count. Those two do end it, provided that no machine has 10,000 messages waiting.
 - **No machine can take the pointer from another.** While its screen is still there, at the same size, only the desk's input moves it.
 - **No message is taken back.** It waits, in order, until its own machine's connection collects it or that machine is removed. Removing one machine takes nothing from the others.
 - **Sliding along a row or a column keeps the pointer's place** in proportion, and loses no distance at an edge. That a `move` slides it the right way, along the right screens, is only tested.

@@ -153,8 +153,8 @@ test "the pointer leaves a machine that hangs up, which can then come back" {
     close("acme")
     expect receive("globex") == "enter 1 50 50\n"
     expect receive("desk") == "focus globex/1 paused\n"
-    expect send("desk", "down x\nmove 1 0\n") == "focus globex/1\n"
-    expect receive("globex") == "move 1 51 50\n"
+    expect send("desk", "down x\nmove 0 100\n") == "focus globex/1\n"
+    expect receive("globex") == "move 1 50 99\n"
     expect dial_in("acme") == "welcome acme\nrelease-all\n"
   })
 }
@@ -275,12 +275,50 @@ test "a nudge doesn't end a pause, and moves that add up to 100 pixels do" {
     close("a")
     expect receive("b") == "enter 1 960 540\n"
     expect receive("desk") == "focus b/1 paused\n"
-    told = send("desk", "move 1 0\ndown s\nup s\n")
+    expect send("desk", "move 1 0\ndown s\nup s\n") == ""
     expect receive("b") == "move 1 961 540\n"
-    expect told + send("desk", "move 98 -99\n") == ""
+    expect send("desk", "move 98 -99\n") == ""
     expect receive("b") == "move 1 1059 441\n"
     expect send("desk", "move 1 0\ndown s\n") == "focus b/1\n"
     expect receive("b") == "move 1 1060 441\ndown s\n"
+  })
+}
+
+test "moves count with their signs, and from zero when the pointer is forced on again" {
+  with_row(() => {
+    close("a")
+    expect receive("desk") == "focus b/1 paused\n"
+    expect send("desk", "move 60 0\nmove -60 0\nmove 60 0\n") == ""
+    close("b")
+    expect receive("desk") == "focus c/1 paused\n"
+    expect send("desk", "move 60 0\n") == ""
+    expect send("desk", "move 40 0\n") == "focus c/1\n"
+  })
+}
+
+test "at startup, moves count once there's a pointer, even where an edge stops it" {
+  with_relay(row_names, row_layout, () => {
+    expect send("desk", "desk {token_of("desk")}\nmove 500 0\n") == "welcome\nfocus none\n"
+    expect dial_in("a", "10x10") == "welcome a\nrelease-all\nenter 1 5 5\n"
+    expect receive("desk") == "focus a/1 paused\n"
+    expect send("desk", "move 0 -99\n") == ""
+    expect receive("a") == "move 1 5 0\n"
+    expect send("desk", "move 0 -1\n") == "focus a/1\n"
+    expect receive("a") == ""
+  })
+}
+
+test "a pause and its moves go on across an edge, a change of screens and a new desk" {
+  with_everyone(() => {
+    close("acme")
+    expect receive("desk") == "focus globex/1 paused\n"
+    expect send("desk", "move 60 0\ndown x\n") == "focus acme-mac/1 paused\n"
+    expect send("acme-mac", "screens 200x200\n") == "enter 1 10 50\nmove 1 21 101\n"
+    close("desk")
+    wait(100ms)
+    expect send("desk", "desk {token_of("desk")}\nmove 39 0\n")
+      == "welcome\nfocus acme-mac/1 paused\n"
+    expect send("desk", "move 1 0\n") == "focus acme-mac/1\n"
   })
 }
 
@@ -472,6 +510,7 @@ table Member | text: Str {
 
 table DeskLine | text: Str {
   left         | "move -100 0"
+  nudge        | "move 60 0"
   right        | "move 100 1"
   jump         | "jump acme-mac/1"
   scroll       | "scroll 1 -2"

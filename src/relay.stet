@@ -10,6 +10,7 @@ import ./screens { Axis, Distance, Extent, ScreenId, Spot, is_on }
 
 const max_pressed_keys = 256
 const max_waiting_messages = 10_000
+const pixels_to_resume = 100
 
 // What the user does at the desk.
 pub type Input =
@@ -20,6 +21,15 @@ pub type Input =
   | up(Key)
 
 pub type Refusal = no_such_screen | too_many_keys
+
+// What the desk's moves add up to since a pause began.
+data Pause { dx: Drift = 0, dy: Drift = 0 }
+type Drift = Int where -pixels_to_resume < it < pixels_to_resume
+
+// Returns none if this move ends the pause.
+fn Pause.after_move(self, dx: Distance, dy: Distance) -> Pause? {
+  Pause { dx: try Drift.of(@dx + dx), dy: try Drift.of(@dy + dy) }
+}
 
 // Where input goes.
 pub data Focus { screen: ScreenId, is_paused: Bool }
@@ -35,10 +45,10 @@ pub type Relay {
   max_waiting: Size,  // How many messages may wait for a machine before it's too slow.
   machines: Machines = Machines {},
   pub readonly pointer: Spot? = none,
-  // Set when the pointer is forced off a machine, until the user moves it herself. What she was
-  // typing is meant for that machine, and the next one may be another client's. It's set at first
-  // too, since the relay may have been restarted as she typed.
-  is_paused: Bool = true,
+  // Set when the pointer is forced off a machine, until the user jumps or moves it far enough. What
+  // she was typing is meant for that machine, and the next one may be another client's. It's set at
+  // first too, since the relay may have been restarted as she typed.
+  pause: Pause? = Pause {},
   pressed: Set<Key> = Set(),  // The keys that are down at the desk.
   clipboards: Clipboards = Clipboards(),
 }
@@ -55,20 +65,21 @@ pub type Relay {
     every hold in machine.outbox.held { is_on(@pointer, name) and @pressed.has(hold.key) }
   }
 
-  // **Only she ends a pause.** Away from the desk's input, a pause begins just when the pointer is
-  // forced off its machine, and nothing ends one. `handle` says what her input does.
+  // **Only she ends a pause.** Away from the desk's input, a pause begins afresh just when the
+  // pointer is forced off its machine, and nothing else changes one. `handle` says what her input
+  // does.
   claim every pub method except [handle] {
-    @is_paused == (old @is_paused or has_left(old @pointer, @pointer))
+    if has_left(old @pointer, @pointer) { @has_just_paused() } else { @pause == old @pause }
   }
 
   // **She only types on a machine that she chose.** If the pointer comes to a machine in any other
-  // way, from anywhere or from nowhere, input is paused.
+  // way, from anywhere or from nowhere, input is paused, and no earlier move counts.
   claim every pub method except [handle] {
-    if @pointer is some(spot) and not is_on(old @pointer, spot.machine()) { @is_paused }
+    if @pointer is some(spot) and not is_on(old @pointer, spot.machine()) { @has_just_paused() }
   }
 
   // So it's paused already while the pointer is nowhere.
-  claim if @pointer is none { @is_paused }
+  claim if @pointer is none { @has_just_paused() }
 
   // **Only the desk can type.** Nothing else gives any machine a press or a turn of the wheel.
   claim every pub method except [handle] { @machines.has_no_input_since(old @machines) }
@@ -130,6 +141,25 @@ spec fn Relay.is_steered_by(self, input: Input) -> Bool {
   }
 }
 
+// Whether input is paused, with no move counted yet.
+spec fn Relay.has_just_paused(self) -> Bool {
+  @pause is some(pause) and pause.dx == 0 and pause.dy == 0
+}
+
+// Whether `after` is what this input is to leave of the pause. A jump ends it, and so do moves that
+// add up to 100 pixels either way.
+spec fn Relay.leaves_pause(self, input: Input, after: Pause?) -> Bool {
+  if not @is_steered_by(input) { return after == @pause }
+  if input is :move(dx, dy)
+      and @pause is some(before)
+      and -100 < before.dx + dx < 100
+      and -100 < before.dy + dy < 100 {
+    return after is some(sums) and sums.dx == before.dx + dx and sums.dy == before.dy + dy
+  }
+
+  after is none
+}
+
 // Whether every machine has room for another message.
 spec fn Relay.has_room(self) -> Bool {
   every _, machine in @machines.by_name { machine.outbox.waiting.size < @max_waiting }
@@ -144,7 +174,7 @@ spec fn Relay.is_overrun(self) -> Bool {
 
 // The presses and turns of the wheel that this input is to give a machine.
 spec fn Relay.input_for(self, name: Str, input: Input) -> [Message] {
-  if @is_paused or not is_on(@pointer, name) { return [] }
+  if @is_paused() or not is_on(@pointer, name) { return [] }
   machine = @machines.by_name.get(name) else return []
   match input {
     :scroll(dx, dy) => [:mouse(:scroll(dx, dy))]
@@ -188,8 +218,10 @@ pub fn Relay.refuse_layout(edit self) {
   @is_layout_refused = true
 }
 
+fn Relay.is_paused(self) -> Bool { @pause is not none }
+
 pub fn Relay.focus(self) -> Focus? {
-  Focus { screen: (try @pointer).screen.id, is_paused: @is_paused }
+  Focus { screen: (try @pointer).screen.id, is_paused: @is_paused() }
 }
 
 // ## Machines
@@ -231,12 +263,12 @@ pub fn Relay.set_screens(edit self, name: Str, take extents: List<Extent>) {
   }
 
   // Input is paused whenever this takes the pointer off a machine.
-  claim if old @pointer is some(spot) { is_on(@pointer, spot.machine()) or @is_paused }
+  claim if old @pointer is some(spot) { is_on(@pointer, spot.machine()) or @is_paused() }
 
   edit machine = @machines.by_name.get(name) else not_connected()
   machine.extents = extents
   place = @machines.resting_place(@pointer, @layout)
-  if @pointer is some(spot) and not is_on(place, spot.machine()) { @is_paused = true }
+  if @pointer is some(spot) and not is_on(place, spot.machine()) { @pause = Pause {} }
   @machines.announce_move(@pointer, place)
   @pointer = place
 }
@@ -338,7 +370,7 @@ fn not_connected() -> never { panic("a machine is only removed when its connecti
 pub fn Relay.handle(edit self, input: Input) {
   // **What she types goes only to the machine under the pointer,** and nowhere during a pause.
   claim every name: Text {
-    (is_on(old @pointer, name) and not old @is_paused)
+    (is_on(old @pointer, name) and not (old self).is_paused())
       or @machines.typed_on(name) == (old @machines).typed_on(name)
   }
 
@@ -372,16 +404,18 @@ pub fn Relay.handle(edit self, input: Input) {
     :move(_, _) | :scroll(_, _) | :up(_) => false
   }
 
-  // Only a move or a jump ends a pause, and it has to be one that steers the pointer.
+  // Input that doesn't steer the pointer leaves a pause as it is.
   claim if not (old self).is_steered_by(input) {
-    @is_paused == (old @is_paused or has_left(old @pointer, @pointer))
+    if has_left(old @pointer, @pointer) { @has_just_paused() } else { @pause == old @pause }
   }
 
-  // That does end it, unless a machine has fallen too far behind.
-  claim if (old self).is_steered_by(input) and (old self).has_room() { not @is_paused }
-
-  // If this takes the screens from such a machine, input is paused, even after a move or a jump.
-  claim @is_paused or @machines.has_same_screens_as(old @machines)
+  // **A pause lasts until she jumps, or her moves add up to 100 pixels.** But if this takes the
+  // screens from a machine that has fallen too far behind, a new one begins.
+  claim if @machines.has_same_screens_as(old @machines) {
+    (old self).leaves_pause(input, @pause)
+  } else {
+    @has_just_paused() and not (old self).has_room()
+  }
 
   @apply(input)
   @abandon_if_too_slow()
@@ -394,7 +428,7 @@ fn Relay.apply(edit self, input: Input) {
   claim input is :move(_, _) | :jump(_) or @pointer == old @pointer
 
   // While input is paused, no machine gets a press or a scroll.
-  claim if old @is_paused and input is :down(_) | :scroll(_, _) {
+  claim if (old self).is_paused() and input is :down(_) | :scroll(_, _) {
     identical(@machines, old @machines)
   }
 
@@ -402,7 +436,7 @@ fn Relay.apply(edit self, input: Input) {
   claim if input is :down(key)
       and not (old @pressed).has(key)
       and (old @pressed).size < max_pressed_keys {
-    if @pointer is some(spot) and not old @is_paused {
+    if @pointer is some(spot) and not (old self).is_paused() {
       sent = @layout.translation_for(spot.machine()).apply(key)
       @machines.by_name.get(spot.machine()) is some(machine)
         and machine.outbox.held.has(Hold { key, sent })
@@ -414,7 +448,7 @@ fn Relay.apply(edit self, input: Input) {
 
   // `handle` relies on these.
   claim @machines.has_same_screens_as(old @machines)
-  claim @is_paused == (old @is_paused and not (old self).is_steered_by(input))
+  claim (old self).leaves_pause(input, @pause)
   claim if (old self).has_room() { not @is_overrun() }
   claim every name: Text {
     @machines.typed_on(name) == (old @machines).typed_on(name) + (old self).input_for(name, input)
@@ -423,9 +457,13 @@ fn Relay.apply(edit self, input: Input) {
   match input {
     :move(dx, dy) => if @pointer is some(spot) and (dx != 0 or dy != 0) {
       @put_pointer(@slide(@slide(spot, :horizontal, dx), :vertical, dy))
+      if @pause is some(pause) { @pause = pause.after_move(dx, dy) }
     }
-    :jump(id) => @put_pointer((@machines.screen(id) else fail Refusal.no_such_screen).center())
-    :scroll(dx, dy) => if @pointer is some(spot) and not @is_paused {
+    :jump(id) => {
+      @put_pointer((@machines.screen(id) else fail Refusal.no_such_screen).center())
+      @pause = none
+    }
+    :scroll(dx, dy) => if @pointer is some(spot) and not @is_paused() {
       @machines.by_name[spot.machine()].outbox.post(:scroll(dx, dy))
     }
     :down(key) => @press(key)
@@ -435,7 +473,7 @@ fn Relay.apply(edit self, input: Input) {
 
 // Dropping a slow machine's messages could lose a release, so it loses the pointer instead.
 fn Relay.abandon_if_too_slow(edit self) {
-  claim if (old self).is_overrun() { @is_paused } else { identical(self, old self) }
+  claim if (old self).is_overrun() { @has_just_paused() } else { identical(self, old self) }
   claim @machines.has_no_input_since(old @machines)
 
   name: Text = (@pointer else return).machine()
@@ -466,7 +504,7 @@ fn Relay.press(edit self, key: Key) {
 
   if @pressed.size >= max_pressed_keys { fail Refusal.too_many_keys }
   @pressed.add(key)
-  if @pointer is some(spot) and not @is_paused {
+  if @pointer is some(spot) and not @is_paused() {
     sent = @layout.translation_for(spot.machine()).apply(key)
     @machines.by_name[spot.machine()].outbox.press(key, sent)
   }
@@ -491,7 +529,7 @@ fn Relay.slide(self, spot: Spot, axis: Axis, distance: Distance) -> Spot {
 
 fn Relay.put_pointer(edit self, take spot: Spot) {
   proved require @machines.has_screen(spot.screen)
-  claim not @is_paused and @pointer == old spot
+  claim @pointer == old spot
   claim @machines.has_same_screens_as(old @machines)
   claim @machines.has_no_input_since(old @machines)
   claim if (old self).has_room() { not @is_overrun() }
@@ -499,5 +537,4 @@ fn Relay.put_pointer(edit self, take spot: Spot) {
 
   @machines.announce_move(@pointer, spot)
   @pointer = spot
-  @is_paused = false
 }

@@ -177,9 +177,9 @@ test "the rest of a password doesn't go to the machine that inherits the pointer
   var relay = usual_relay()
   relay.remove_machine("a")
   relay.perform(
-    "down x; up x; scroll 0 1; move 0 0; down mouse-left; move 1 0; up mouse-left; down y"
+    "down x; up x; scroll 0 1; move 0 0; down mouse-left; move 100 0; up mouse-left; down y"
   )
-  expect relay.sent_to("b") == "enter 1 200 100; move 1 201 100; down y"
+  expect relay.sent_to("b") == "enter 1 200 100; move 1 300 100; down y"
 }
 
 test "input stays paused through a time with no screens" {
@@ -213,7 +213,9 @@ test "nothing but a move or a jump ends a pause" {
   expect relay.sent_to("b") == ""
   expect relay.focus() == Focus { screen: screen_id("b", 1), is_paused: true }
 
-  relay.perform(each("move 0 1", "move 1 0", "jump b/1") + "; down x")
+  relay.perform(
+    each("move 0 100", "move 100 0", "move 0 -100", "move -100 0", "jump b/1") + "; down x"
+  )
   expect relay.sent_to("b").ends_with("down x")
 }
 
