@@ -692,8 +692,14 @@ test "an edit of the layout takes effect, unless it's wrong" {
   })
 }
 
-// Starts the relay, and expects it to refuse its settings.
-fn expect_refusal(variables: [Text], layout_text: Str, flags: Str, complaint: Str) {
+// Starts the relay, and expects it to refuse its settings without listening or showing `secret`.
+fn expect_refusal(
+  variables: [Text],
+  layout_text: Str,
+  flags: Str,
+  complaint: Str,
+  secret: Str = token_of(""),
+) {
   files: List<(Str, [u8])> = [("layout.json", layout_text)]
   scenarios.run(
     main,
@@ -703,7 +709,9 @@ fn expect_refusal(variables: [Text], layout_text: Str, flags: Str, complaint: St
     () => {
       ended = run_command("--listen 127.0.0.1:8090 --layout layout.json {flags}")
       expect ended.exit_code == 2
+      expect ended.stdout == ""
       expect ended.stderr.contains(complaint)
+      expect not ended.stderr.contains(secret)
     },
   )
 }
@@ -715,6 +723,23 @@ test "the relay won't start with tokens that can't be right" {
   )
   variables = ["DESK_TOKEN={token_of("desk")}", "MACHINE_TOKENS={machine_tokens}"]
   expect_refusal(variables, "\{}", "", complaint)
+}
+
+const token_rule = "a token has to be 16 to 512 bytes, with no white space"
+
+// The settings of a relay whose one machine is a, with this in place of one good value.
+fn environment_with(setting: Str, value: Str) -> List<Text> {
+  environment(["a"]).filter(variable => not variable.starts_with(setting)) + ["{setting}={value}"]
+}
+
+test "the relay won't start with a token that's guessable or useless" {
+  (setting, value, secret) = each(
+    ("DESK_TOKEN", "1234", "1234"),
+    ("DESK_TOKEN", "x".repeat(513), "xxxx"),
+    ("MACHINE_TOKENS", "a:0123456789abcde", "0123"),
+    ("MACHINE_TOKENS", `{"0123456789 abcdef":"a"}`, "0123"),
+  )
+  expect_refusal(environment_with(setting, value), "\{}", "", "{setting}: {token_rule}", secret)
 }
 
 test "the relay won't start with a layout that can't be right" {
