@@ -32,9 +32,13 @@ fn environment(names: [Text] = machine_names) -> List<Text> {
 }
 
 fn with_relay(names: [Text] = machine_names, layout_text: Str = usual_layout, scene: fn()) {
+  with_settings(environment(names), layout_text, scene)
+}
+
+fn with_settings(variables: [Text], layout_text: Str, scene: fn()) {
   scenarios.run(
     main,
-    settings: environment(names) + ["--listen", "127.0.0.1:8090", "--layout", "layout.json"],
+    settings: variables + ["--listen", "127.0.0.1:8090", "--layout", "layout.json"],
     files: [("layout.json", layout_text)],
     scene,
   )
@@ -740,6 +744,47 @@ test "the relay won't start with a token that's guessable or useless" {
     ("MACHINE_TOKENS", `{"0123456789 abcdef":"a"}`, "0123"),
   )
   expect_refusal(environment_with(setting, value), "\{}", "", "{setting}: {token_rule}", secret)
+}
+
+type TokenPlace = desk | first_pair | last_pair | json
+type TokenSize = Int where 0 <= it <= 20 or 508 <= it <= 516
+
+table Mark  | text: Str | is_space: Bool {
+  letter    | "x"       | false
+  accent    | "é"       | false
+  colon     | ":"       | false
+  backslash | "\\"      | false
+  space     | " "       | true
+  tab       | "\t"      | true
+  newline   | "\n"      | true
+  no_break  | "\u{a0}"  | true
+}
+
+test "the relay starts just when each token keeps the rule, and each can then sign in" (
+  place: TokenPlace,
+  size: TokenSize,
+  mark: Mark,
+  at: TokenSize,
+) {
+  var token = "z".repeat(size)
+  token.insert(min(at, size), mark.text)
+  (setting, value) = match place {
+    :desk => ("DESK_TOKEN", copy token)
+    :first_pair => ("MACHINE_TOKENS", "a:{token},b:{token_of("b")}")
+    :last_pair => ("MACHINE_TOKENS", "b:{token_of("b")},a:{token}")
+    :json =>
+      ("MACHINE_TOKENS", " " + json.object().put(token_of("b"), "b").put(token, "a").finish())
+  }
+
+  variables = environment_with(setting, value)
+  if mark.is_space or token.size < 16 or token.size > 512 {
+    return expect_refusal(variables, "\{}", "", "{setting}: {token_rule}", "zz")
+  }
+
+  with_settings(variables, "\{}", () => {
+    role = if place is :desk { "desk" } else { "machine" }
+    expect send("client", "{role} {token}\n").starts_with("welcome")
+  })
 }
 
 test "the relay won't start with a layout that can't be right" {
