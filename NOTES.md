@@ -8,7 +8,7 @@ SPEC.md is a short brief, so these were decided without the owner.
 3. **Where is the pointer when no screen is connected?** Nowhere. Input is dropped until a screen appears.
 4. **Where does typing go if the machine under the pointer disappears?** The pointer has to move to another screen, which may be another client's. So that the rest of a password doesn't land there, keys, clicks and scrolling are dropped until she jumps or her moves add up to 100 pixels. The same goes when the relay starts, since it may have been restarted as she typed, and the first machine to dial in gets the pointer.
 5. **What happens to copied text when she changes a machine's group?** The relay forgets what was copied on that machine, for both groups. It also ends that machine's connection, since text could be on its way from there, and the machine has to dial in again. Renaming a group does that to all its machines. It can't take back text that is already on the machine's own clipboard.
-6. **Should short tokens be refused, and TLS be required?** Neither is. A token under 16 bytes only draws a warning, and wrong tokens are only slowed down if they come from a public address, so a client's laptop can guess a four-digit one in seconds. Without TLS, whoever can watch the network can read the tokens, the keystrokes and the text. Requiring both would stop any setup that lacks them from starting.
+6. **Should short tokens be refused, and TLS be required?** Settled: TLS stays optional, and short tokens are refused. See rule 7.
 7. **Should text stop flowing while the layout file is wrong?** Settled: it does. See rule 6.
 8. **Should it take more than a nudge to end a pause?** Settled: it does. See rule 4.
 9. **Which of two overlapping copies wins?** The one that finishes arriving last. So a long text that's still on its way from one machine replaces a short one that she has since copied on another in that group. The alternative is to go by when each line began.
@@ -21,6 +21,7 @@ SPEC.md is a short brief, so these were decided without the owner.
 4. **What I type goes only to the machine under the pointer.** If I didn't put the pointer on that machine, nothing that I type reaches it until I jump, or my moves add up to 100 pixels.
 5. **Nobody else can type, or pass for one of my machines.**
 6. **While my layout file is refused, no machine is handed any text.** That's from when the relay finds that the file is wrong, missing or unreadable until it next takes up a good one, even one that's the same as the last.
+7. **The relay never runs with a token that's guessable or useless.** Each has to be 16 to 512 bytes with no white space, or it exits with code 2 before it listens.
 
 ## Other rules
 - A key that's held while the pointer crosses to another machine isn't pressed there, even if it's a modifier. She has to press it again. Between one machine's own screens it stays down, so a drag goes on.
@@ -40,4 +41,5 @@ SPEC.md is a short brief, so these were decided without the owner.
 - Keystrokes are never logged.
 - When a good layout ends a refusal, the rules for regrouping apply first, and then text follows the pointer again at once.
 - A layout file that's empty, is still being written or is a pipe isn't read again, so it neither begins a refusal nor ends one.
+- White space in a token means any of Unicode's, such as a no-break space. The message about a bad token names the setting and gives the rule, and shows no part of its value.
 - The layout may only name machines that have a token, and a change of tokens needs a restart.

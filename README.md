@@ -12,7 +12,7 @@ export MACHINE_TOKENS=acme-pc:demo-token-acme-pc,acme-mac:demo-token-acme-mac,gl
 tmp/main --listen 127.0.0.1:24800 --layout layout.example.json
 ```
 
-For real use, make each token with `openssl rand -hex 16`. One with a space in it can't be used to sign in. Add `--cert FILE --key FILE` to require TLS, since otherwise anyone on the network can read the tokens and the keystrokes. `--timeout` (10s by default) is how long a client may be silent. If you move the program, keep the TLS helper that's built beside it in the same folder.
+Each token has to be 16 to 512 bytes with no white space, or the relay exits with code 2. For real use, make each with `openssl rand -hex 16`. `MACHINE_TOKENS` can also be a JSON object from tokens to names. Add `--cert FILE --key FILE` to require TLS, since otherwise anyone on the network can read the tokens and the keystrokes. `--timeout` (10s by default) is how long a client may be silent. If you move the program, keep the TLS helper that's built beside it in the same folder.
 
 To try it, play two machines and the desk from bash, in another terminal:
 
@@ -98,7 +98,7 @@ These are about the connections.
 - **Nobody else can type, or pass for a machine.** Input is only taken from a connection whose token the library accepted as the desk's. A machine's screens, messages and copied text are only exchanged with one whose token it accepted as that machine's. Either also has to have been given its role's one seat.
 - **Accepted input, a copy, a new or refused layout, a change of screens and a client's leaving each call for the connections to be woken.** A machine's connection then finds that it has output just when there's some to collect, or it's being sent away. That the call does wake them, and that they then send it, is only tested.
 
-**Only tested:** reading the tokens and the layout, noticing an edit of the layout, telling the desk of a refusal, telling machines where the pointer is, what each modifier becomes, that a key stays down for as long as she holds it, that text does follow the pointer, when a machine counts as too slow, that hub.stet passes each call on unchanged, that a seat is given to one connection at a time, comparing tokens, TLS, reading and writing lines, keeping text and keystrokes out of the log, and everything about ending a connection, including sending its last releases and releasing keys when the desk goes. No release can reach a machine whose connection has broken, which is what `release-all` is for.
+**Only tested:** reading the tokens and refusing weak ones, reading the layout, noticing an edit of the layout, telling the desk of a refusal, telling machines where the pointer is, what each modifier becomes, that a key stays down for as long as she holds it, that text does follow the pointer, when a machine counts as too slow, that hub.stet passes each call on unchanged, that a seat is given to one connection at a time, comparing tokens, TLS, reading and writing lines, keeping text and keystrokes out of the log, and everything about ending a connection, including sending its last releases and releasing keys when the desk goes. No release can reach a machine whose connection has broken, which is what `release-all` is for.
 
 harms.tests plays drawn sessions, and judges each step by the lines that it causes. main.tests plays others through the real connections, and expects each client to be sent just what the relay has for it.
 

@@ -746,6 +746,24 @@ test "the relay won't start with a token that's guessable or useless" {
   expect_refusal(environment_with(setting, value), "\{}", "", "{setting}: {token_rule}", secret)
 }
 
+test "nor with a token that's empty, or in a list that can't be read" {
+  (setting, value) = each(
+    ("DESK_TOKEN", ""),
+    ("MACHINE_TOKENS", "a:"),
+    ("MACHINE_TOKENS", token_of("a")),
+    ("MACHINE_TOKENS", "\{\"{token_of("a")}\t\":\"a\"}"),
+  )
+  expect_refusal(environment_with(setting, value), "\{}", "", token_rule)
+}
+
+test "the longest token and the shortest can both sign in" {
+  (longest, shortest) = ("x".repeat(512), "0123456789abcdef")
+  with_settings(["DESK_TOKEN={longest}", "MACHINE_TOKENS=a:{shortest}"], "\{}", () => {
+    expect send("desk", "desk {longest}\n") == "welcome\nfocus none\n"
+    expect send("a", "machine {shortest}\n") == "welcome a\nrelease-all\n"
+  })
+}
+
 type TokenPlace = desk | first_pair | last_pair | json
 type TokenSize = Int where 0 <= it <= 20 or 508 <= it <= 516
 
