@@ -81,6 +81,10 @@ A key's name has up to 32 lower-case letters, digits and hyphens, as in `a`, `pa
 
 Before it hangs up, the relay sends a machine its releases, and then sends any client `bye` and one of `bad-line`, `too-long`, `bad-token`, `already-connected`, `try-later`, `silent`, `too-slow`, `regrouped` and `shutting-down`.
 
+## Limits
+- Of two overlapping copies in a group, the one that finishes arriving last wins. So a long text that's still on its way from one machine replaces a short one that you have since copied on another.
+- The pointer doesn't turn a corner where a screen is missing. If the only screen that joins a row to a column is disconnected, it takes a `jump` to get from one to the other.
+
 ## What's proved
 These are about the messages that the relay prepares for each machine, before they're written as lines.
 - **No key is stuck.** If a machine's messages have a press with no release after it, then the pointer is on that machine and the key is still held at the desk. So the release is there as soon as she lets go, the pointer leaves, or the machine loses its screens.
