@@ -174,7 +174,7 @@ spec fn Relay.is_overrun(self) -> Bool {
 
 // The presses and turns of the wheel that this input is to give a machine.
 spec fn Relay.input_for(self, name: Str, input: Input) -> [Message] {
-  if @is_paused() or not is_on(@pointer, name) { return [] }
+  if @pause is not none or not is_on(@pointer, name) { return [] }
   machine = @machines.by_name.get(name) else return []
   match input {
     :scroll(dx, dy) => [:mouse(:scroll(dx, dy))]
@@ -218,10 +218,8 @@ pub fn Relay.refuse_layout(edit self) {
   @is_layout_refused = true
 }
 
-fn Relay.is_paused(self) -> Bool { @pause is not none }
-
 pub fn Relay.focus(self) -> Focus? {
-  Focus { screen: (try @pointer).screen.id, is_paused: @is_paused() }
+  Focus { screen: (try @pointer).screen.id, is_paused: @pause is not none }
 }
 
 // ## Machines
@@ -263,7 +261,7 @@ pub fn Relay.set_screens(edit self, name: Str, take extents: List<Extent>) {
   }
 
   // Input is paused whenever this takes the pointer off a machine.
-  claim if old @pointer is some(spot) { is_on(@pointer, spot.machine()) or @is_paused() }
+  claim if old @pointer is some(spot) { is_on(@pointer, spot.machine()) or @pause is not none }
 
   edit machine = @machines.by_name.get(name) else not_connected()
   machine.extents = extents
@@ -370,7 +368,7 @@ fn not_connected() -> never { panic("a machine is only removed when its connecti
 pub fn Relay.handle(edit self, input: Input) {
   // **What she types goes only to the machine under the pointer,** and nowhere during a pause.
   claim every name: Text {
-    (is_on(old @pointer, name) and not (old self).is_paused())
+    (is_on(old @pointer, name) and (old @pause) is none)
       or @machines.typed_on(name) == (old @machines).typed_on(name)
   }
 
@@ -428,7 +426,7 @@ fn Relay.apply(edit self, input: Input) {
   claim input is :move(_, _) | :jump(_) or @pointer == old @pointer
 
   // While input is paused, no machine gets a press or a scroll.
-  claim if (old self).is_paused() and input is :down(_) | :scroll(_, _) {
+  claim if (old @pause) is not none and input is :down(_) | :scroll(_, _) {
     identical(@machines, old @machines)
   }
 
@@ -436,7 +434,7 @@ fn Relay.apply(edit self, input: Input) {
   claim if input is :down(key)
       and not (old @pressed).has(key)
       and (old @pressed).size < max_pressed_keys {
-    if @pointer is some(spot) and not (old self).is_paused() {
+    if @pointer is some(spot) and (old @pause) is none {
       sent = @layout.translation_for(spot.machine()).apply(key)
       @machines.by_name.get(spot.machine()) is some(machine)
         and machine.outbox.held.has(Hold { key, sent })
@@ -463,7 +461,7 @@ fn Relay.apply(edit self, input: Input) {
       @put_pointer((@machines.screen(id) else fail Refusal.no_such_screen).center())
       @pause = none
     }
-    :scroll(dx, dy) => if @pointer is some(spot) and not @is_paused() {
+    :scroll(dx, dy) => if @pointer is some(spot) and @pause is none {
       @machines.by_name[spot.machine()].outbox.post(:scroll(dx, dy))
     }
     :down(key) => @press(key)
@@ -504,7 +502,7 @@ fn Relay.press(edit self, key: Key) {
 
   if @pressed.size >= max_pressed_keys { fail Refusal.too_many_keys }
   @pressed.add(key)
-  if @pointer is some(spot) and not @is_paused() {
+  if @pointer is some(spot) and @pause is none {
     sent = @layout.translation_for(spot.machine()).apply(key)
     @machines.by_name[spot.machine()].outbox.press(key, sent)
   }
