@@ -40,7 +40,7 @@ down v
 ```
 
 ## The layout
-[layout.example.json](layout.example.json) shows every field, and all are optional. The relay takes up an edit within a few seconds, or at once on SIGHUP. If the file is then wrong, missing or unreadable, it logs why, and the layout is *refused* until it next takes up a good one. Meanwhile the pointer and the keys go on under the last good layout, and copies are taken in, but no machine is sent any text. A wrong layout at startup stops the relay.
+[layout.example.json](layout.example.json) shows every field, and all are optional. The relay takes up an edit within a few seconds, or at once on SIGHUP. If the file is then wrong, missing or unreadable, it logs why, and the layout is *refused* until it next takes up a good one. Meanwhile the pointer and the keys go on under the last good layout, and copies are taken in, but no machine is sent any text. An empty file, as in mid-save, is passed over. A wrong layout at startup stops the relay.
 
 - `rows` lists screens from left to right, and `columns` from top to bottom. `globex/2` is the second screen that globex reported. A screen can be in one row and one column. Neighbors share a whole edge, whatever their sizes, and a screen that isn't connected is passed over.
 - `group` is the client that a machine belongs to. A machine without one shares no text. If you change this, the machine is sent `bye regrouped`, and dials in again.
@@ -90,10 +90,10 @@ These are about the messages that the relay prepares for each machine, before th
 - **No key is stuck.** If a machine's messages have a press with no release after it, then the pointer is on that machine and the key is still held at the desk. So the release is there as soon as she lets go, the pointer leaves, or the machine loses its screens.
 - **The pointer is never lost.** It's on a pixel of a connected screen, unless there's no such screen.
 - **Text stays with its client.** It's only handed to a machine in the group where it was copied. Text is only taken from a machine that has been in one group ever since it dialed in, so that holds even if its group changes while the text is on its way. The relay has to trust a machine not to report text from before its `welcome`.
-- **No machine is handed text while the layout is refused.** Each failure to load the file again refuses it, and only taking up a layout ends that. Text that a connection collected earlier may still be on its way.
+- **No machine is handed text while the layout is refused.** A reload that fails to read the file refuses it, and only taking up a layout ends that. That an edit leads to such a reload, and that a wrong file makes it fail, is only tested. Text that a connection collected earlier may still be on its way.
 - **A copy makes no difference to what a machine outside the group is handed next,** or to the desk's focus. That it makes none later in a session is only tested. A long text can delay everyone's messages by some milliseconds.
 - **Presses and scrolling go only to the machine under the pointer,** and nowhere during a pause. Only the desk's input causes any. Each does go there, once, unless input is paused, 256 keys are down or that key is down already.
-- **Only she ends a pause.** Input is paused whenever the pointer comes to a machine without her putting it there, as when the relay starts, or when the machine that had it goes or is sent away. Her moves then count from zero. Nothing ends the pause but a `jump` to a connected screen, or a `move` that takes the sum of their DX or of their DY to 100 pixels either way. Moves while there's no pointer don't count. Those two do end it, provided that no machine has 10,000 messages waiting.
+- **Only she ends a pause.** Input is paused whenever the pointer comes to a machine without her putting it there, as when the relay starts, or when the machine that had it goes or is sent away. Her moves then count from zero, and only while there's a pointer. Nothing ends the pause but a `jump` to a connected screen, or a `move` that takes the sum of their DX or of their DY to 100 pixels either way. Those do end it, provided that no machine has 10,000 messages waiting.
 - **No machine can take the pointer from another.** While its screen is still there, at the same size, only the desk's input moves it.
 - **No message is taken back.** It waits, in order, until its own machine's connection collects it or that machine is removed. Removing one machine takes nothing from the others.
 - **Sliding along a row or a column keeps the pointer's place** in proportion, and loses no distance at an edge. That a `move` slides it the right way, along the right screens, is only tested.
