@@ -84,14 +84,14 @@ fn serve_desk(edit connection: listener.Connection) {
   connection.send("welcome\n{protocol.focus_line(focus)}")
   loop {
     for verdict in Hub.collect_verdicts() { connection.send(protocol.verdict_line(verdict)) }
-    connection.mark_idle()
-    if connection.read_line_or(max_line_size, hub.changed, () => has_news(focus)) is some(line) {
-      handle_desk_line(edit connection, line)
-    }
-
     if Hub.focus() != focus {
       focus = Hub.focus()
       connection.send(protocol.focus_line(focus))
+    }
+
+    connection.mark_idle()
+    if connection.read_line_or(max_line_size, hub.changed, () => has_news(focus)) is some(line) {
+      handle_desk_line(edit connection, line)
     }
   }
 }
