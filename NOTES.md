@@ -11,6 +11,9 @@ None.
 5. **Nobody else can type, or pass for one of my machines.**
 6. **While my layout file is refused, no machine is handed any text.** That's from when the relay finds that the file is wrong, missing or unreadable until it next takes up a good one, even one that's the same as the last.
 7. **The relay never runs with a token that's guessable or useless.** Each has to be 16 to 512 bytes with no white space, or it exits with code 2 before it listens.
+8. **While I'm dragging or have locked the pointer, it stays on that machine.** It leaves only if I jump, or the machine goes or loses its screens.
+9. **I'm never trapped.** A `jump` reaches any connected screen, whatever the guards.
+10. **I'm never locked onto a machine that I didn't choose.** `lock` is refused during a pause, and the lock ends when the pointer is forced off its machine.
 
 ## Rules that the owner has settled
 1. **The relay is the whole project.** The small programs that read a real keyboard, and that feed input to each operating system, are clients of its protocol.
@@ -20,16 +23,21 @@ None.
 5. **Changing a machine's group makes the relay forget what was copied there,** for both groups. It also ends that machine's connection, since text could be on its way from there, and the machine has to dial in again. Renaming a group does that to all its machines. The relay can't take back text that is already on the machine's own clipboard.
 6. **Weak tokens are refused, and TLS is optional.** The message about a token names the setting and gives the rule, and shows no part of the value. Without TLS, whoever can watch the network can read the tokens, the keystrokes and the text.
 7. **Text stops while the layout is refused,** and the pointer and the keys go on under the last good layout. Copies are still taken in. When a good layout comes, the rules for regrouping apply first, and then text follows the pointer again at once.
-8. **It takes a jump or 100 pixels to end a pause.** The DX of the desk's moves are summed with their signs, and so are the DY, and the pause ends with the move that takes either sum to 100 or more, or to -100 or less. What the desk sent counts, even where an edge stopped the pointer, but not while there's no pointer. Both sums go back to zero whenever the pointer comes to a machine without her putting it there, even during a pause, and at no other time.
+8. **It takes a jump or 100 pixels to end a pause.** The DX of the desk's moves are summed with their signs, and so are the DY, and the pause ends with the move that takes either sum to 100 or more, or to -100 or less. What the desk sent counts, even where an edge or a guard stopped the pointer, but not while there's no pointer. Both sums go back to zero whenever the pointer comes to a machine without her putting it there, even during a pause, and at no other time.
 9. **Of two overlapping copies, the one that finishes arriving last wins.** So a long text that's still on its way from one machine replaces a short one that she has since copied on another in that group.
 10. **The pointer doesn't turn a corner where a screen is missing.** If the only screen that joins a row to a column is disconnected, it takes a `jump` to get from one to the other.
+11. **A border stops the pointer outright during a drag, under a lock and in a corner.** A border is an edge where a move would take the pointer to another machine. A drag lasts from when a machine is sent `down` for a `mouse-` key until it's sent the `up`. A corner is the first or last `corner` pixels of the edge, on the screen that the pointer would leave.
+12. **Otherwise it takes `resist` extra pixels to leave a machine.** They add up in a push, one across and one up or down, and the pointer travels as far as the excess. Each further border in a move is judged afresh. A push goes back to zero when a move goes the opposite way or is stopped outright. Both do when the pointer changes screen, its screen changes size, a `jump` succeeds, a machine is sent `down` or a layout is taken up, and at no other time.
 
 ## Other rules
-- A key that's held while the pointer crosses to another machine isn't pressed there, even if it's a modifier. She has to press it again. Between one machine's own screens it stays down, so a drag goes on.
+- A key that's held while the pointer goes to another machine isn't pressed there, even if it's a modifier. She has to press it again, so a button that's held through a `jump` to another machine is no drag there. Between one machine's own screens it stays down, so a drag goes on, even through a `jump`.
 - Keys are released in the reverse of the order in which they were pressed.
 - A second `down` for a key that's already down is ignored, and so is an `up` for one that isn't.
 - If two modifiers become the same key, that stays down until both are up.
 - A diagonal move goes along the row first, and then along the column. A machine that it only passes over hears nothing.
+- If the column takes a diagonal move to another screen, the push that its first half left along the row is lost.
+- On a screen that a move only passes over, the corners are judged by where the pointer would be if it stopped there.
+- A push outlasts a change in what's beyond the edge, as when a neighbor hangs up. If that's then the end of the row, the next move that way is stopped outright. If it's the machine's own screen, the push adds nothing to that move.
 - When the pointer's screen changes size, the pointer keeps its place in proportion. When that screen goes, it moves to the middle of the machine's first screen, or else of the first connected screen in the layout, or else of any.
 - The pointer moves as usual during a pause, and the pause goes with it to another screen.
 - A screen that the layout leaves out has no neighbors, so only `jump` moves the pointer to it or from it.
