@@ -47,5 +47,6 @@ None.
 - A machine loses the pointer and is sent away if over 10,000 messages are waiting for it, and text that it reports after that is dropped. One that reads nothing for the length of the timeout is cut off with no goodbye.
 - Keystrokes are never logged.
 - A layout file that's empty, is still being written or is a pipe isn't read again, so it neither begins a refusal nor ends one.
+- A SIGHUP or a new save takes up the layout, and so ends a push, even if it's the same as the last. The relay's own first look at the file, just after it starts, doesn't unless the layout differs.
 - White space in a token means any of Unicode's, such as a no-break space.
 - The layout may only name machines that have a token, and a change of tokens needs a restart.

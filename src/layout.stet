@@ -3,7 +3,7 @@ import json { Json }
 import settings
 import server/config
 import ./keyboard { Translation }
-import ./screens { Axis, ScreenId }
+import ./screens { Axis, Margin, ScreenId }
 
 // A row lists screens from left to right, and a column from top to bottom.
 pub data Layout is Json {
@@ -12,8 +12,11 @@ pub data Layout is Json {
   machines: Map<Text, Profile> = Map(),
 }
 
-// A machine with no group shares copied text with no other.
-pub data Profile { group: Group? = none, modifiers: Translation = Translation {} }
+pub data Profile {
+  group: Group? = none,  // A machine with no group shares copied text with no other.
+  modifiers: Translation = Translation {},
+  resist: Margin = 0,  // How many extra pixels it takes to leave this machine.
+}
 
 // A blank would look like no group, and yet join all the machines that had it.
 pub type Group = Text where not it.is_blank(), "can't be blank"

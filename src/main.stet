@@ -50,6 +50,22 @@ fn reload_layout(file: Path, machine_names: [Text]) -> Layout {
   }
 }
 
+// Takes up the layout after each edit or SIGHUP. The first check reads the file even if nobody has
+// touched it, and to take it up again then would end a push for no reason.
+fn follow_layout(file: Path, machine_names: [Text], at_start: Layout) {
+  var is_first = true
+  settings.on_reload<Layout?>(
+    [file],
+    layout_check_interval,
+    is_sighup => {
+      is_routine = replace(edit is_first, false) and not is_sighup
+      found = reload_layout(file, machine_names)
+      if is_routine and found == at_start { none } else { found }
+    },
+    news => if news is some(changed) { Hub.set_layout(changed) },
+  )
+}
+
 // The exit code is 2 for a bad setting, and 1 for any other failure.
 fn main() {
   Options { listen: address, layout: layout_file, timeout, cert, key } = cli.read<Options>("relay")
@@ -60,7 +76,8 @@ fn main() {
   identity = load_identity(cert, key)
   tokens = access.tokens_from_env()
   (file, names) = (layout_file.path(), tokens.machine_names())
-  with Hub = hub.new(layout.load(file, names)) {
+  at_start = layout.load(file, names)
+  with Hub = hub.new(at_start) {
     has_listened = listener.serve(
       address.host,
       address.port,
@@ -68,12 +85,7 @@ fn main() {
       port => Console.line("listening on {address.line_with_port(port)}"),
       connection => talk.handle_connection(edit connection, tokens, identity),
       talk.send_goodbye,
-      background: () => settings.on_reload(
-        [file],
-        layout_check_interval,
-        _ => reload_layout(file, names),
-        changed => Hub.set_layout(changed),
-      ),
+      background: () => follow_layout(file, names, at_start),
     )
     if not has_listened { tasks.quit(1) }
   }

@@ -79,8 +79,8 @@ const row_layout = """
 const row_names: List<Text> = ["a", "b", "c"]
 
 // Connects the desk, and that row's machines with full-size screens. She has jumped to a.
-fn with_row(scene: fn()) {
-  with_relay(row_names, row_layout, () => {
+fn with_row(layout_text: Str = row_layout, scene: fn()) {
+  with_relay(row_names, layout_text, () => {
     for name in row_names { _ = dial_in(name, "1920x1080") }
     expect send("desk", "desk {token_of("desk")}\njump a/1\n").ends_with("focus a/1\n")
     scene()
@@ -323,6 +323,117 @@ test "a pause and its moves go on across an edge, a change of screens and a new 
     expect send("desk", "desk {token_of("desk")}\nmove 39 0\n")
       == "welcome\nfocus acme-mac/1 paused\n"
     expect send("desk", "move 1 0\n") == "focus acme-mac/1\n"
+  })
+}
+
+// ## Guarded borders
+
+const guarded_layout = """
+  \{
+    "rows": [["a/1", "b/1", "c/1"]],
+    "machines": \{"a": \{"resist": 100}, "b": \{"resist": 50}}
+  }
+  """
+
+test "a border resists, and the push of one more pixel reaches the next screen's first" {
+  with_row(guarded_layout, () => {
+    expect send("desk", "move 1000 0\n") == ""
+    expect receive("a") == "move 1 1919 540\n"
+    expect send("desk", "move 59 0\n") == ""
+    for name in row_names { expect receive(name) == "" }
+    expect send("desk", "move 1 0\n") == "focus b/1\n"
+    expect receive("a") == "leave\n"
+    expect receive("b") == "enter 1 0 540\n"
+    expect send("desk", "move -51 0\n") == "focus a/1\n"
+    expect receive("a") == "enter 1 1919 540\n"
+  })
+}
+
+test "pulling away or pressing a key ends a push, and moving along the border doesn't" {
+  with_row(guarded_layout, () => {
+    expect send("desk", "move 1059 0\nmove -1 0\nmove 101 0\n") == ""
+    expect receive("a") == "move 1 1919 540\nmove 1 1918 540\nmove 1 1919 540\n"
+    expect send("desk", "down x\nup x\nmove 100 5\n") == ""
+    expect receive("a") == "down x\nup x\nmove 1 1919 545\n"
+    expect send("desk", "move 10 0\n") == "focus b/1\n"
+    expect receive("b") == "enter 1 9 545\n"
+  })
+}
+
+test "each border in a move is judged afresh" {
+  with_row(guarded_layout, () => {
+    expect send("desk", "move 3000 0\n") == "focus b/1\n"
+    expect receive("b") == "enter 1 1919 540\n"
+    expect send("desk", "move 30 0\n") == "focus c/1\n"
+    expect receive("b") == "leave\n"
+    expect receive("c") == "enter 1 0 540\n"
+    expect send("desk", "jump a/1\nmove 3030 0\n") == "focus a/1\nfocus c/1\n"
+    expect receive("c") == "leave\nenter 1 0 540\n"
+    expect receive("b") == ""
+  })
+}
+
+test "there's a push on each axis, and a layout that's refused ends neither" {
+  bent = guarded_layout.replace(`"b/1", "c/1"]]`, `"b/1"]], "columns": [["a/1", "c/1"]]`)
+  with_row(bent, () => {
+    expect send("c", "screens 3840x2160\n") == ""
+    expect send("desk", "move 1019 599\n") == ""
+    expect receive("a") == "move 1 1919 1079\n"
+    reload_config([("layout.json", bent.replace("100", "-1"))])
+    expect receive("desk") == "layout refused\n"
+    expect send("desk", "move 0 40\n") == ""
+    for name in row_names { expect receive(name) == "" }
+    expect send("desk", "move 0 1\n") == "focus c/1\n"
+    expect receive("c") == "enter 1 3839 0\n"
+  })
+}
+
+test "a layout that's taken up ends a push, even if it's the same as the last" {
+  with_row(guarded_layout, () => {
+    expect send("desk", "move 1059 0\n") == ""
+    if each(true, false) {
+      reload_config([])
+    } else {
+      wait(3s)
+      write_file("layout.json", guarded_layout + "\n")
+      wait(3s)
+    }
+
+    expect send("desk", "move 100 0\n") == ""
+    expect send("desk", "move 1 0\n") == "focus b/1\n"
+  })
+}
+
+test "a push outlasts the checks of a layout file that nobody has touched since" {
+  with_relay(row_names, guarded_layout, () => {
+    match each("nothing", "SIGHUP", "an edit and SIGHUP") {
+      "nothing" => {}
+      "SIGHUP" => reload_config([])
+      else => reload_config([("layout.json", guarded_layout + "\n")])
+    }
+
+    for name in ["a", "b"] { _ = dial_in(name, "1920x1080") }
+    _ = send("desk", "desk {token_of("desk")}\njump a/1\nmove 1059 0\n")
+    wait(5s)
+    expect send("desk", "move 1 0\n") == "focus b/1\n"
+  })
+}
+
+test "an edit that's made just as the relay starts is taken up" {
+  with_relay(row_names, guarded_layout.replace("100", "0"), () => {
+    write_file("layout.json", guarded_layout)
+    for name in ["a", "b"] { _ = dial_in(name, "1920x1080") }
+    wait(3s)
+    expect send("desk", "desk {token_of("desk")}\nmove 1059 0\n").ends_with("focus a/1\n")
+  })
+}
+
+test "a border resists during a pause, and what it takes still counts toward the 100 pixels" {
+  with_relay(row_names, guarded_layout, () => {
+    for name in row_names { _ = dial_in(name, "10x10") }
+    expect send("desk", "desk {token_of("desk")}\nmove 99 0\n") == "welcome\nfocus a/1 paused\n"
+    expect send("desk", "move 1 0\n") == "focus a/1\n"
+    expect receive("a") == "move 1 9 5\n"
   })
 }
 
@@ -818,6 +929,11 @@ test "the relay won't start with a layout that can't be right" {
     (`{"machines": {"acme": {"modifiers": {"ctrl": "cmd"}}}}`, "meta"),
   )
   expect_refusal(environment(), layout_text, "", complaint)
+}
+
+test "the relay won't start with a guard that isn't a whole number from 0 to 1,000,000" {
+  value = each("-1", "1000001", "1.5", `"5"`, "null", "true", "[5]", "99999999999999999999")
+  expect_refusal(environment(), guarded_layout.replace("100", value), "", "resist")
 }
 
 test "the relay won't start with no time for a client to speak" {

@@ -42,11 +42,13 @@ pub fn Outbox.new() -> Outbox { Outbox {} }
 
 pub fn Outbox.post(edit self, take event: MouseEvent) { @waiting.push(:mouse(event)) }
 
-// Presses `sent` for as long as the desk's `key` is held.
-pub fn Outbox.press(edit self, key: Key, sent: Key) {
-  if @held.any(hold => hold.key == key) { return }
-  if not @held.any(hold => hold.sent == sent) { @waiting.push(:down(sent)) }
+// Presses `sent` for as long as the desk's `key` is held. Returns whether that took a `down`.
+pub fn Outbox.press(edit self, key: Key, sent: Key) -> Bool {
+  if @held.any(hold => hold.key == key) { return false }
+  is_new = not @held.any(hold => hold.sent == sent)
+  if is_new { @waiting.push(:down(sent)) }
   @held.push(Hold { key, sent })
+  is_new
 }
 
 // Releases what the desk's `key` pressed, unless another key is holding that down too.

@@ -1,12 +1,13 @@
 // The relay's state and its rules. Nothing here waits or reaches the network.
 must only panic explicitly
 
+import ./borders { Guards, Pushes }
 import ./clipboards { Clip, Clipboards }
 import ./keyboard { Key }
 import ./layout { Layout }
 import ./machines { Dismissal, Machine, Machines }
 import ./outbox { Hold, Message }
-import ./screens { Axis, Distance, Extent, ScreenId, Spot, is_on }
+import ./screens { Axis, Distance, Extent, ScreenId, Slide, Spot, is_on }
 
 const max_pressed_keys = 256
 const max_waiting_messages = 10_000
@@ -49,6 +50,7 @@ pub type Relay {
   // she was typing is meant for that machine, and the next one may be another client's. It's set at
   // first too, since the relay may have been restarted as she typed.
   pause: Pause? = Pause {},
+  pushes: Pushes = Pushes {},
   pressed: Set<Key> = Set(),  // The keys that are down at the desk.
   clipboards: Clipboards = Clipboards(),
 }
@@ -210,6 +212,7 @@ pub fn Relay.set_layout(edit self, take layout: Layout) {
   @clipboards.forget_regrouped(layout)
   @layout = layout
   @is_layout_refused = false
+  @pushes = Pushes {}
 }
 
 pub fn Relay.refuse_layout(edit self) {
@@ -267,6 +270,7 @@ pub fn Relay.set_screens(edit self, name: Str, take extents: List<Extent>) {
   machine.extents = extents
   place = @machines.resting_place(@pointer, @layout)
   if @pointer is some(spot) and not is_on(place, spot.machine()) { @pause = Pause {} }
+  if place?.screen != @pointer?.screen { @pushes = Pushes {} }
   @machines.announce_move(@pointer, place)
   @pointer = place
 }
@@ -454,12 +458,15 @@ fn Relay.apply(edit self, input: Input) {
 
   match input {
     :move(dx, dy) => if @pointer is some(spot) and (dx != 0 or dy != 0) {
-      @put_pointer(@slide(@slide(spot, :horizontal, dx), :vertical, dy))
+      (end, pushes) = @travel(spot, dx, dy)
+      @put_pointer(end)
+      @pushes = pushes
       if @pause is some(pause) { @pause = pause.after_move(dx, dy) }
     }
     :jump(id) => {
       @put_pointer((@machines.screen(id) else fail Refusal.no_such_screen).center())
       @pause = none
+      @pushes = Pushes {}
     }
     :scroll(dx, dy) => if @pointer is some(spot) and @pause is none {
       @machines.by_name[spot.machine()].outbox.post(:scroll(dx, dy))
@@ -504,7 +511,7 @@ fn Relay.press(edit self, key: Key) {
   @pressed.add(key)
   if @pointer is some(spot) and @pause is none {
     sent = @layout.translation_for(spot.machine()).apply(key)
-    @machines.by_name[spot.machine()].outbox.press(key, sent)
+    if @machines.by_name[spot.machine()].outbox.press(key, sent) { @pushes = Pushes {} }
   }
 }
 
@@ -516,13 +523,32 @@ fn Relay.release(edit self, key: Key) {
   @pressed.swap_remove(key)
 }
 
+// Returns where a move takes the pointer, along the row and then the column, and the pushes that it
+// leaves. A push only counts on the screen where it was made.
+fn Relay.travel(self, spot: Spot, dx: Distance, dy: Distance) -> (Spot, Pushes) {
+  guards = Guards { layout: @layout }
+  row = @slide(spot, :horizontal, dx, guards, @pushes.across)
+  earlier_down = if row.spot.screen == spot.screen { @pushes.down } else { 0 }
+  column = @slide(row.spot, :vertical, dy, guards, earlier_down)
+  across = if column.spot.screen == row.spot.screen { row.push } else { 0 }
+  (column.spot, Pushes { across, down: column.push })
+}
+
 // Screens that aren't connected are passed over, so their neighbors share an edge.
-fn Relay.slide(self, spot: Spot, axis: Axis, distance: Distance) -> Spot {
-  claim result.screen == spot.screen or @machines.has_screen(result.screen)
+fn Relay.slide(
+  self,
+  spot: Spot,
+  axis: Axis,
+  distance: Distance,
+  guards: Guards,
+  push: Distance,
+) -> Slide {
+  claim result.spot.screen == spot.screen or @machines.has_screen(result.spot.screen)
 
   line = @machines.screens_among(@layout.line_through(spot.screen.id, axis))
-  start = line.find(spot.screen) else return spot.slid(axis, distance, [spot.screen], 0)
-  spot.slid(axis, distance, line, start)
+  start =
+    line.find(spot.screen) else return spot.slid(axis, distance, [spot.screen], 0, guards, push)
+  spot.slid(axis, distance, line, start, guards, push)
 }
 
 fn Relay.put_pointer(edit self, take spot: Spot) {

@@ -261,6 +261,70 @@ test "two keys that become one hold it down until both are up" {
   expect relay.sent_to("c") == "enter 1 50 25; down left-meta; down x; up left-meta"
 }
 
+// ## Guarded borders
+
+// Returns the usual relay, with these settings added to a's, and the pointer on the last pixel
+// before b.
+fn guarded_relay(settings: Str) -> Relay {
+  var relay = usual_relay()
+  relay.edit_layout(`"a": {`, `"a": {` + "{settings}, ")
+  relay.perform("move 49 0")
+  expect relay.sent_to("a") == "move 1 99 25"
+  relay
+}
+
+test "the most resistance takes more than the longest move" {
+  var relay = guarded_relay(`"resist": 1000000`)
+  relay.perform("move 1000000 0")
+  expect relay.sent_to("a") == ""
+  relay.perform("move 1000000 0")
+  expect relay.sent_to("c") == "enter 1 99 25"
+}
+
+test "these end a push" {
+  var relay = guarded_relay(`"resist": 10`)
+  relay.perform("move 10 0")
+  match each("jump", "resizes", "row ends") {
+    "jump" => relay.perform("jump a/1; move 49 0")
+    "resizes" => relay.set_screens("a", [Extent { width: 100, height: 51 }])
+    else => {
+      for name in ["b", "c"] { relay.set_screens(name, []) }
+      relay.perform("move 1 0")
+      relay.set_screens("b", [large])
+    }
+  }
+
+  relay.perform("move 10 0")
+  expect is_on(relay.pointer, "a")
+  relay.perform("move 1 0")
+  expect is_on(relay.pointer, "b")
+}
+
+test "these don't end a push" {
+  var relay = guarded_relay(`"resist": 10, "modifiers": {"ctrl": "meta"}`)
+  relay.perform("down left-ctrl; move 10 0")
+  match each("input", "unsent press", "bad jump", "desk", "same screen", "neighbor", "copies") {
+    "input" => relay.perform("up left-ctrl; scroll 1 1; move 0 0; move 0 1000; move 0 -1")
+    "unsent press" => relay.perform("down left-ctrl; down left-meta")
+    "bad jump" => expect relay.perform("jump d/1") fails :no_such_screen
+    "desk" => relay.release_all()
+    "same screen" => relay.set_screens("a", [small])
+    "neighbor" => relay.remove_machine("b")
+    else => relay.store_copy("a", "plans")
+  }
+
+  relay.perform("move 1 0")
+  expect not is_on(relay.pointer, "a")
+}
+
+test "a push adds nothing to a move between one machine's own screens" {
+  var relay = guarded_relay(`"resist": 10`)
+  relay.perform("move 10 0")
+  relay.set_screens("a", [small, small])
+  relay.perform("move 1 0")
+  expect relay.sent_to("a") == "move 2 0 25"
+}
+
 // ## Copied text
 
 test "text follows the pointer past another client's machine" {

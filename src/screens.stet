@@ -2,10 +2,13 @@
 // top left corner.
 must not panic
 
+import ./borders { Guards }
+
 const max_pixels = 1_000_000
 
 pub type Length = Int where 1 <= it <= max_pixels
 pub type Distance = Int where -max_pixels <= it <= max_pixels
+pub type Margin = Int where 0 <= it <= max_pixels
 type Position = Int where 0 <= it < max_pixels
 
 pub type Axis = horizontal | vertical
@@ -89,42 +92,74 @@ spec fn is_in_proportion(from: Spot, to: Spot, axis: Axis) -> Bool {
   to.position(axis) * pixel <= middle < (to.position(axis) + 1) * pixel
 }
 
+// Where a slide ends, and the push that it leaves there.
+pub data Slide { spot: Spot, push: Distance }
+
 // Moves along a line of screens, which is a row from left to right or a column from top to bottom,
-// and stops at its ends. `line[start]` is this spot's screen.
-pub fn Spot.slid(self, axis: Axis, distance: Distance, line: [Screen], start: Size) -> Spot {
+// and stops at its ends. `line[start]` is this spot's screen, and `push` is what earlier moves have
+// left on this axis.
+pub fn Spot.slid(
+  self,
+  axis: Axis,
+  distance: Distance,
+  line: [Screen],
+  start: Size,
+  guards: Guards,
+  push: Distance,
+) -> Slide {
   require start < line.size and line[start] == @screen
-  claim line.has(result.screen)
-  claim is_in_proportion(self, result, axis.other())
+  claim line.has(result.spot.screen)
+  claim is_in_proportion(self, result.spot, axis.other())
 
-  // No distance is lost or gained at an edge.
+  // No distance is lost or gained at an edge, unless something guards it.
   spec wanted = span(line[..start], axis) + @position(axis) + distance
-  claim any end in 0..line.size {
-    result.screen == line[end]
-      and span(line[..end], axis) + result.position(axis)
-        == max(0, min(wanted, span(line, axis) - 1))
+  claim if push == 0 and guards.layout.machines.is_empty() {
+    any end in 0..line.size {
+      result.spot.screen == line[end]
+        and span(line[..end], axis) + result.spot.position(axis)
+          == max(0, min(wanted, span(line, axis) - 1))
+    }
   }
 
-  var at = start, position: Int = @position(axis) + distance
-  while position < 0 and at > 0 {
-    invariant span(line[..at], axis) + position == wanted
+  if distance == 0 { return Slide { spot: self, push } }
+  step = distance.sign()
 
-    at -= 1
-    position += line[at].length(axis)
+  // `beyond` is how far the move reaches past the last pixel of `line[at]`.
+  var at = start, beyond: Int = distance.abs() - @room(axis, step), new_push: Distance = 0
+  while beyond > 0 and line.get(at + step) is some(next) {
+    if next.id.machine != line[at].id.machine {
+      resistance = guards.resistance(@scaled_to(line[at]))
+      if at == start { beyond += max(0, step * push) }
+      if beyond <= resistance {
+        new_push = step * beyond
+        break
+      }
+
+      beyond -= resistance
+    }
+
+    at += step
+    beyond -= next.length(axis)
   }
 
-  while position >= line[at].length(axis) and at + 1 < line.size {
-    invariant span(line[..at], axis) + position == wanted
-    invariant position >= 0 or at == 0
+  Slide { spot: @scaled_to(line[at]).with_room(axis, step, max(0, -beyond)), push: new_push }
+}
 
-    position -= line[at].length(axis)
-    at += 1
-  }
+// Which way a move goes along its axis.
+type Step = Int where it == -1 or it == 1
 
-  scaled = @scaled_to(line[at])
-  reached = position.clamp(0, line[at].length(axis) - 1)
+// How many pixels lie between this spot and the edge that it's heading for.
+fn Spot.room(self, axis: Axis, step: Step) -> Position {
+  if step < 0 { @position(axis) } else { @screen.length(axis) - 1 - @position(axis) }
+}
+
+fn Spot.with_room(self, axis: Axis, step: Step, room: Position) -> Spot {
+  require room < @screen.length(axis)
+
+  position = if step < 0 { room } else { @screen.length(axis) - 1 - room }
   match axis {
-    :horizontal => Spot { ..scaled, x: reached }
-    :vertical => Spot { ..scaled, y: reached }
+    :horizontal => Spot { ..self, x: position }
+    :vertical => Spot { ..self, y: position }
   }
 }
 

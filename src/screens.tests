@@ -1,3 +1,5 @@
+import ./layout { Layout }
+
 fn screen(number: Int, width: Length, height: Length) -> Screen {
   Screen { id: ScreenId { machine: "acme", number }, extent: Extent { width, height } }
 }
@@ -6,7 +8,8 @@ const line: List<Screen> = [screen(1, 1000, 500), screen(2, 4000, 2000), screen(
 
 // Slides from a pixel of a screen of `line`, and returns the screen's number and the pixel reached.
 fn slide(number: Int, x: Int, y: Int, axis: Axis, distance: Distance) -> (Int, Int, Int) {
-  end = Spot { screen: line[number - 1], x, y }.slid(axis, distance, line, number - 1)
+  (start, layout) = (Spot { screen: line[number - 1], x, y }, Layout {})
+  end = start.slid(axis, distance, line, number - 1, Guards { layout }, push: 0).spot
   (end.screen.id.number, end.x, end.y)
 }
 

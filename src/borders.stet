@@ -1,0 +1,17 @@
+// What makes it deliberate to leave a machine. A border is an edge where a move would take the
+// pointer to another machine.
+must not panic
+
+import ./layout { Layout }
+import ./screens { Distance, Margin, Spot }
+
+// How far she has pushed against a border without crossing it. Left and up are negative.
+pub data Pushes { across: Distance = 0, down: Distance = 0 }
+
+// What guards the borders during one move.
+pub data Guards { layout: read Layout }
+
+// Returns how many extra pixels it takes to leave this spot's machine.
+pub fn Guards.resistance(self, spot: Spot) -> Margin {
+  @layout.machines.get(spot.machine())?.resist else 0
+}
