@@ -3,7 +3,7 @@
 must not panic
 
 import ./layout { Layout }
-import ./screens { Distance, Margin, Spot }
+import ./screens { Axis, Distance, Margin, Spot }
 
 // How far she has pushed against a border without crossing it. Left and up are negative.
 pub data Pushes { across: Distance = 0, down: Distance = 0 }
@@ -11,7 +11,9 @@ pub data Pushes { across: Distance = 0, down: Distance = 0 }
 // What guards the borders during one move.
 pub data Guards { layout: read Layout }
 
-// Returns how many extra pixels it takes to leave this spot's machine.
-pub fn Guards.resistance(self, spot: Spot) -> Margin {
-  @layout.machines.get(spot.machine())?.resist else 0
+// Returns how many extra pixels it takes to leave this spot's machine along an axis, or none if the
+// border stops the pointer outright.
+pub fn Guards.resistance(self, spot: Spot, axis: Axis) -> Margin? {
+  profile = @layout.machines.get(spot.machine()) else return 0
+  if spot.pixels_from_corner(axis) < profile.corner { none } else { profile.resist }
 }

@@ -16,6 +16,7 @@ pub data Profile {
   group: Group? = none,  // A machine with no group shares copied text with no other.
   modifiers: Translation = Translation {},
   resist: Margin = 0,  // How many extra pixels it takes to leave this machine.
+  corner: Margin = 0,  // How many pixels at each end of an edge it can't be left by.
 }
 
 // A blank would look like no group, and yet join all the machines that had it.

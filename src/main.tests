@@ -373,6 +373,20 @@ test "each border in a move is judged afresh" {
   })
 }
 
+test "a border can't be crossed in a corner" {
+  with_row(guarded_layout.replace("100", `100, "corner": 20`), () => {
+    expect send("desk", "move 0 -521\nmove 5000 0\n") == ""
+    expect receive("a") == "move 1 960 19\nmove 1 1919 19\n"
+    expect send("desk", "move 5000 1\n") == ""
+    expect receive("a") == "move 1 1919 20\n"
+    expect send("desk", "move 101 0\n") == "focus b/1\n"
+    expect receive("b") == "enter 1 0 20\n"
+    expect send("desk", "jump a/1\nmove 0 520\nmove 5000 0\n") == "focus a/1\n"
+    expect receive("a") == "leave\nenter 1 960 540\nmove 1 960 1060\nmove 1 1919 1060\n"
+    expect send("desk", "move 0 -1\nmove 101 0\n") == "focus b/1\n"
+  })
+}
+
 test "there's a push on each axis, and a layout that's refused ends neither" {
   bent = guarded_layout.replace(`"b/1", "c/1"]]`, `"b/1"]], "columns": [["a/1", "c/1"]]`)
   with_row(bent, () => {
@@ -933,7 +947,9 @@ test "the relay won't start with a layout that can't be right" {
 
 test "the relay won't start with a guard that isn't a whole number from 0 to 1,000,000" {
   value = each("-1", "1000001", "1.5", `"5"`, "null", "true", "[5]", "99999999999999999999")
-  expect_refusal(environment(), guarded_layout.replace("100", value), "", "resist")
+  setting = each("resist", "corner")
+  text = usual_layout.replace(`"group": "globex"`, "\"{setting}\": {value}")
+  expect_refusal(environment(), text, "", setting)
 }
 
 test "the relay won't start with no time for a client to speak" {

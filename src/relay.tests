@@ -282,9 +282,10 @@ test "the most resistance takes more than the longest move" {
 }
 
 test "these end a push" {
-  var relay = guarded_relay(`"resist": 10`)
+  var relay = guarded_relay(`"resist": 10, "corner": 5`)
   relay.perform("move 10 0")
-  match each("jump", "resizes", "row ends") {
+  match each("jump", "corner", "resizes", "row ends") {
+    "corner" => relay.perform("move 0 -21; move 1 21")
     "jump" => relay.perform("jump a/1; move 49 0")
     "resizes" => relay.set_screens("a", [Extent { width: 100, height: 51 }])
     else => {
@@ -315,6 +316,22 @@ test "these don't end a push" {
 
   relay.perform("move 1 0")
   expect not is_on(relay.pointer, "a")
+}
+
+test "a corner doesn't guard an edge between one machine's own screens" {
+  var relay = guarded_relay(`"corner": 1000000`)
+  relay.set_screens("a", [small, large])
+  relay.perform("move 1000 0")
+  expect relay.sent_to("a") == "move 2 399 102"
+}
+
+test "a corner is measured on the screen that the pointer would leave" {
+  var relay = usual_relay()
+  relay.edit_layout(`"b": {`, `"b": {"corner": 10, `)
+  relay.perform("move 0 -24; move 1000 0")
+  expect relay.sent_to("b") == "enter 1 399 6"
+  relay.perform("jump a/1; move 0 -23; move 1000 0")
+  expect relay.sent_to("c") == "enter 1 99 2"
 }
 
 test "a push adds nothing to a move between one machine's own screens" {

@@ -128,7 +128,7 @@ pub fn Spot.slid(
   var at = start, beyond: Int = distance.abs() - @room(axis, step), new_push: Distance = 0
   while beyond > 0 and line.get(at + step) is some(next) {
     if next.id.machine != line[at].id.machine {
-      resistance = guards.resistance(@scaled_to(line[at]))
+      resistance = guards.resistance(@scaled_to(line[at]), axis) else break
       if at == start { beyond += max(0, step * push) }
       if beyond <= resistance {
         new_push = step * beyond
@@ -151,6 +151,11 @@ type Step = Int where it == -1 or it == 1
 // How many pixels lie between this spot and the edge that it's heading for.
 fn Spot.room(self, axis: Axis, step: Step) -> Position {
   if step < 0 { @position(axis) } else { @screen.length(axis) - 1 - @position(axis) }
+}
+
+// How far from the nearer corner a move along this axis would meet the screen's edge.
+pub fn Spot.pixels_from_corner(self, axis: Axis) -> Int {
+  min(@room(axis.other(), -1), @room(axis.other(), 1))
 }
 
 fn Spot.with_room(self, axis: Axis, step: Step, room: Position) -> Spot {
