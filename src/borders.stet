@@ -9,11 +9,15 @@ import ./screens { Axis, Distance, Margin, Spot }
 pub data Pushes { across: Distance = 0, down: Distance = 0 }
 
 // What guards the borders during one move.
-pub data Guards { layout: read Layout }
+pub data Guards {
+  layout: read Layout,
+  is_confined: Bool = false,  // Whether the pointer has to stay on its machine.
+}
 
 // Returns how many extra pixels it takes to leave this spot's machine along an axis, or none if the
 // border stops the pointer outright.
 pub fn Guards.resistance(self, spot: Spot, axis: Axis) -> Margin? {
+  if @is_confined { return none }
   profile = @layout.machines.get(spot.machine()) else return 0
   if spot.pixels_from_corner(axis) < profile.corner { none } else { profile.resist }
 }

@@ -27,6 +27,7 @@ table DeskKey | text: Str {
   letter      | "x"
   ctrl        | "left-ctrl"
   meta        | "left-meta"
+  button      | "mouse-left"
 }
 
 type Step =
@@ -213,7 +214,13 @@ fn Office.move(edit self, dx: Int, dy: Int) {
     @is_paused = false
   }
 
+  kept = @laptops.keys().first_where(name => @laptops[name].down.has("mouse-left"))
   @perform(:move(dx, dy), is_steering: has_pointer and (dx, dy) != (0, 0))
+
+  // A drag stays on its machine, unless that has been found too slow.
+  if kept is some(name) {
+    expect @under_pointer() == name or @laptops[name].extents.is_empty()
+  }
 }
 
 fn Office.press(edit self, key: DeskKey) {

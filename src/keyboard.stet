@@ -13,6 +13,8 @@ fn is_key_name(name: Str) -> Bool {
   1 <= name.size <= max_name_size and name.bytes.all(byte => byte is 'a'..='z' | '0'..='9' | '-')
 }
 
+pub fn is_button(key: Key) -> Bool { key.starts_with("mouse-") }
+
 // `meta` is the Windows key, or a Mac's Command key.
 pub table Modifier | left: Key    | right: Key {
   shift            | "left-shift" | "right-shift"

@@ -373,6 +373,19 @@ test "each border in a move is judged afresh" {
   })
 }
 
+test "a drag crosses a machine's own screens, and stops at its border" {
+  with_row(guarded_layout.replace(`"b/1", "c/1"`, `"a/2", "b/1"`), () => {
+    expect send("a", "screens 1920x1080 1920x1080\n") == ""
+    expect send("desk", "down mouse-left\nmove 5000 7\n") == "focus a/2\n"
+    expect receive("a") == "down mouse-left\nmove 2 1919 547\n"
+    expect receive("b") == ""
+    expect send("desk", "up mouse-left\nmove 100 0\n") == ""
+    expect receive("a") == "up mouse-left\n"
+    expect send("desk", "move 1 0\n") == "focus b/1\n"
+    expect receive("b") == "enter 1 0 547\n"
+  })
+}
+
 test "a border can't be crossed in a corner" {
   with_row(guarded_layout.replace("100", `100, "corner": 20`), () => {
     expect send("desk", "move 0 -521\nmove 5000 0\n") == ""

@@ -1,7 +1,7 @@
 // What one connection to a machine has yet to be sent, and which keys that leaves down.
 must not panic
 
-import ./keyboard { Key }
+import ./keyboard { Key, is_button }
 import ./screens { Distance, Spot }
 
 pub type Message = mouse(MouseEvent) | down(Key) | up(Key)
@@ -39,6 +39,8 @@ pub spec fn is_down(messages: [Message], key: Key) -> Bool {
 }
 
 pub fn Outbox.new() -> Outbox { Outbox {} }
+
+pub fn Outbox.is_dragging(self) -> Bool { @held.any(hold => is_button(hold.sent)) }
 
 pub fn Outbox.post(edit self, take event: MouseEvent) { @waiting.push(:mouse(event)) }
 

@@ -526,7 +526,8 @@ fn Relay.release(edit self, key: Key) {
 // Returns where a move takes the pointer, along the row and then the column, and the pushes that it
 // leaves. A push only counts on the screen where it was made.
 fn Relay.travel(self, spot: Spot, dx: Distance, dy: Distance) -> (Spot, Pushes) {
-  guards = Guards { layout: @layout }
+  machine = @machines.by_name.get(spot.machine()) else not_connected()
+  guards = Guards { layout: @layout, is_confined: machine.outbox.is_dragging() }
   row = @slide(spot, :horizontal, dx, guards, @pushes.across)
   earlier_down = if row.spot.screen == spot.screen { @pushes.down } else { 0 }
   column = @slide(row.spot, :vertical, dy, guards, earlier_down)

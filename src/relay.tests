@@ -334,6 +334,30 @@ test "a corner is measured on the screen that the pointer would leave" {
   expect relay.sent_to("c") == "enter 1 99 2"
 }
 
+test "a drag lasts until the last button is up, and no other key makes one" {
+  var relay = usual_relay()
+  relay.perform("down mouse-left; down mouse-4; down mouse; down x-mouse-left; up mouse-left")
+  relay.perform("move 1000 0")
+  expect is_on(relay.pointer, "a")
+  relay.perform("up mouse-4; move 1 0")
+  expect is_on(relay.pointer, "b")
+}
+
+test "a drag doesn't fly over another machine to reach one of its own screens" {
+  var relay = usual_relay()
+  relay.edit_layout(`"a/2", "b/1"`, `"b/1", "a/2"`)
+  relay.set_screens("a", [small, small])
+  relay.perform("down mouse-left; move 500 0")
+  expect relay.sent_to("a") == "down mouse-left; move 1 99 25"
+}
+
+test "a jump releases a button, which is no drag on the next machine" {
+  var relay = usual_relay()
+  relay.perform("down mouse-left; jump b/1; down mouse-left; move 200 0")
+  expect relay.sent_to("a") == "down mouse-left; up mouse-left; leave"
+  expect relay.sent_to("c") == "enter 1 0 25"
+}
+
 test "a push adds nothing to a move between one machine's own screens" {
   var relay = guarded_relay(`"resist": 10`)
   relay.perform("move 10 0")
