@@ -43,6 +43,8 @@ type Step =
   | scroll(Nudge, Nudge)
   | down(DeskKey)
   | up(DeskKey)
+  | lock
+  | unlock
   | desk_leaves
 
 table extent_of(shape: Shape) -> Extent {
@@ -73,6 +75,7 @@ type Office {
   holds: Map<Text, Text> = Map(),
   // Whether she has yet to choose a machine, at all or since the pointer was forced off one.
   is_paused: Bool = true,
+  is_locked: Bool = false,
   // Her moves since the pointer last came to a machine without her putting it there.
   moves: List<(Int, Int)> = [],
   // All that each machine has been sent.
@@ -146,6 +149,16 @@ fn Office.take_step(edit self, step: Step) {
       @holds.swap_remove(key.text)
       @perform(:up(key.text))
     }
+    :lock => if @is_paused {
+      expect @relay.handle(:lock) fails :paused
+    } else {
+      @is_locked = true
+      @perform(:lock)
+    }
+    :unlock => {
+      @is_locked = false
+      @perform(:unlock)
+    }
     :desk_leaves => {
       @fingers.clear()
       @holds.clear()
@@ -214,10 +227,11 @@ fn Office.move(edit self, dx: Int, dy: Int) {
     @is_paused = false
   }
 
-  kept = @laptops.keys().first_where(name => @laptops[name].down.has("mouse-left"))
+  is_dragging = @laptops.any((_, laptop) => laptop.down.has("mouse-left"))
+  kept = if is_dragging or @is_locked { @under_pointer() } else { none }
   @perform(:move(dx, dy), is_steering: has_pointer and (dx, dy) != (0, 0))
 
-  // A drag stays on its machine, unless that has been found too slow.
+  // A drag or a lock keeps the pointer on its machine, unless that has been found too slow.
   if kept is some(name) {
     expect @under_pointer() == name or @laptops[name].extents.is_empty()
   }
@@ -288,6 +302,7 @@ fn Office.read_new_lines(
       @holds.clear()
       if is_abandoned or not is_steering {
         @is_paused = true
+        @is_locked = false
         @moves.clear()
       }
     }
@@ -329,6 +344,7 @@ fn Office.expect_no_harm(self) {
     expect 0 <= x < extent.width and 0 <= y < extent.height
     expect laptop.down == Set.of(@holds.values())
     focus = "{name}/{screen}" + if @is_paused { " paused" } else { "" }
+    if @is_locked { focus.add(" locked") }
   }
 
   expect protocol.focus_line(@relay.focus()) == "focus {focus}\n"

@@ -135,7 +135,7 @@ test "a client that is refused doesn't disturb the one that it claimed to be" {
 
 test "a machine can't send input" {
   with_everyone(() => {
-    expect send("globex", "move 1 1\n") == "bye bad-line\n(closed)"
+    expect send("globex", each("move 1 1\n", "lock\n", "unlock\n")) == "bye bad-line\n(closed)"
     expect receive("acme") == ""
   })
 }
@@ -464,6 +464,68 @@ test "a border resists during a pause, and what it takes still counts toward the
   })
 }
 
+// ## The lock
+
+test "the lock holds the pointer, goes along with a jump and outlasts the desk's connection" {
+  with_row(guarded_layout, () => {
+    expect send("desk", "lock\n") == "focus a/1 locked\n"
+    expect send("desk", "lock\n") == ""
+    expect send("desk", "move 5000 0\n") == ""
+    expect receive("a") == "move 1 1919 540\n"
+    expect send("desk", "jump b/1\n") == "focus b/1 locked\n"
+    close("desk")
+    wait(100ms)
+    expect send("desk", "desk {token_of("desk")}\n") == "welcome\nfocus b/1 locked\n"
+    expect send("desk", "unlock\n") == "focus b/1\n"
+    expect send("desk", "move 1010 0\n") == "focus c/1\n"
+  })
+}
+
+test "the lock ends when its machine goes, and a pause allows neither a lock nor a drag" {
+  with_row(guarded_layout, () => {
+    expect send("desk", "lock\n") == "focus a/1 locked\n"
+    close("a")
+    expect receive("desk") == "focus b/1 paused\n"
+    expect send("desk", "lock\n") == "error paused\n"
+    expect send("desk", "down mouse-left\nmove 1010 0\n") == "focus c/1\n"
+    expect receive("b") == "enter 1 960 540\nleave\n"
+    expect receive("c") == "enter 1 0 540\n"
+  })
+}
+
+test "the lock outlasts a layout edit, and its screen if the machine has another" {
+  with_row(guarded_layout, () => {
+    _ = send("a", "screens 10x10 10x10\n")
+    expect send("desk", "jump a/2\nlock\n") == "focus a/2\nfocus a/2 locked\n"
+    reload_config([("layout.json", guarded_layout.replace("100", "0"))])
+    _ = send("a", "screens 10x10\n")
+    expect send("desk", "move 1000 0\n") == "focus a/1 locked\n"
+  })
+}
+
+test "the desk hears of each change of the lock, however fast they come" {
+  with_row(() => {
+    expect send("desk", "unlock\nlock\nunlock\nlock\nping\n")
+      == "focus a/1 locked\nfocus a/1\nfocus a/1 locked\npong\n"
+    expect receive("a") == ""
+  })
+}
+
+test "with no pointer, lock is refused and unlock isn't" {
+  with_relay(() => {
+    expect send("desk", "desk {token_of("desk")}\nlock\nunlock\nping\n")
+      == "welcome\nfocus none\nerror paused\npong\n"
+  })
+}
+
+test "a lock that's sent as its machine hangs up doesn't land on the next one" {
+  with_row(() => {
+    simulate(only: [], () => tasks.all(() => { _ = send("desk", "lock\n") }, () => close("a")))
+    _ = receive("desk")
+    expect send("desk", "move 1000 0\n") == "focus c/1\n"
+  })
+}
+
 // ## Copied text
 
 test "text is pasted on the same client's Mac, and goes nowhere else" {
@@ -658,6 +720,10 @@ table DeskLine | text: Str {
   scroll       | "scroll 1 -2"
   press        | "down left-ctrl"
   release      | "up left-ctrl"
+  drag         | "down mouse-left"
+  drop         | "up mouse-left"
+  lock         | "lock"
+  unlock       | "unlock"
 }
 
 // The ways in which a layout file can be bad.

@@ -34,6 +34,8 @@ pub fn parse_desk_line(line: [u8]) -> DeskLine? {
     ["down", key] => :input(:down(try Key.of(key)))
     ["up", key] => :input(:up(try Key.of(key)))
     ["jump", id] => :input(:jump(try ScreenId.read(id)))
+    ["lock"] => :input(:lock)
+    ["unlock"] => :input(:unlock)
     else => none
   }
 }
@@ -109,6 +111,7 @@ fn message_line(message: Message) -> Text {
 fn coordinates(spot: Spot) -> Text { "{spot.screen.id.number} {spot.x} {spot.y}" }
 
 pub fn focus_line(focus: Focus?) -> Text {
-  some(Focus { screen, is_paused }) = focus else return "focus none\n"
-  if is_paused { "focus {screen} paused\n" } else { "focus {screen}\n" }
+  some(Focus { screen, is_paused, is_locked }) = focus else return "focus none\n"
+  suffix = if is_paused { " paused" } else if is_locked { " locked" } else { "" }
+  "focus {screen}{suffix}\n"
 }

@@ -20,8 +20,10 @@ pub type Input =
   | scroll(dx: Distance, dy: Distance)
   | down(Key)
   | up(Key)
+  | lock
+  | unlock
 
-pub type Refusal = no_such_screen | too_many_keys
+pub type Refusal = no_such_screen | too_many_keys | paused
 
 // What the desk's moves add up to since a pause began.
 data Pause { dx: Drift = 0, dy: Drift = 0 }
@@ -33,7 +35,7 @@ fn Pause.after_move(self, dx: Distance, dy: Distance) -> Pause? {
 }
 
 // Where input goes.
-pub data Focus { screen: ScreenId, is_paused: Bool }
+pub data Focus { screen: ScreenId, is_paused: Bool, is_locked: Bool = false }
 
 // What a machine is to be sent next. The text goes first, since the messages may paste it.
 // If there's a dismissal, its connection has to end after these.
@@ -50,6 +52,7 @@ pub type Relay {
   // she was typing is meant for that machine, and the next one may be another client's. It's set at
   // first too, since the relay may have been restarted as she typed.
   pause: Pause? = Pause {},
+  is_locked: Bool = false,  // Whether she has locked the pointer to its machine.
   pushes: Pushes = Pushes {},
   pressed: Set<Key> = Set(),  // The keys that are down at the desk.
   clipboards: Clipboards = Clipboards(),
@@ -139,7 +142,7 @@ spec fn Relay.is_steered_by(self, input: Input) -> Bool {
     :move(dx, dy) => @pointer is not none and (dx, dy) != (0, 0)
     :jump(id) =>
       @machines.by_name.get(id.machine) is some(machine) and 1 <= id.number <= machine.extents.size
-    :scroll(_, _) | :down(_) | :up(_) => false
+    :scroll(_, _) | :down(_) | :up(_) | :lock | :unlock => false
   }
 }
 
@@ -185,7 +188,7 @@ spec fn Relay.input_for(self, name: Str, input: Input) -> [Message] {
       is_new = not @pressed.has(key) and not machine.outbox.held.any(hold => hold.sent == sent)
       if is_new and @pressed.size < max_pressed_keys { [:down(sent)] } else { [] }
     }
-    :move(_, _) | :jump(_) | :up(_) => []
+    :move(_, _) | :jump(_) | :up(_) | :lock | :unlock => []
   }
 }
 
@@ -222,7 +225,7 @@ pub fn Relay.refuse_layout(edit self) {
 }
 
 pub fn Relay.focus(self) -> Focus? {
-  Focus { screen: (try @pointer).screen.id, is_paused: @pause is not none }
+  Focus { screen: (try @pointer).screen.id, is_paused: @pause is not none, is_locked: @is_locked }
 }
 
 // ## Machines
@@ -269,7 +272,11 @@ pub fn Relay.set_screens(edit self, name: Str, take extents: List<Extent>) {
   edit machine = @machines.by_name.get(name) else not_connected()
   machine.extents = extents
   place = @machines.resting_place(@pointer, @layout)
-  if @pointer is some(spot) and not is_on(place, spot.machine()) { @pause = Pause {} }
+  if @pointer is some(spot) and not is_on(place, spot.machine()) {
+    @pause = Pause {}
+    @is_locked = false
+  }
+
   if place?.screen != @pointer?.screen { @pushes = Pushes {} }
   @machines.announce_move(@pointer, place)
   @pointer = place
@@ -398,12 +405,13 @@ pub fn Relay.handle(edit self, input: Input) {
     @pointer == old @pointer
   }
 
-  // A refusal changes nothing, and there are just two reasons for one.
+  // A refusal changes nothing, and there are just three reasons for one.
   claim if fails { identical(self, old self) }
   claim fails == match input {
     :jump(_) => not (old self).is_steered_by(input)
     :down(key) => not (old @pressed).has(key) and (old @pressed).size >= max_pressed_keys
-    :move(_, _) | :scroll(_, _) | :up(_) => false
+    :lock => (old @pause) is not none or (old @pointer) is none
+    :move(_, _) | :scroll(_, _) | :up(_) | :unlock => false
   }
 
   // Input that doesn't steer the pointer leaves a pause as it is.
@@ -473,6 +481,11 @@ fn Relay.apply(edit self, input: Input) {
     }
     :down(key) => @press(key)
     :up(key) => @release(key)
+    :lock => {
+      if @pause is not none { fail Refusal.paused }  // That includes when there's no pointer.
+      @is_locked = true
+    }
+    :unlock => @is_locked = false
   }
 }
 
@@ -527,7 +540,7 @@ fn Relay.release(edit self, key: Key) {
 // leaves. A push only counts on the screen where it was made.
 fn Relay.travel(self, spot: Spot, dx: Distance, dy: Distance) -> (Spot, Pushes) {
   machine = @machines.by_name.get(spot.machine()) else not_connected()
-  guards = Guards { layout: @layout, is_confined: machine.outbox.is_dragging() }
+  guards = Guards { layout: @layout, is_confined: @is_locked or machine.outbox.is_dragging() }
   row = @slide(spot, :horizontal, dx, guards, @pushes.across)
   earlier_down = if row.spot.screen == spot.screen { @pushes.down } else { 0 }
   column = @slide(row.spot, :vertical, dy, guards, earlier_down)
