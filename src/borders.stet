@@ -17,6 +17,19 @@ pub data Guards {
 // Returns how many extra pixels it takes to leave this spot's machine along an axis, or none if the
 // border stops the pointer outright.
 pub fn Guards.resistance(self, spot: Spot, axis: Axis) -> Margin? {
+  spec place = if axis is :horizontal { spot.y } else { spot.x }
+  spec length = if axis is :horizontal {
+    spot.screen.extent.height
+  } else {
+    spot.screen.extent.width
+  }
+
+  spec corner = @layout.machines.get(spot.machine())?.corner else 0
+  claim (result is none) == (@is_confined or place < corner or place >= length - corner)
+  claim if result is some(pixels) {
+    pixels == (@layout.machines.get(spot.machine())?.resist else 0)
+  }
+
   if @is_confined { return none }
   profile = @layout.machines.get(spot.machine()) else return 0
   if spot.pixels_from_corner(axis) < profile.corner { none } else { profile.resist }

@@ -1,8 +1,9 @@
 // The machines that are connected, with their screens and their outboxes.
 must only panic explicitly
 
+import ./keyboard { Key }
 import ./layout { Layout }
-import ./outbox { Message, Outbox }
+import ./outbox { Message, Outbox, is_down }
 import ./screens { Extent, Screen, ScreenId, Spot, is_on }
 
 // Why a machine's connection has to end.
@@ -39,6 +40,18 @@ pub spec fn Machines.has_screen(self, screen: Screen) -> Bool {
 
 pub spec fn Machines.has_no_screens(self) -> Bool {
   every _, machine in @by_name { machine.extents.is_empty() }
+}
+
+// Whether this machine has gone, or has no screens.
+pub spec fn Machines.is_dark(self, name: Str) -> Bool {
+  if @by_name.get(name) is some(machine) { machine.extents.is_empty() } else { true }
+}
+
+// Whether this machine has been given the press of a mouse button, and not yet its release.
+pub spec fn Machines.has_button_down(self, name: Str) -> Bool {
+  @by_name.get(name) is some(machine) and any key: Key {
+    key.starts_with("mouse-") and is_down(machine.outbox.history(), key)
+  }
 }
 
 pub spec fn Machines.has_same_screens_as(self, other: Machines) -> Bool {
@@ -93,6 +106,7 @@ pub fn Machines.screens_among(self, ids: [ScreenId]) -> List<Screen> {
 pub fn Machines.resting_place(self, pointer: Spot?, layout: Layout) -> Spot? {
   claim if result is some(spot) { @has_screen(spot.screen) } else { @has_no_screens() }
   claim if pointer is some(spot) and @has_screen(spot.screen) { result == spot }
+  claim if pointer is some(spot) { is_on(result, spot.machine()) or @is_dark(spot.machine()) }
 
   if pointer is some(spot) {
     if @screen(spot.screen.id) is some(same) { return spot.scaled_to(same) }

@@ -94,6 +94,25 @@ pub type Relay {
     if old @pointer is some(spot) and @machines.has_screen(spot.screen) { @pointer == spot }
   }
 
+  // **Nothing but her input takes the pointer off a machine that still has a screen.**
+  claim every pub method except [handle] {
+    if old @pointer is some(spot) {
+      is_on(@pointer, spot.machine()) or @machines.is_dark(spot.machine())
+    }
+  }
+
+  // **She's never locked onto a machine that she didn't choose.** Away from her input, the lock
+  // ends just when the pointer is forced off its machine.
+  claim if @is_locked { @pause is none }
+  claim every pub method except [handle] {
+    @is_locked == (old @is_locked and not has_left(old @pointer, @pointer))
+  }
+
+  // Away from her input and a new layout, the pushes end just when the pointer's screen changes.
+  claim every pub method except [handle, set_layout] {
+    @pushes == if @pointer?.screen == (old @pointer)?.screen { old @pushes } else { Pushes {} }
+  }
+
   // Only the desk changes which keys count as held.
   claim every pub method except [handle, release_all] { identical(@pressed, old @pressed) }
 
@@ -143,6 +162,25 @@ spec fn Relay.is_steered_by(self, input: Input) -> Bool {
     :jump(id) =>
       @machines.by_name.get(id.machine) is some(machine) and 1 <= id.number <= machine.extents.size
     :scroll(_, _) | :down(_) | :up(_) | :lock | :unlock => false
+  }
+}
+
+// Whether she's dragging on this machine, or has locked the pointer.
+spec fn Relay.is_confined_to(self, name: Str) -> Bool {
+  @is_locked or @machines.has_button_down(name)
+}
+
+// Whether the pointer is to be locked after this input, unless it's forced off its machine.
+spec fn Relay.leaves_locked(self, input: Input) -> Bool {
+  if input is :lock { @pause is none } else { @is_locked and input is not :unlock }
+}
+
+// Whether this input is a jump that succeeds, or gives a machine a `down`.
+spec fn Relay.ends_pushes(self, input: Input) -> Bool {
+  match input {
+    :jump(_) => @is_steered_by(input)
+    :down(_) => @pointer is some(spot) and @input_for(spot.machine(), input).size > 0
+    :move(_, _) | :scroll(_, _) | :up(_) | :lock | :unlock => false
   }
 }
 
@@ -201,6 +239,7 @@ pub fn Relay.new(take layout: Layout, max_waiting: Size = max_waiting_messages) 
 // and nothing would tell whether that was copied before the change or after it.
 pub fn Relay.set_layout(edit self, take layout: Layout) {
   claim identical(@layout, old layout) and not @is_layout_refused
+  claim @pushes == Pushes {}
 
   // No other machine is sent away.
   claim every name: Text {
@@ -427,8 +466,32 @@ pub fn Relay.handle(edit self, input: Input) {
     @has_just_paused() and not (old self).has_room()
   }
 
+  // **A drag or a lock keeps the pointer on its machine,** unless she jumps or it loses its
+  // screens.
+  claim if old @pointer is some(spot) and (old self).is_confined_to(spot.machine()) {
+    is_on(@pointer, spot.machine()) or input is :jump(_) or @machines.is_dark(spot.machine())
+  }
+
+  // **She's never trapped.** A jump reaches any connected screen, unless it makes that machine too
+  // slow.
+  claim if input is :jump(id) and (old self).is_steered_by(input) {
+    @pointer?.screen.id == id or @machines.is_dark(id.machine)
+  }
+
+  // Only she locks and unlocks, and only the loss of a machine's screens ends a lock for her.
+  claim @is_locked
+    == (@machines.has_same_screens_as(old @machines) and (old self).leaves_locked(input))
+
+  // Apart from a move, only a jump or a `down` that's sent changes a push.
+  claim if input is not :move(_, _) and @machines.has_same_screens_as(old @machines) {
+    @pushes == if (old self).ends_pushes(input) { Pushes {} } else { old @pushes }
+  }
+
   @apply(input)
+  prove (old self).is_steered_by(input) or (@pointer == old @pointer and @pause == old @pause)
+  spec applied = self
   @abandon_if_too_slow()
+  prove @machines.has_same_screens_as(old @machines) == not applied.is_overrun()
 }
 
 fn Relay.apply(edit self, input: Input) {
@@ -459,6 +522,16 @@ fn Relay.apply(edit self, input: Input) {
   // `handle` relies on these.
   claim @machines.has_same_screens_as(old @machines)
   claim (old self).leaves_pause(input, @pause)
+  claim @is_locked == (old self).leaves_locked(input)
+  claim if old @pointer is some(spot) and (old self).is_confined_to(spot.machine()) {
+    is_on(@pointer, spot.machine()) or input is :jump(_)
+  }
+
+  claim if input is :jump(id) and succeeds { @pointer?.screen.id == id }
+  claim if input is not :move(_, _) {
+    @pushes == if (old self).ends_pushes(input) { Pushes {} } else { old @pushes }
+  }
+
   claim if (old self).has_room() { not @is_overrun() }
   claim every name: Text {
     @machines.typed_on(name) == (old @machines).typed_on(name) + (old self).input_for(name, input)
@@ -493,6 +566,9 @@ fn Relay.apply(edit self, input: Input) {
 fn Relay.abandon_if_too_slow(edit self) {
   claim if (old self).is_overrun() { @has_just_paused() } else { identical(self, old self) }
   claim @machines.has_no_input_since(old @machines)
+  claim @machines.has_same_screens_as(old @machines) == not (old self).is_overrun()
+  claim has_left(old @pointer, @pointer) == (old self).is_overrun()
+  claim if old @pointer is some(spot) { @pointer == spot or @machines.is_dark(spot.machine()) }
 
   name: Text = (@pointer else return).machine()
   if @machines.by_name[name].outbox.waiting.size > @max_waiting {
@@ -539,6 +615,9 @@ fn Relay.release(edit self, key: Key) {
 // Returns where a move takes the pointer, along the row and then the column, and the pushes that it
 // leaves. A push only counts on the screen where it was made.
 fn Relay.travel(self, spot: Spot, dx: Distance, dy: Distance) -> (Spot, Pushes) {
+  claim result.0.screen == spot.screen or @machines.has_screen(result.0.screen)
+  claim if @is_confined_to(spot.machine()) { result.0.machine() == spot.machine() }
+
   machine = @machines.by_name.get(spot.machine()) else not_connected()
   guards = Guards { layout: @layout, is_confined: @is_locked or machine.outbox.is_dragging() }
   row = @slide(spot, :horizontal, dx, guards, @pushes.across)
@@ -558,6 +637,7 @@ fn Relay.slide(
   push: Distance,
 ) -> Slide {
   claim result.spot.screen == spot.screen or @machines.has_screen(result.spot.screen)
+  claim if guards.is_confined { result.spot.machine() == spot.machine() }
 
   line = @machines.screens_among(@layout.line_through(spot.screen.id, axis))
   start =

@@ -111,14 +111,22 @@ pub fn Spot.slid(
   claim line.has(result.spot.screen)
   claim is_in_proportion(self, result.spot, axis.other())
 
-  // No distance is lost or gained at an edge, unless something guards it.
-  spec wanted = span(line[..start], axis) + @position(axis) + distance
-  claim if push == 0 and guards.layout.machines.is_empty() {
-    any end in 0..line.size {
-      result.spot.screen == line[end]
-        and span(line[..end], axis) + result.spot.position(axis)
-          == max(0, min(wanted, span(line, axis) - 1))
-    }
+  claim if guards.is_confined { result.spot.machine() == @machine() }
+  claim if distance == 0 { result.spot == self and result.push == push }
+
+  // No distance is lost or gained at an edge. It all goes into travel, the borders that are crossed
+  // and the push that's left, unless the pointer is stopped outright.
+  spec course = Course { from: self, axis, step: if distance < 0 { -1 } else { 1 }, line, guards }
+  spec is_pushing_on =
+    push * course.step > 0 and course.is_border(start) and distance.abs() > @room(axis, course.step)
+  spec wanted = course.offset(start)
+    + @position(axis)
+    + distance
+    + if is_pushing_on { push } else { 0 }
+  claim distance == 0 or any end in 0..line.size {
+    result.spot.screen == line[end]
+      and course.is_open(start, end)
+      and course.ends_at(end, result, wanted)
   }
 
   if distance == 0 { return Slide { spot: self, push } }
@@ -127,6 +135,16 @@ pub fn Spot.slid(
   // `beyond` is how far the move reaches past the last pixel of `line[at]`.
   var at = start, beyond: Int = distance.abs() - @room(axis, step), new_push: Distance = 0
   while beyond > 0 and line.get(at + step) is some(next) {
+    invariant 0 <= at < line.size and new_push == 0 and beyond > -line[at].length(axis)
+    invariant if guards.is_confined { line[at].id.machine == @machine() }
+    invariant course.is_open(start, at)
+
+    spec unspent = if at == start and is_pushing_on { push } else { 0 }
+
+    invariant if at == start { beyond == distance.abs() - @room(axis, step) }
+    invariant wanted - unspent - course.offset(at)
+      == if step > 0 { line[at].length(axis) - 1 + beyond } else { -beyond }
+
     if next.id.machine != line[at].id.machine {
       resistance = guards.resistance(@scaled_to(line[at]), axis) else break
       if at == start { beyond += max(0, step * push) }
@@ -168,4 +186,53 @@ fn Spot.with_room(self, axis: Axis, step: Step, room: Position) -> Spot {
   }
 }
 
-spec fn span(line: [Screen], axis: Axis) -> Int { line.sum(screen => screen.length(axis)) }
+// A line of screens, as a pointer that slides along it from a spot meets them.
+spec data Course { from: Spot, axis: Axis, step: Step, line: [Screen], guards: Guards }
+
+// Whether the edge that's ahead on `line[at]` leads to another machine.
+spec fn Course.is_border(self, at: Int) -> Bool {
+  @line.get(at) is some(here)
+    and @line.get(at + @step) is some(next)
+    and here.id.machine != next.id.machine
+}
+
+// Whether that edge stops the pointer outright.
+spec fn Course.is_closed(self, at: Int) -> Bool {
+  @line.get(at + @step) is none
+    or (@is_border(at) and @guards.resistance(@from.scaled_to(@line[at]), @axis) is none)
+}
+
+// Whether `line[end]` isn't behind `line[start]`, and no edge between them is closed.
+spec fn Course.is_open(self, start: Int, end: Int) -> Bool {
+  if @step > 0 {
+    start <= end and every at in start..end { not @is_closed(at) }
+  } else {
+    end <= start and every at in end + 1..start + 1 { not @is_closed(at) }
+  }
+}
+
+// How many extra pixels that edge takes.
+spec fn Course.gap(self, at: Int) -> Int {
+  if not @is_border(at) { return 0 }
+  @guards.layout.machines.get(@line[at].id.machine)?.resist else 0
+}
+
+// Where `line[at]` begins, if each border is a gap as wide as its resistance.
+spec fn Course.offset(self, at: Int) -> Int {
+  if not (0 < at < @line.size) { return 0 }
+  @offset(at - 1) + @line[at - 1].length(@axis) + @gap(if @step > 0 { at - 1 } else { at })
+}
+
+// Whether a slide that ends on `line[end]` has got as near to `wanted` as it may.
+spec fn Course.ends_at(self, end: Int, slide: Slide, wanted: Int) -> Bool {
+  reached = @offset(end) + slide.spot.position(@axis)
+  short = if @step > 0 { wanted - reached } else { reached - wanted }
+  if short == 0 { return slide.push == 0 }
+  short > 0
+    and slide.spot.room(@axis, @step) == 0
+    and if @is_closed(end) {
+      slide.push == 0
+    } else {
+      short <= @gap(end) and slide.push == wanted - reached
+    }
+}
