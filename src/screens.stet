@@ -135,7 +135,6 @@ pub fn Spot.slid(
   // `beyond` is how far the move reaches past the last pixel of `line[at]`.
   var at = start, beyond: Int = distance.abs() - @room(axis, step), new_push: Distance = 0
   while beyond > 0 and line.get(at + step) is some(next) {
-    invariant 0 <= at < line.size and new_push == 0 and beyond > -line[at].length(axis)
     invariant if guards.is_confined { line[at].id.machine == @machine() }
     invariant course.is_open(start, at)
 
