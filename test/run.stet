@@ -35,11 +35,14 @@ fn Client.receive(edit self, expected: [Str]) {
   }
 }
 
-// Puts the machines in one row, and in two groups by turns.
+data Profile is json.Json { group: Text, resist: Int }
+
+// Puts the machines in one row, and in two groups by turns. The last resists as much as it may.
 fn save_layout(names: [Text]) {
-  var profiles = Map<Text, Map<Text, Text>>()
+  var profiles = Map<Text, Profile>()
   for index, name in names {
-    profiles[name] = Map.of_pairs([("group", "client-{index % 2}")])
+    resist = if index == names.size - 1 { 1_000_000 } else { 0 }
+    profiles[name] = Profile { group: "client-{index % 2}", resist }
   }
 
   rows: List<List<Text>> = [names.map(name => "{name}/1")]
@@ -94,6 +97,14 @@ fn main() {
     if index % 2 == 0 { machines[index].receive(["clipboard {quoted}"]) }
     machines[index].receive(["enter 1 500 500"])
   }
+
+  // The longest move is stopped by a lock and by a drag, and then takes two tries to cross the row.
+  fling = "move -1000000 0"
+  desk.send(["lock", fling, fling, "down mouse-left", "unlock", fling, fling, "up mouse-left"])
+  desk.send([fling, "scroll 0 1", fling, "jump m{machine_count - 1}/1"])
+  machines[machine_count - 1].receive(["move 1 0 500", "down mouse-left", "up mouse-left"])
+  machines[machine_count - 1].receive(["scroll 0 1", "leave", "enter 1 500 500"])
+  machines[0].receive(["enter 1 0 500", "leave"])
 
   desk.send(["down x"])
   machines[machine_count - 1].receive(["down x"])
