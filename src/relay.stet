@@ -482,10 +482,12 @@ pub fn Relay.handle(edit self, input: Input) {
   claim @is_locked
     == (@machines.has_same_screens_as(old @machines) and (old self).leaves_locked(input))
 
-  // Apart from a move, only a jump or a `down` that's sent changes a push.
+  // Apart from a move, only a jump, a `down` that's sent or a machine's being too slow ends a push.
   claim if input is not :move(_, _) and @machines.has_same_screens_as(old @machines) {
     @pushes == if (old self).ends_pushes(input) { Pushes {} } else { old @pushes }
   }
+
+  claim @machines.has_same_screens_as(old @machines) or @pushes == Pushes {}
 
   @apply(input)
   prove (old self).is_steered_by(input) or (@pointer == old @pointer and @pause == old @pause)
@@ -568,6 +570,7 @@ fn Relay.abandon_if_too_slow(edit self) {
   claim @machines.has_no_input_since(old @machines)
   claim @machines.has_same_screens_as(old @machines) == not (old self).is_overrun()
   claim has_left(old @pointer, @pointer) == (old self).is_overrun()
+  claim if (old self).is_overrun() { @pushes == Pushes {} }
   claim if old @pointer is some(spot) { @pointer == spot or @machines.is_dark(spot.machine()) }
 
   name: Text = (@pointer else return).machine()
