@@ -45,6 +45,21 @@ down v
 - `rows` lists screens from left to right, and `columns` from top to bottom. `globex/2` is the second screen that globex reported. A screen can be in one row and one column. Neighbors share a whole edge, whatever their sizes, and a screen that isn't connected is passed over.
 - `group` is the client that a machine belongs to. A machine without one shares no text. If you change this, the machine is sent `bye regrouped`, and dials in again.
 - `modifiers` says what the desk's `shift`, `ctrl`, `alt` and `meta` (Windows or Command) become on that machine.
+- `resist` and `corner` guard that machine's borders, as below. Each is a whole number from 0 to 1,000,000, written with no point or exponent, and is 0 by default.
+
+## Guarded borders
+A *border* is an edge where a move would take the pointer to another machine. Edges between one machine's own screens are never guarded, and no guard stops a `jump`.
+
+In three cases a border stops the pointer outright, as the end of a row does. The move's other direction still applies.
+- **A drag.** The machine has been sent `down` for a key whose name begins `mouse-`, and not yet its `up`.
+- **A lock.** It lasts from `lock` until `unlock`. It goes along with a `jump`, and outlasts a layout edit and the desk's connection. If the pointer is forced off its machine, the lock ends and input is paused.
+- **A corner.** With `"corner": N`, a machine can't be left by the first N or last N pixels of an edge, so you can fling the pointer at a close button.
+
+Otherwise a machine with `"resist": N` takes N extra pixels to leave. The pointer stays on the last pixel, and the rest of each move adds to a *push*. There's one push across, and one up or down. When a push exceeds N, the pointer crosses and travels as far as the excess, so N + 1 reaches the next screen's first pixel. Each further border in that move is judged afresh, by the machine that it would leave.
+
+A push goes back to zero when a move goes the opposite way, which moves the pointer at once, or is stopped outright in that direction. Both do when the pointer changes screen, its screen changes size, a `jump` succeeds, a machine is sent `down`, or a layout is taken up.
+
+Resistance and corners apply during a pause too, and what they take still counts toward its 100 pixels.
 
 ## The protocol
 Each message is a line of UTF-8. Any client has to send something, such as `ping` (answered by `pong`), more often than the timeout. There's one desk at a time, and one connection for each machine.
@@ -56,13 +71,16 @@ Each message is a line of UTF-8. Any client has to send something, such as `ping
 | `jump NAME/N` | Puts the pointer in the middle of a screen |
 | `down KEY`, `up KEY` | Presses or releases a key or a mouse button |
 | `scroll DX DY` | Turns the wheel |
+| `lock`, `unlock` | Keeps the pointer on its machine, or lets it leave again |
 
 | The desk is sent | |
 |-|-|
 | `focus NAME/N`, `focus none` | Which screen has the pointer, at first and when that changes |
 | `focus NAME/N paused` | She didn't put the pointer here, as when a machine has gone or the relay has just started, so presses and scrolling are dropped until a `jump`, or until her moves add up to 100 pixels across or down, either way |
+| `focus NAME/N locked` | The pointer is locked. A focus line is sent whenever `lock` or `unlock` changes that |
 | `layout refused`, `layout ok` | The layout has been refused, or that has ended. A desk that signs in during a refusal is told just after its first focus line |
 | `error no-such-screen`, `error too-many-keys` | A `jump` or a `down` was refused. Up to 256 keys can be down |
+| `error paused` | A `lock` was refused, since input is paused or there's no pointer |
 
 | A machine sends | |
 |-|-|
@@ -95,16 +113,20 @@ These are about the messages that the relay prepares for each machine, before th
 - **Presses and scrolling go only to the machine under the pointer,** and nowhere during a pause. Only the desk's input causes any. Each does go there, once, unless input is paused, 256 keys are down or that key is down already.
 - **Only she ends a pause.** Input is paused whenever the pointer comes to a machine without her putting it there, as when the relay starts, or when the machine that had it goes or is sent away. Her moves then count from zero, and only while there's a pointer. Nothing ends the pause but a `jump` to a connected screen, or a `move` that takes the sum of their DX or of their DY to 100 pixels either way. Those do end it, provided that no machine has 10,000 messages waiting.
 - **No machine can take the pointer from another.** While its screen is still there, at the same size, only the desk's input moves it.
+- **A drag or a lock keeps the pointer on its machine.** It leaves only if she jumps, or the machine goes or loses its screens, as one that's too slow does.
+- **She's never trapped.** A `jump` to a connected screen puts the pointer there, whatever the guards, unless that machine is then too slow and loses its screens.
+- **She's never locked onto a machine that she didn't choose.** `lock` is refused just when input is paused or there's no pointer, and otherwise locks it. The lock ends just when she sends `unlock` or the pointer is forced off its machine.
+- **Apart from a move, the pushes end just when** the pointer's screen changes or is resized, a `jump` succeeds, a machine is given a `down` or a layout is taken up. That a move ends them when it changes screen is only tested.
 - **No message is taken back.** It waits, in order, until its own machine's connection collects it or that machine is removed. Removing one machine takes nothing from the others.
-- **Sliding along a row or a column keeps the pointer's place** in proportion, and loses no distance at an edge. That a `move` slides it the right way, along the right screens, is only tested.
+- **Sliding along a row or a column keeps the pointer's place** in proportion, and loses no distance at an edge but the `resist` of each machine that it leaves. It only stops short at the end of the line, at a border that stops it outright, or at one where the rest is a push of no more than `resist`. That a `move` slides it the right way, along the right screens, with the right pushes, and isn't held back when there's no drag or lock, is only tested.
 
 These are about the connections.
 - **Nobody else can type, or pass for a machine.** Input is only taken from a connection whose token the library accepted as the desk's. A machine's screens, messages and copied text are only exchanged with one whose token it accepted as that machine's. Either also has to have been given its role's one seat.
 - **Accepted input, a copy, a new or refused layout, a change of screens and a client's leaving each call for the connections to be woken.** A machine's connection then finds that it has output just when there's some to collect, or it's being sent away. That the call does wake them, and that they then send it, is only tested.
 
-**Only tested:** reading the tokens and refusing weak ones, reading the layout, noticing an edit of the layout, telling the desk of a refusal, telling machines where the pointer is, what each modifier becomes, that a key stays down for as long as she holds it, that text does follow the pointer, when a machine counts as too slow, that hub.stet passes each call on unchanged, that a seat is given to one connection at a time, comparing tokens, TLS, reading and writing lines, keeping text and keystrokes out of the log, and everything about ending a connection, including sending its last releases and releasing keys when the desk goes. No release can reach a machine whose connection has broken, which is what `release-all` is for.
+**Only tested:** reading the tokens and refusing weak ones, reading the layout, noticing an edit of the layout, telling the desk of a refusal or the lock, telling machines where the pointer is, what each modifier becomes, that a key stays down for as long as she holds it, that text does follow the pointer, when a machine counts as too slow, that hub.stet passes each call on unchanged, that a seat is given to one connection at a time, comparing tokens, TLS, reading and writing lines, keeping text and keystrokes out of the log, and everything about ending a connection, including sending its last releases and releasing keys when the desk goes. No release can reach a machine whose connection has broken, which is what `release-all` is for.
 
-harms.tests plays drawn sessions, and judges each step by the lines that it causes. main.tests plays others through the real connections, and expects each client to be sent just what the relay has for it.
+harms.tests plays drawn sessions, and judges each step by the lines that it causes. borders.tests compares the guards with a model that moves the pointer a pixel at a time. main.tests plays other sessions through the real connections, and expects each client to be sent just what the relay has for it.
 
 **Checked at run time:** that a connection's machine is still in the relay's table. Only a bug could make that false, and it would stop the relay. Nothing else in the rules can panic.
 
@@ -112,7 +134,7 @@ harms.tests plays drawn sessions, and judges each step by the lines that it caus
 | In src/ | |
 |-|-|
 | relay.stet | The state, and the rules that tie its parts together |
-| screens.stet, keyboard.stet, layout.stet | Geometry, keys and the layout file |
+| screens.stet, borders.stet, keyboard.stet, layout.stet | Geometry, the guards, keys and the layout file |
 | machines.stet, outbox.stet, clipboards.stet | The connected machines, their messages and held keys, and each group's text |
 | protocol.stet, talk.stet, access.stet | Lines, connections and tokens |
 | hub.stet, main.stet | The relay that connections share, and startup |

@@ -4,6 +4,6 @@
   "machines": {
     "acme-pc": {"group": "acme"},
     "acme-mac": {"group": "acme", "modifiers": {"ctrl": "meta", "meta": "ctrl"}},
-    "globex": {"group": "globex"}
+    "globex": {"group": "globex", "resist": 100, "corner": 20}
   }
 }
