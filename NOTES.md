@@ -1,7 +1,7 @@
 # Notes
 
 ## Open questions
-None.
+1. **Should held modifiers be pressed when a pause ends?** They're meant to follow the pointer whenever it enters a machine, but rule 4 lets nothing through during a pause. So a machine that the pointer enters during one is sent no presses, as if she had just pressed the keys there and they had been dropped. They aren't sent later either: if the pause ends with the pointer still on that machine, she has to press them again. A `jump` or a move that both ends the pause and enters a machine does bring them.
 
 ## Rules that must always hold
 1. **No key is left stuck down.** Every press sent to a machine is followed by its release there, even if the pointer leaves first.
@@ -14,6 +14,8 @@ None.
 8. **While I'm dragging or have locked the pointer, it stays on that machine.** It leaves only if I jump, or the machine goes or loses its screens.
 9. **I'm never trapped.** A `jump` reaches any connected screen, whatever the guards.
 10. **I'm never locked onto a machine that I didn't choose.** `lock` is refused during a pause, and the lock ends when the pointer is forced off its machine.
+11. **A modifier that I'm holding works on the machine that the pointer enters,** as if I had just pressed it there. During a pause, rule 4 comes first.
+12. **No other key, and no mouse button, is ever pressed on a machine unless I pressed it while the pointer was there.**
 
 ## Rules that the owner has settled
 1. **The relay is the whole project.** The small programs that read a real keyboard, and that feed input to each operating system, are clients of its protocol.
@@ -27,10 +29,12 @@ None.
 9. **Of two overlapping copies, the one that finishes arriving last wins.** So a long text that's still on its way from one machine replaces a short one that she has since copied on another in that group.
 10. **The pointer doesn't turn a corner where a screen is missing.** If the only screen that joins a row to a column is disconnected, it takes a `jump` to get from one to the other.
 11. **A border stops the pointer outright during a drag, under a lock and in a corner.** A border is an edge where a move would take the pointer to another machine. A drag lasts from when a machine is sent `down` for a `mouse-` key until it's sent the `up`. A corner is the first or last `corner` pixels of the edge, on the screen that the pointer would leave.
-12. **Otherwise it takes `resist` extra pixels to leave a machine.** They add up in a push, one across and one up or down, and the pointer travels as far as the excess. Each further border in a move is judged afresh. A push goes back to zero when a move goes the opposite way or is stopped outright. Both do when the pointer changes screen, its screen changes size, a `jump` succeeds, a machine is sent `down` or a layout is taken up, and at no other time.
+12. **Otherwise it takes `resist` extra pixels to leave a machine.** They add up in a push, one across and one up or down, and the pointer travels as far as the excess. Each further border in a move is judged afresh. A push goes back to zero when a move goes the opposite way or is stopped outright. Both do when the pointer changes screen, its screen changes size, a `jump` succeeds, a machine is sent `down` for anything but a modifier that follows the pointer, or a layout is taken up, and at no other time.
+13. **Held modifiers follow the pointer,** by a move or a `jump`, and whatever the machines' groups. They're the eight keys made of `left-` or `right-` and `shift`, `ctrl`, `alt` or `meta`. They're pressed straight after `enter`, in the order in which she pressed them, and translated for the machine entered. From then on they're like any key that she pressed there.
 
 ## Other rules
-- A key that's held while the pointer goes to another machine isn't pressed there, even if it's a modifier. She has to press it again, so a button that's held through a `jump` to another machine is no drag there. Between one machine's own screens it stays down, so a drag goes on, even through a `jump`.
+- Any key but a modifier that's held while the pointer goes to another machine isn't pressed there. She has to press it again, so a button that's held through a `jump` to another machine is no drag there. Between one machine's own screens it stays down, so a drag goes on, even through a `jump`.
+- A modifier that she pressed during a pause counts as held, and follows the pointer once that's over. One that was refused with `error too-many-keys` doesn't.
 - Keys are released in the reverse of the order in which they were pressed.
 - A second `down` for a key that's already down is ignored, and so is an `up` for one that isn't.
 - If two modifiers become the same key, that stays down until both are up.
@@ -44,7 +48,7 @@ None.
 - Each group has one text, the latest. It's kept in memory only, even after its machine disconnects, and is never logged.
 - A machine that dials in while its old connection is still open is refused, so after a network failure it may have to retry until the timeout has passed.
 - A machine's input waits behind a long text that it's being sent.
-- A machine loses the pointer and is sent away if over 10,000 messages are waiting for it, and text that it reports after that is dropped. One that reads nothing for the length of the timeout is cut off with no goodbye.
+- A machine loses the pointer and is sent away if over 10,000 messages are waiting for it, counting the modifiers that it has just been given, and text that it reports after that is dropped. One that reads nothing for the length of the timeout is cut off with no goodbye.
 - Keystrokes are never logged.
 - A layout file that's empty, is still being written or is a pipe isn't read again, so it neither begins a refusal nor ends one.
 - A SIGHUP or a new save takes up the layout, and so ends a push, even if it's the same as the last. The relay's own first look at the file, just after it starts, doesn't unless the layout differs.
