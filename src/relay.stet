@@ -54,7 +54,8 @@ pub type Relay {
   pause: Pause? = Pause {},
   is_locked: Bool = false,  // Whether she has locked the pointer to its machine.
   pushes: Pushes = Pushes {},
-  pressed: Set<Key> = Set(),  // The keys that are down at the desk.
+  // The keys that are down at the desk, in the order that she pressed them.
+  pressed: List<Key> = [],
   clipboards: Clipboards = Clipboards(),
 }
   // **The pointer is never lost.** It lies on a connected screen, unless there is none.
@@ -600,7 +601,7 @@ fn Relay.press(edit self, key: Key) {
   if @pressed.has(key) { return }
 
   if @pressed.size >= max_pressed_keys { fail Refusal.too_many_keys }
-  @pressed.add(key)
+  @pressed.push(key)
   if @pointer is some(spot) and @pause is none {
     sent = @layout.translation_for(spot.machine()).apply(key)
     if @machines.by_name[spot.machine()].outbox.press(key, sent) { @pushes = Pushes {} }
@@ -612,7 +613,7 @@ fn Relay.release(edit self, key: Key) {
   claim if (old self).has_room() { not @is_overrun() }
 
   if @pointer is some(spot) { @machines.by_name[spot.machine()].outbox.release(key) }
-  @pressed.swap_remove(key)
+  @pressed.retain(other => other != key)
 }
 
 // Returns where a move takes the pointer, along the row and then the column, and the pushes that it

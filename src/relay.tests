@@ -173,6 +173,12 @@ test "only so many keys can be down at once" {
   expect relay.sent_to("a").ends_with("down key-255; up key-0; down x")
 }
 
+test "held keys are kept in the order that she pressed them" {
+  var relay = usual_relay()
+  relay.perform("down x; down y; down z; down q; up x; down y; down x")
+  expect relay.pressed == ["y", "z", "q", "x"]
+}
+
 test "the rest of a password doesn't go to the machine that inherits the pointer" {
   var relay = usual_relay()
   relay.remove_machine("a")
