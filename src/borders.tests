@@ -107,6 +107,8 @@ fn Model.move(edit self, dx: Int, dy: Int) {
   if @machine() != before { @holds.clear() }
 }
 
+fn Model.bring_modifiers(edit self) { @holds = @fingers.filter(key => key is not :button) }
+
 // A relay and a model, which are told the same things.
 type Pair { relay: Relay = Relay(Layout {}), model: Model = Model {} }
 
@@ -163,8 +165,10 @@ fn Pair.act(edit self, action: Action) {
 }
 
 fn Pair.move(edit self, dx: Int, dy: Int) {
+  before = @model.machine()
   @model.move(dx, dy)
   @relay.handle(:move(dx, dy))
+  if @model.machine() != before and not @is_paused() { @model.bring_modifiers() }
 }
 
 fn Pair.jump(edit self, id: ScreenId) {
@@ -173,7 +177,7 @@ fn Pair.jump(edit self, id: ScreenId) {
     return
   }
 
-  if @model.machine() != id.machine { @model.holds.clear() }
+  if @model.machine() != id.machine { @model.bring_modifiers() }
   @model.place = Place { id: "{id}", at: [size[0] / 2, size[1] / 2] }
   @model.pushes = [0, 0]
   @relay.handle(:jump(id))

@@ -23,11 +23,12 @@ table Sweep | pixels: Int {
   whole     | 100
 }
 
-table DeskKey | text: Str {
-  letter      | "x"
-  ctrl        | "left-ctrl"
-  meta        | "left-meta"
-  button      | "mouse-left"
+table DeskKey | text: Str     | is_modifier: Bool {
+  letter      | "x"           | false
+  ctrl        | "left-ctrl"   | true
+  meta        | "left-meta"   | true
+  shift       | "right-shift" | true
+  button      | "mouse-left"  | false
 }
 
 type Step =
@@ -70,7 +71,7 @@ type Office {
   groups: Map<Text, Text> = Map(),
   macs: Set<Text> = Set(),
   is_file_bad: Bool = false,
-  fingers: Set<Text> = Set(),
+  fingers: List<DeskKey> = [],  // In the order that she pressed them.
   // What each finger is holding down on the machine under the pointer.
   holds: Map<Text, Text> = Map(),
   // Whether she has yet to choose a machine, at all or since the pointer was forced off one.
@@ -145,7 +146,7 @@ fn Office.take_step(edit self, step: Step) {
     :scroll(dx, dy) => @perform(:scroll(dx, dy), typed: "scroll {dx} {dy}")
     :down(key) => @press(key)
     :up(key) => {
-      @fingers.swap_remove(key.text)
+      @fingers.retain(other => other != key)
       @holds.swap_remove(key.text)
       @perform(:up(key.text))
     }
@@ -239,20 +240,36 @@ fn Office.move(edit self, dx: Int, dy: Int) {
 
 fn Office.press(edit self, key: DeskKey) {
   var typed: Text? = none
-  if @fingers.add(key.text) and @aim() is some(name) {
-    sent: Text = if key is :ctrl and @macs.has(name) { "left-meta" } else { key.text }
-    if not @holds.values().has(sent) { typed = "down {sent}" }
-    @holds[key.text] = sent
-  }
-
+  if not @fingers.has(key) and @aim() is some(name) { typed = @hold(key, name) }
+  @fingers.push_unique(key)
   @perform(:down(key.text), typed)
+}
+
+// Has a finger hold its key down on a machine. Returns the line that this takes, if any.
+fn Office.hold(edit self, key: DeskKey, name: Str) -> Text? {
+  sent: Text = if key is :ctrl and @macs.has(name) { "left-meta" } else { key.text }
+  is_down = @holds.values().has(sent)
+  @holds[key.text] = sent
+  if is_down { none } else { "down {sent}" }
 }
 
 // Gives the relay some input. `typed` is the line that this is to give the machine she's aiming at.
 fn Office.perform(edit self, input: Input, typed: Text? = none, is_steering: Bool = false) {
-  aim = @aim()
+  var aim = @aim(), lines = [typed].filter_map(line => line)
   @relay.handle(input)
-  @read_new_lines(aim, typed, is_steering)
+
+  // On a machine that she enters, it's as if she had just pressed each modifier that she's holding.
+  if is_steering and @destination() is some(name) and name != @under_pointer() {
+    @holds.clear()
+    if not @is_paused {
+      aim = name
+      for key in @fingers.filter(finger => finger.is_modifier) {
+        if @hold(key, name) is some(line) { lines.push(line) }
+      }
+    }
+  }
+
+  @read_new_lines(aim, lines, is_steering)
 
   // A backlog can't go on growing.
   if @aim() is some(name) { expect @laptops[name].unread.size <= @max_waiting }
@@ -262,6 +279,17 @@ fn Office.perform(edit self, input: Input, typed: Text? = none, is_steering: Boo
 
 fn Office.under_pointer(self) -> Text? {
   @laptops.keys().first_where(name => @laptops[name].pointer is not none)
+}
+
+// The machine that she has just steered the pointer to, even if that then lost it for being too
+// slow.
+fn Office.destination(self) -> Text? {
+  for name, laptop in @laptops {
+    var preview = copy @relay
+    if not laptop.extents.is_empty() and not has_screens(edit preview, name) { return name }
+  }
+
+  (try @relay.focus()).screen.machine
 }
 
 // The machine that she means her typing for.
@@ -274,7 +302,7 @@ fn Office.aim(self) -> Text? {
 fn Office.read_new_lines(
   edit self,
   aim: Text? = none,
-  typed: Text? = none,
+  typed: [Text] = [],
   is_steering: Bool = false,
 ) {
   for name in @laptops.keys() {
@@ -286,7 +314,7 @@ fn Office.read_new_lines(
     expect lines.first_items(laptop.unread.size) == laptop.unread
     new_lines = lines[laptop.unread.size..]
     expect new_lines.filter(line => line.starts_with("down") or line.starts_with("scroll"))
-      == if aim == name and typed is some(line) { [line] } else { [] }
+      == if aim == name { typed } else { [] }
     for line in new_lines { laptop.read(line) }
 
     // A machine only has its screens taken away for being too slow.
@@ -298,13 +326,11 @@ fn Office.read_new_lines(
     }
 
     expect delivery.dismissal == laptop.dismissal
-    if new_lines.has("leave") {
+    if new_lines.has("leave") and (is_abandoned or not is_steering) {
       @holds.clear()
-      if is_abandoned or not is_steering {
-        @is_paused = true
-        @is_locked = false
-        @moves.clear()
-      }
+      @is_paused = true
+      @is_locked = false
+      @moves.clear()
     }
   }
 }
@@ -368,6 +394,16 @@ test "no key sticks, the pointer isn't lost and nothing strays" (bursts: List<Li
 test "nor when machines fall too far behind" (max_waiting: Backlog, bursts: List<List<Step>>) {
   var office = Office(max_waiting)
   office.play(bursts)
+}
+
+test "modifiers follow the pointer, and no other key does" (
+  max_waiting: Backlog?,
+  rounds: List<(DeskKey, Nudge, Nudge, Step, Name)>,
+) {
+  var office = Office(max_waiting else 10_000)
+  for (key, dx, dy, step, name) in rounds {
+    office.play([[:down(key), :move(dx, dy)], [step, :jump(name, 1)]])
+  }
 }
 
 test "it takes a jump or 100 pixels to end a pause" (moves: List<(Sweep, Sweep, Bool, Step)>) {

@@ -23,6 +23,10 @@ pub table Modifier | left: Key    | right: Key {
   meta             | "left-meta"  | "right-meta"
 }
 
+pub fn is_modifier(key: Key) -> Bool {
+  Modifier.all.any(modifier => key == modifier.left or key == modifier.right)
+}
+
 // What each of the desk's modifiers becomes on one machine. Two may become the same one.
 pub data Translation is Json {
   shift: Modifier = :shift,

@@ -1,7 +1,7 @@
 // What one connection to a machine has yet to be sent, and which keys that leaves down.
 must not panic
 
-import ./keyboard { Key, is_button }
+import ./keyboard { Key, Translation, is_button, is_modifier }
 import ./screens { Distance, Spot }
 
 pub type Message = mouse(MouseEvent) | down(Key) | up(Key)
@@ -51,6 +51,13 @@ pub fn Outbox.press(edit self, key: Key, sent: Key) -> Bool {
   if is_new { @waiting.push(:down(sent)) }
   @held.push(Hold { key, sent })
   is_new
+}
+
+// Presses the modifiers among the desk's `keys`, in order.
+pub fn Outbox.press_modifiers(edit self, keys: [Key], translation: Translation) {
+  for key in keys {
+    if is_modifier(key) { _ = @press(key, translation.apply(key)) }
+  }
 }
 
 // Releases what the desk's `key` pressed, unless another key is holding that down too.

@@ -543,13 +543,14 @@ fn Relay.apply(edit self, input: Input) {
   match input {
     :move(dx, dy) => if @pointer is some(spot) and (dx != 0 or dy != 0) {
       (end, pushes) = @travel(spot, dx, dy)
+      if @pause is some(pause) { @pause = pause.after_move(dx, dy) }
       @put_pointer(end)
       @pushes = pushes
-      if @pause is some(pause) { @pause = pause.after_move(dx, dy) }
     }
     :jump(id) => {
-      @put_pointer((@machines.screen(id) else fail Refusal.no_such_screen).center())
+      screen = @machines.screen(id) else fail Refusal.no_such_screen
       @pause = none
+      @put_pointer(screen.center())
       @pushes = Pushes {}
     }
     :scroll(dx, dy) => if @pointer is some(spot) and @pause is none {
@@ -649,6 +650,8 @@ fn Relay.slide(
   spot.slid(axis, distance, line, start, guards, push)
 }
 
+// The modifiers that she's holding follow the pointer to another machine, unless input is paused.
+// So if this input ends a pause, that has to come first.
 fn Relay.put_pointer(edit self, take spot: Spot) {
   proved require @machines.has_screen(spot.screen)
   claim @pointer == old spot
@@ -658,5 +661,10 @@ fn Relay.put_pointer(edit self, take spot: Spot) {
   claim @machines.differs_only_under(old @pointer, @pointer, old @machines)
 
   @machines.announce_move(@pointer, spot)
+  if @pause is none and not is_on(@pointer, spot.machine()) {
+    translation = @layout.translation_for(spot.machine())
+    @machines.by_name[spot.machine()].outbox.press_modifiers(@pressed, translation)
+  }
+
   @pointer = spot
 }

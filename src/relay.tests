@@ -256,7 +256,7 @@ test "modifiers are translated for each machine, as they're pressed and as they'
   var relay = usual_relay()
   relay.perform("down left-ctrl; up left-ctrl; jump b/1")
   relay.perform("down left-ctrl; down right-meta; up left-ctrl; jump a/1")
-  expect relay.sent_to("a") == "down left-ctrl; up left-ctrl; leave; enter 1 50 25"
+  expect relay.sent_to("a") == "down left-ctrl; up left-ctrl; leave; enter 1 50 25; down right-meta"
   expect relay.sent_to("b")
     == "enter 1 200 100; down left-meta; down right-ctrl; up left-meta; up right-ctrl; leave"
 }
@@ -265,6 +265,77 @@ test "two keys that become one hold it down until both are up" {
   var relay = usual_relay()
   relay.perform("jump c/1; down left-ctrl; down left-meta; up left-ctrl; down x; up left-meta")
   expect relay.sent_to("c") == "enter 1 50 25; down left-meta; down x; up left-meta"
+}
+
+test "each of the eight modifiers follows the pointer" {
+  key = "{each("left", "right")}-{each("shift", "ctrl", "alt", "meta")}"
+  var relay = usual_relay()
+  relay.connect("d", [small])
+  relay.perform("down {key}; {each("jump d/1", "move 250 -127")}; up {key}")
+  expect relay.sent_to("a") == "down {key}; up {key}; leave"
+  expect relay.sent_to("d") == "enter 1 50 25; down {key}; up {key}"
+}
+
+test "no other key follows the pointer, however like a modifier it looks" {
+  key = each(
+    "shift",
+    "left-",
+    "left-arrow",
+    "left-shift-2",
+    "x-left-alt",
+    "caps-lock",
+    "mouse-left",
+  )
+  var relay = usual_relay()
+  relay.perform("down {key}; jump b/1")
+  expect relay.sent_to("b") == "enter 1 200 100"
+}
+
+test "a modifier isn't pressed on a machine that inherits the pointer, even when the pause ends" {
+  var relay = usual_relay()
+  relay.perform("down left-shift")
+  relay.remove_machine("a")
+  expect relay.sent_to("b") == "enter 1 200 100"
+  relay.perform("{each("jump b/1", "move 100 0")}; down left-shift")
+  expect not relay.sent_to("b").contains("down")
+  relay.perform("jump c/1")
+  expect relay.sent_to("c") == "enter 1 50 25; down left-shift"
+}
+
+test "in a pause, modifiers only follow the move or the jump that ends it" {
+  var relay = usual_relay()
+  relay.set_screens("b", [small])
+  relay.remove_machine("a")
+  relay.perform("down left-alt")
+  (input, expected) = each(
+    ("move 99 0", "enter 1 49 25"),
+    ("move 99 0; move 1 0", "enter 1 49 25; move 1 50 25"),
+    ("move 100 0", "enter 1 50 25; down left-alt"),
+    ("move 49 0; move 51 0", "enter 1 50 25; down left-alt"),
+    ("jump c/1", "enter 1 50 25; down left-alt"),
+  )
+  relay.perform(input)
+  expect relay.sent_to("c") == expected
+}
+
+test "a modifier doesn't follow if it was refused, or its desk has gone" {
+  var relay = usual_relay()
+  relay.perform("down left-shift")
+  relay.release_all()
+  for n in 0..256 { relay.perform("down key-{n}") }
+  expect relay.perform("down left-alt") fails :too_many_keys
+  relay.perform("jump b/1")
+  expect relay.sent_to("b") == "enter 1 200 100"
+}
+
+test "modifiers count toward a machine's being too slow, and don't go on to the next" {
+  var relay = Relay(json.decode<Layout>(usual_layout), max_waiting: 2)
+  for name in ["a", "c"] { relay.connect(name, [small]) }
+  relay.perform("down left-shift; down left-alt; jump c/1")
+  expect relay.focus() == Focus { screen: screen_id("a", 1), is_paused: true }
+  expect relay.sent_to("a") == "enter 1 50 25; leave; enter 1 50 25"
+  expect relay.sent_to("c")
+    == "enter 1 50 25; down left-shift; down left-alt; up left-alt; up left-shift; leave"
 }
 
 // ## Guarded borders
