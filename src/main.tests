@@ -272,6 +272,99 @@ test "a shutdown releases the keys" {
   })
 }
 
+// ## Modifiers that follow the pointer
+
+const mac_layout = """
+  \{
+    "rows": [["a/1", "a/2", "b/1", "c/1"]],
+    "machines": \{
+      "a": \{"group": "acme"},
+      "b": \{"group": "globex"},
+      "c": \{"group": "acme", "modifiers": \{"ctrl": "meta", "meta": "ctrl"}}
+    }
+  }
+  """
+
+fn mac_layout_with_b(setting: Str) -> Text {
+  mac_layout.replace(`"globex"`, `"globex", ` + setting)
+}
+
+test "she copies, keeps her finger on Ctrl, and pastes on the Mac" {
+  with_row(mac_layout, () => {
+    expect send("desk", "down left-ctrl\ndown c\nup c\n") == ""
+    expect send("a", "copied \"hi\"\n") == "down left-ctrl\ndown c\nup c\n"
+    expect send("desk", "move 3000 0\n") == "focus c/1\n"
+    expect receive("a") == "up left-ctrl\nleave\n"
+    expect receive("b") == ""
+    expect receive("c") == "clipboard \"hi\"\nenter 1 120 540\ndown left-meta\n"
+    expect send("desk", "down v\nup v\nup left-ctrl\n") == ""
+    expect receive("c") == "down v\nup v\nup left-meta\n"
+  })
+}
+
+test "modifiers follow in the order that she pressed them, and then follow again" {
+  with_row(mac_layout, () => {
+    _ = send("desk", "down right-alt\ndown left-shift\ndown x\ndown left-ctrl\n")
+    _ = send("desk", "up right-alt\ndown left-shift\njump b/1\n")
+    expect receive("a").ends_with("leave\n")
+    expect receive("b") == "enter 1 960 540\ndown left-shift\ndown left-ctrl\n"
+    expect send("desk", "up x\ndown y\njump a/1\n") == "focus a/1\n"
+    expect receive("b") == "down y\nup y\nup left-ctrl\nup left-shift\nleave\n"
+    expect receive("a") == "enter 1 960 540\ndown left-shift\ndown left-ctrl\n"
+  })
+}
+
+test "two modifiers that follow as one key press it once, and hold it until both are up" {
+  with_row(mac_layout_with_b(`"modifiers": {"meta": "ctrl"}`), () => {
+    _ = send("desk", "down left-ctrl\ndown left-meta\ndown right-ctrl\nmove 1000 0\n")
+    expect receive("b") == "enter 1 40 540\ndown left-ctrl\ndown right-ctrl\n"
+    expect send("desk", "up left-ctrl\n") == ""
+    expect receive("b") == ""
+    expect send("desk", "up left-meta\n") == ""
+    expect receive("b") == "up left-ctrl\n"
+  })
+}
+
+test "a button and an arrow key stay behind" {
+  with_row(mac_layout, () => {
+    _ = send("desk", "down left-shift\ndown mouse-left\ndown left-arrow\njump b/1\n")
+    expect receive("b") == "enter 1 960 540\ndown left-shift\n"
+    expect send("desk", "move 1000 0\n") == "focus c/1\n"
+    expect receive("b") == "up left-shift\nleave\n"
+    expect receive("c") == "enter 1 40 540\ndown left-shift\n"
+  })
+}
+
+test "going between one machine's own screens presses nothing" {
+  with_row(mac_layout, () => {
+    _ = send("a", "screens 1920x1080 1920x1080\n")
+    _ = send("desk", "down left-shift\nmove 1000 0\njump a/1\n")
+    expect receive("a") == "down left-shift\nmove 2 40 540\nmove 1 960 540\n"
+  })
+}
+
+test "a modifier that follows the pointer doesn't end a push" {
+  with_row(mac_layout_with_b(`"resist": 50`), () => {
+    expect send("desk", "down right-meta\nmove 2900 0\n") == "focus b/1\n"
+    expect receive("b") == "enter 1 1919 540\ndown right-meta\n"
+    expect send("desk", "move 30 0\n") == "focus c/1\n"
+    expect receive("b") == "up right-meta\nleave\n"
+    expect receive("c") == "enter 1 0 540\ndown right-ctrl\n"
+  })
+}
+
+test "a modifier that's pressed as its machine hangs up only reaches a machine that she chooses" {
+  with_row(mac_layout, () => {
+    simulate(only: [], () => {
+      _ = tasks.all(() => send("desk", "down left-ctrl\n"), () => close("a"))
+    })
+
+    expect receive("b") == "enter 1 960 540\n"
+    _ = send("desk", "jump c/1\n")
+    expect receive("c") == "enter 1 960 540\ndown left-meta\n"
+  })
+}
+
 // ## A pause
 
 test "a nudge doesn't end a pause, and moves that add up to 100 pixels do" {
