@@ -24,6 +24,10 @@ pub table Modifier | left: Key    | right: Key {
 }
 
 pub fn is_modifier(key: Key) -> Bool {
+  claim result
+    == (key is "left-shift" | "left-ctrl" | "left-alt" | "left-meta" | "right-shift" | "right-ctrl"
+      | "right-alt" | "right-meta")
+
   Modifier.all.any(modifier => key == modifier.left or key == modifier.right)
 }
 
@@ -36,6 +40,8 @@ pub data Translation is Json {
 }
 
 pub fn Translation.apply(self, key: Key) -> Key {
+  claim if is_modifier(key) { is_modifier(result) } else { result == key }
+
   for modifier in Modifier.all {
     if key == modifier.left { return @target_of(modifier).left }
     if key == modifier.right { return @target_of(modifier).right }

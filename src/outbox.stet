@@ -38,6 +38,17 @@ pub spec fn is_down(messages: [Message], key: Key) -> Bool {
   last == :down(key) or (last != :up(key) and is_down(messages[..messages.size - 1], key))
 }
 
+// The presses that bring the modifiers among these keys to a machine. Two that become the same key
+// take one.
+pub spec fn modifier_presses(keys: [Key], translation: Translation) -> [Message] {
+  claim every message in result { message is :down(sent) and is_modifier(sent) }
+
+  last = keys.last() else return []
+  earlier = modifier_presses(keys[..keys.size - 1], translation)
+  press = Message.down(translation.apply(last))
+  if is_modifier(last) and not earlier.has(press) { earlier + [press] } else { earlier }
+}
+
 pub fn Outbox.new() -> Outbox { Outbox {} }
 
 pub fn Outbox.is_dragging(self) -> Bool { @held.any(hold => is_button(hold.sent)) }
@@ -55,7 +66,32 @@ pub fn Outbox.press(edit self, key: Key, sent: Key) -> Bool {
 
 // Presses the modifiers among the desk's `keys`, in order.
 pub fn Outbox.press_modifiers(edit self, keys: [Key], translation: Translation) {
-  for key in keys {
+  proved require @held.is_empty()
+  claim @collected == old @collected
+  claim @waiting == old @waiting + modifier_presses(keys, translation)
+  claim @typed() == (old self).typed() + modifier_presses(keys, translation)
+  claim every hold in @held { keys.has(hold.key) }
+  claim every key in keys {
+    if is_modifier(key) { @held.has(Hold { key, sent: translation.apply(key) }) }
+  }
+
+  for at, key in keys {
+    invariant @collected == old @collected
+    invariant @waiting == old @waiting + modifier_presses(keys[..at], translation)
+    invariant @typed() == (old self).typed() + modifier_presses(keys[..at], translation)
+    invariant every hold in @held {
+      keys.has(hold.key) and hold.sent == translation.apply(hold.key)
+    }
+
+    invariant every sent: Key {
+      modifier_presses(keys[..at], translation).has(:down(sent))
+        == @held.any(hold => hold.sent == sent)
+    }
+
+    invariant every done in keys[..at] {
+      if is_modifier(done) { @held.has(Hold { key: done, sent: translation.apply(done) }) }
+    }
+
     if is_modifier(key) { _ = @press(key, translation.apply(key)) }
   }
 }

@@ -3,10 +3,10 @@ must only panic explicitly
 
 import ./borders { Guards, Pushes }
 import ./clipboards { Clip, Clipboards }
-import ./keyboard { Key }
+import ./keyboard { Key, is_modifier }
 import ./layout { Layout }
 import ./machines { Dismissal, Machine, Machines }
-import ./outbox { Hold, Message }
+import ./outbox { Hold, Message, modifier_presses }
 import ./screens { Axis, Distance, Extent, ScreenId, Slide, Spot, is_on }
 
 const max_pressed_keys = 256
@@ -114,6 +114,9 @@ pub type Relay {
     @pushes == if @pointer?.screen == (old @pointer)?.screen { old @pushes } else { Pushes {} }
   }
 
+  // No key counts twice toward the limit.
+  claim every key in @pressed { @pressed.count(other => other == key) == 1 }
+
   // Only the desk changes which keys count as held.
   claim every pub method except [handle, release_all] { identical(@pressed, old @pressed) }
 
@@ -204,9 +207,12 @@ spec fn Relay.leaves_pause(self, input: Input, after: Pause?) -> Bool {
   after is none
 }
 
-// Whether every machine has room for another message.
-spec fn Relay.has_room(self) -> Bool {
-  every _, machine in @machines.by_name { machine.outbox.waiting.size < @max_waiting }
+// Whether every machine has room for another message, and for any modifiers that this input could
+// bring it.
+spec fn Relay.has_room_for(self, input: Input) -> Bool {
+  every name, machine in @machines.by_name {
+    machine.outbox.waiting.size + @modifiers_for(name, input).size < @max_waiting
+  }
 }
 
 // Whether too many messages are waiting for the machine under the pointer.
@@ -228,6 +234,46 @@ spec fn Relay.input_for(self, name: Str, input: Input) -> [Message] {
       if is_new and @pressed.size < max_pressed_keys { [:down(sent)] } else { [] }
     }
     :move(_, _) | :jump(_) | :up(_) | :lock | :unlock => []
+  }
+}
+
+// The keys that are to be down at the desk after this input, unless it's refused.
+spec fn Relay.pressed_after(self, input: Input) -> [Key] {
+  match input {
+    :down(key) => if @pressed.has(key) { @pressed } else { @pressed + [key] }
+    :up(key) => @pressed.filter(other => other != key)
+    :move(_, _) | :jump(_) | :scroll(_, _) | :lock | :unlock => @pressed
+  }
+}
+
+// Whether her modifiers are to follow, if this input takes the pointer to this machine. They don't
+// if it's there already, or if a pause goes on.
+spec fn Relay.brings_modifiers(self, name: Str, input: Input) -> Bool {
+  @is_steered_by(input) and not is_on(@pointer, name) and @leaves_pause(input, none)
+}
+
+// The presses that this input is to give a machine, if it takes the pointer there.
+spec fn Relay.modifiers_for(self, name: Str, input: Input) -> [Message] {
+  if not @brings_modifiers(name, input) { return [] }
+  modifier_presses(@pressed, @layout.translation_for(name))
+}
+
+// Whether the desk's last input left the pointer on this machine, or would have if that hadn't then
+// lost its screens for being too slow.
+spec fn Relay.has_reached(self, name: Str, earlier: Machines) -> Bool {
+  if @machines.has_same_screens_as(earlier) {
+    is_on(@pointer, name)
+  } else {
+    @machines.is_dark(name) and not earlier.is_dark(name)
+  }
+}
+
+// Whether each modifier that she's holding is holding its translation down on this machine.
+spec fn Relay.holds_modifiers_on(self, name: Str) -> Bool {
+  @machines.by_name.get(name) is some(machine) and every key in @pressed {
+    if is_modifier(key) {
+      machine.outbox.held.has(Hold { key, sent: @layout.translation_for(name).apply(key) })
+    }
   }
 }
 
@@ -420,12 +466,31 @@ pub fn Relay.handle(edit self, input: Input) {
   // **What she types goes only to the machine under the pointer,** and nowhere during a pause.
   claim every name: Text {
     (is_on(old @pointer, name) and (old @pause) is none)
+      or (@has_reached(name, old @machines) and (old self).brings_modifiers(name, input))
       or @machines.typed_on(name) == (old @machines).typed_on(name)
   }
 
-  // It does arrive there, once, and nothing else is typed.
+  // It does arrive there, once. Nothing else is typed but the modifiers that follow the pointer.
   claim every name: Text {
-    @machines.typed_on(name) == (old @machines).typed_on(name) + (old self).input_for(name, input)
+    @machines.typed_on(name)
+      == (old @machines).typed_on(name)
+        + (old self).input_for(name, input)
+        + if @has_reached(name, old @machines) { (old self).modifiers_for(name, input) } else { [] }
+  }
+
+  // **A modifier that she's holding works on the machine that the pointer enters,** unless input is
+  // paused.
+  claim if @pointer is some(spot) and not is_on(old @pointer, spot.machine()) and @pause is none {
+    @holds_modifiers_on(spot.machine())
+  }
+
+  // **No other key is ever pressed on a machine unless she presses it while the pointer is there.**
+  claim every name: Text {
+    every message in @machines.typed_on(name)[(old @machines).typed_on(name).size..] {
+      if message is :down(key) and not is_modifier(key) {
+        input == :down(key) and is_on(old @pointer, name)
+      }
+    }
   }
 
   // A key counts as held from when she presses it until she lets go.
@@ -435,13 +500,16 @@ pub fn Relay.handle(edit self, input: Input) {
         == (input == :down(key) or ((old @pressed).has(key) and input != :up(key)))
   }
 
+  // The held keys stay in the order that she pressed them.
+  claim fails or @pressed == (old self).pressed_after(input)
+
   // No other machine hears of it at all, unless one has fallen too far behind.
-  claim if (old self).has_room() {
+  claim if (old self).has_room_for(input) {
     @machines.differs_only_under(old @pointer, @pointer, old @machines)
   }
 
   // Only she moves the pointer, unless a machine has fallen too far behind.
-  claim if not (old self).is_steered_by(input) and (old self).has_room() {
+  claim if not (old self).is_steered_by(input) and (old self).has_room_for(input) {
     @pointer == old @pointer
   }
 
@@ -464,7 +532,7 @@ pub fn Relay.handle(edit self, input: Input) {
   claim if @machines.has_same_screens_as(old @machines) {
     (old self).leaves_pause(input, @pause)
   } else {
-    @has_just_paused() and not (old self).has_room()
+    @has_just_paused() and not (old self).has_room_for(input)
   }
 
   // **A drag or a lock keeps the pointer on its machine,** unless she jumps or it loses its
@@ -524,6 +592,11 @@ fn Relay.apply(edit self, input: Input) {
 
   // `handle` relies on these.
   claim @machines.has_same_screens_as(old @machines)
+  claim every name: Text {
+    @machines.is_dismissed(name) == (old @machines).is_dismissed(name)
+  }
+
+  claim fails or @pressed == (old self).pressed_after(input)
   claim (old self).leaves_pause(input, @pause)
   claim @is_locked == (old self).leaves_locked(input)
   claim if old @pointer is some(spot) and (old self).is_confined_to(spot.machine()) {
@@ -535,22 +608,56 @@ fn Relay.apply(edit self, input: Input) {
     @pushes == if (old self).ends_pushes(input) { Pushes {} } else { old @pushes }
   }
 
-  claim if (old self).has_room() { not @is_overrun() }
-  claim every name: Text {
-    @machines.typed_on(name) == (old @machines).typed_on(name) + (old self).input_for(name, input)
+  claim if (old self).has_room_for(input) { not @is_overrun() }
+  claim if input is :move(_, _) | :jump(_) {
+    every name: Text {
+      @machines.typed_on(name)
+        == (old @machines).typed_on(name)
+          + if is_on(@pointer, name) { (old self).modifiers_for(name, input) } else { [] }
+    }
+  }
+
+  claim if input is not :move(_, _) | :jump(_) {
+    every name: Text {
+      @machines.typed_on(name) == (old @machines).typed_on(name) + (old self).input_for(name, input)
+    }
+  }
+
+  claim if @pointer is some(spot) and not is_on(old @pointer, spot.machine()) and @pause is none {
+    @holds_modifiers_on(spot.machine())
   }
 
   match input {
     :move(dx, dy) => if @pointer is some(spot) and (dx != 0 or dy != 0) {
       (end, pushes) = @travel(spot, dx, dy)
       if @pause is some(pause) { @pause = pause.after_move(dx, dy) }
+      prove every name: Text {
+        (old self).brings_modifiers(name, input) == (@pause is none and not is_on(@pointer, name))
+      }
+
       @put_pointer(end)
+      prove every name: Text {
+        @machines.typed_on(name)
+          == (old @machines).typed_on(name)
+            + if is_on(@pointer, name) { (old self).modifiers_for(name, input) } else { [] }
+      }
+
       @pushes = pushes
     }
     :jump(id) => {
       screen = @machines.screen(id) else fail Refusal.no_such_screen
       @pause = none
+      prove every name: Text {
+        (old self).brings_modifiers(name, input) == (@pause is none and not is_on(@pointer, name))
+      }
+
       @put_pointer(screen.center())
+      prove every name: Text {
+        @machines.typed_on(name)
+          == (old @machines).typed_on(name)
+            + if is_on(@pointer, name) { (old self).modifiers_for(name, input) } else { [] }
+      }
+
       @pushes = Pushes {}
     }
     :scroll(dx, dy) => if @pointer is some(spot) and @pause is none {
@@ -574,6 +681,13 @@ fn Relay.abandon_if_too_slow(edit self) {
   claim has_left(old @pointer, @pointer) == (old self).is_overrun()
   claim if (old self).is_overrun() { @pushes == Pushes {} }
   claim if old @pointer is some(spot) { @pointer == spot or @machines.is_dark(spot.machine()) }
+  claim every other: Text {
+    @has_reached(other, old @machines) == is_on(old @pointer, other)
+  }
+
+  claim every other: Text {
+    @machines.is_dismissed(other) or not (old @machines).is_dismissed(other)
+  }
 
   name: Text = (@pointer else return).machine()
   if @machines.by_name[name].outbox.waiting.size > @max_waiting {
@@ -596,7 +710,7 @@ fn Relay.press(edit self, key: Key) {
       == (old @machines).typed_on(name) + (old self).input_for(name, :down(key))
   }
 
-  claim if (old self).has_room() { not @is_overrun() }
+  claim if (old self).has_room_for(:down(key)) { not @is_overrun() }
 
   // This is the desk's own auto-repeat, which mustn't follow the pointer to another machine.
   if @pressed.has(key) { return }
@@ -611,7 +725,7 @@ fn Relay.press(edit self, key: Key) {
 
 fn Relay.release(edit self, key: Key) {
   claim @machines.has_no_input_since(old @machines)
-  claim if (old self).has_room() { not @is_overrun() }
+  claim if (old self).has_room_for(:up(key)) { not @is_overrun() }
 
   if @pointer is some(spot) { @machines.by_name[spot.machine()].outbox.release(key) }
   @pressed.retain(other => other != key)
@@ -654,10 +768,32 @@ fn Relay.slide(
 // So if this input ends a pause, that has to come first.
 fn Relay.put_pointer(edit self, take spot: Spot) {
   proved require @machines.has_screen(spot.screen)
+  spec entered = (old spot).machine()
+  spec is_followed = (old @pause) is none and not is_on(old @pointer, entered)
+  spec presses = if is_followed {
+    modifier_presses(old @pressed, (old @layout).translation_for(entered))
+  } else {
+    []
+  }
+
   claim @pointer == old spot
   claim @machines.has_same_screens_as(old @machines)
-  claim @machines.has_no_input_since(old @machines)
-  claim if (old self).has_room() { not @is_overrun() }
+  claim every name: Text {
+    @machines.typed_on(name)
+      == (old @machines).typed_on(name) + if name == entered { presses } else { [] }
+  }
+
+  claim if is_followed { @holds_modifiers_on(entered) }
+  claim if (old @machines).by_name[entered].outbox.waiting.size + presses.size < @max_waiting {
+    not @is_overrun()
+  }
+
+  // The presses come straight after `enter`.
+  claim if not is_on(old @pointer, entered) {
+    @machines.by_name[entered].outbox.waiting
+      == (old @machines).by_name[entered].outbox.waiting + [:mouse(:enter(old spot))] + presses
+  }
+
   claim @machines.differs_only_under(old @pointer, @pointer, old @machines)
 
   @machines.announce_move(@pointer, spot)
