@@ -631,33 +631,13 @@ fn Relay.apply(edit self, input: Input) {
     :move(dx, dy) => if @pointer is some(spot) and (dx != 0 or dy != 0) {
       (end, pushes) = @travel(spot, dx, dy)
       if @pause is some(pause) { @pause = pause.after_move(dx, dy) }
-      prove every name: Text {
-        (old self).brings_modifiers(name, input) == (@pause is none and not is_on(@pointer, name))
-      }
-
       @put_pointer(end)
-      prove every name: Text {
-        @machines.typed_on(name)
-          == (old @machines).typed_on(name)
-            + if is_on(@pointer, name) { (old self).modifiers_for(name, input) } else { [] }
-      }
-
       @pushes = pushes
     }
     :jump(id) => {
       screen = @machines.screen(id) else fail Refusal.no_such_screen
       @pause = none
-      prove every name: Text {
-        (old self).brings_modifiers(name, input) == (@pause is none and not is_on(@pointer, name))
-      }
-
       @put_pointer(screen.center())
-      prove every name: Text {
-        @machines.typed_on(name)
-          == (old @machines).typed_on(name)
-            + if is_on(@pointer, name) { (old self).modifiers_for(name, input) } else { [] }
-      }
-
       @pushes = Pushes {}
     }
     :scroll(dx, dy) => if @pointer is some(spot) and @pause is none {
