@@ -11,6 +11,7 @@ import tasks
 const machine_count = 100
 const longest_line = 4 << 20
 const burst_size = 5_000
+const most_keys = 256
 
 unique type Client { socket: net.Conn, lines: streams.LineReader }
 
@@ -34,6 +35,10 @@ fn Client.receive(edit self, expected: [Str]) {
     if not has_line or @lines.line() != line { panic("didn't get {line.first_bytes(40)}") }
   }
 }
+
+fn presses(keys: [Text]) -> List<Text> { keys.map(key => "down {key}") }
+
+fn releases(keys: [Text]) -> List<Text> { keys.reversed().map(key => "up {key}") }
 
 data Profile is json.Json { group: Text, resist: Int }
 
@@ -105,6 +110,18 @@ fn main() {
   machines[machine_count - 1].receive(["move 1 0 500", "down mouse-left", "up mouse-left"])
   machines[machine_count - 1].receive(["scroll 0 1", "leave", "enter 1 500 500"])
   machines[0].receive(["enter 1 0 500", "leave"])
+
+  // With as many keys down as there can be, just the eight modifiers cross the row and come back.
+  modifiers = ["shift", "ctrl", "alt", "meta"].flat_map(name => ["left-{name}", "right-{name}"])
+  keys = List.filled_by(most_keys - modifiers.size, index => "key-{index}") + modifiers
+  desk.send(
+    presses(keys) + [copy fling, copy fling, "jump m{machine_count - 1}/1"] + releases(keys)
+  )
+  machines[0].receive(["enter 1 0 500"] + presses(modifiers) + releases(modifiers) + ["leave"])
+  machines[machine_count - 1].receive(presses(keys) + ["move 1 0 500"] + releases(keys) + ["leave"])
+  machines[machine_count - 1].receive(
+    ["enter 1 500 500"] + presses(modifiers) + releases(modifiers)
+  )
 
   desk.send(["down x"])
   machines[machine_count - 1].receive(["down x"])
