@@ -1,6 +1,6 @@
 # One Keyboard, Many Machines
 
-A TCP relay that carries one mouse and keyboard across several computers' screens. The *desk* sends what the mouse and keyboard do, and each *machine* dials in with its screens' sizes. The relay follows the pointer across shared edges, scales its position, translates modifier keys, and sends input to the machine under the pointer. Copied text follows the pointer, but only within one client's group.
+A TCP relay that carries one mouse and keyboard across several computers' screens. The *desk* sends what the mouse and keyboard do, and each *machine* dials in with its screens' sizes. The relay follows the pointer across shared edges, scales its position, translates modifier keys, and sends input to the machine under the pointer. The modifiers that you're holding follow the pointer. So does copied text, but only within one client's group.
 
 This is the relay alone. The programs that read a real keyboard, and that feed input to an operating system, are its clients.
 
@@ -47,6 +47,11 @@ down v
 - `modifiers` says what the desk's `shift`, `ctrl`, `alt` and `meta` (Windows or Command) become on that machine.
 - `resist` and `corner` guard that machine's borders, as below. Each is a whole number from 0 to 1,000,000, written with no point or exponent, and is 0 by default.
 
+## Modifiers follow the pointer
+Keep your finger on Ctrl as you cross to another machine, by a move or a `jump`, and it works there too. Straight after `enter`, that machine is sent `down` for each modifier that you're holding, in the order that you pressed them, whatever its group. The modifiers are the eight keys made of `left-` or `right-` and `shift`, `ctrl`, `alt` or `meta`. Each is translated by that machine's `modifiers`, and two that become the same key press it once, until both are up. Other keys and mouse buttons don't follow.
+
+A machine that the pointer enters during a pause is sent no presses, unless that same move or `jump` ends the pause. If the pause ends with the pointer still there, press the modifier again.
+
 ## Guarded borders
 A *border* is an edge where a move would take the pointer to another machine. Edges between one machine's own screens are never guarded, and no guard stops a `jump`.
 
@@ -57,7 +62,7 @@ In three cases a border stops the pointer outright, as the end of a row does. Th
 
 Otherwise a machine with `"resist": N` takes N extra pixels to leave. The pointer stays on the last pixel, and the rest of each move adds to a *push*. There's one push across, and one up or down. When a push exceeds N, the pointer crosses and travels as far as the excess, so N + 1 reaches the next screen's first pixel. Each further border in that move is judged afresh, by the machine that it would leave.
 
-A push goes back to zero when a move goes the opposite way, which moves the pointer at once, or is stopped outright in that direction. Both do when the pointer changes screen, its screen changes size, a `jump` succeeds, a machine is sent `down`, or a layout is taken up.
+A push goes back to zero when a move goes the opposite way, which moves the pointer at once, or is stopped outright in that direction. Both do when the pointer changes screen, its screen changes size, a `jump` succeeds, a machine is sent `down` for anything but a modifier that follows the pointer, or a layout is taken up.
 
 Resistance and corners apply during a pause too, and what they take still counts toward its 100 pixels.
 
@@ -111,7 +116,9 @@ These are about the messages that the relay prepares for each machine, before th
 - **No machine is handed text while the layout is refused.** A reload that fails to read the file refuses it, and only taking up a layout ends that. That an edit leads to such a reload, and that a wrong file makes it fail, is only tested. Text that a connection collected earlier may still be on its way.
 - **A copy makes no difference to what a machine outside the group is handed next,** or to the desk's focus. That it makes none later in a session is only tested. A long text can delay everyone's messages by some milliseconds.
 - **Presses and scrolling go only to the machine under the pointer,** and nowhere during a pause. Only the desk's input causes any. Each does go there, once, unless input is paused, 256 keys are down or that key is down already.
-- **Only she ends a pause.** Input is paused whenever the pointer comes to a machine without her putting it there, as when the relay starts, or when the machine that had it goes or is sent away. Her moves then count from zero, and only while there's a pointer. Nothing ends the pause but a `jump` to a connected screen, or a `move` that takes the sum of their DX or of their DY to 100 pixels either way. Those do end it, provided that no machine has 10,000 messages waiting.
+- **Held modifiers follow the pointer.** When she takes the pointer to another machine, and input isn't then paused, that machine is given a press for each modifier that she's holding, translated, in the order that she pressed them. Two that become the same key take one. That the presses come straight after `enter`, and don't end a push, is only tested.
+- **No other key or button is pressed on a machine** except by her own `down` for it, while the pointer is there.
+- **Only she ends a pause.** Input is paused whenever the pointer comes to a machine without her putting it there, as when the relay starts, or when the machine that had it goes or is sent away. Her moves then count from zero, and only while there's a pointer. Nothing ends the pause but a `jump` to a connected screen, or a `move` that takes the sum of their DX or of their DY to 100 pixels either way. Those do end it, provided that no machine has 10,000 messages waiting, counting any modifiers that would follow the pointer there.
 - **No machine can take the pointer from another.** While its screen is still there, at the same size, only the desk's input moves it.
 - **A drag or a lock keeps the pointer on its machine.** It leaves only if she jumps, or the machine goes or loses its screens, as one that's too slow does.
 - **She's never trapped.** A `jump` to a connected screen puts the pointer there, whatever the guards, unless that machine is then too slow and loses its screens.
