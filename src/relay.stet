@@ -642,6 +642,12 @@ fn Relay.apply(edit self, input: Input) {
     }
     :scroll(dx, dy) => if @pointer is some(spot) and @pause is none {
       @machines.by_name[spot.machine()].outbox.post(:scroll(dx, dy))
+
+      // Without this step, the claim on what's typed takes a long search.
+      prove every name: Text {
+        @machines.typed_on(name)
+          == (old @machines).typed_on(name) + (old self).input_for(name, input)
+      }
     }
     :down(key) => @press(key)
     :up(key) => @release(key)
