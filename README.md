@@ -109,31 +109,48 @@ Before it hangs up, the relay sends a machine its releases, and then sends any c
 - The pointer doesn't turn a corner where a screen is missing. If the only screen that joins a row to a column is disconnected, it takes a `jump` to get from one to the other.
 
 ## What's proved
-These are about the messages that the relay prepares for each machine, before they're written as lines.
-- **No key is stuck.** If a machine's messages have a press with no release after it, then the pointer is on that machine and the key is still held at the desk. So the release is there as soon as she lets go, the pointer leaves, or the machine loses its screens.
-- **The pointer is never lost.** It's on a pixel of a connected screen, unless there's no such screen.
-- **Text stays with its client.** It's only handed to a machine in the group where it was copied. Text is only taken from a machine that has been in one group ever since it dialed in, so that holds even if its group changes while the text is on its way. The relay has to trust a machine not to report text from before its `welcome`.
-- **No machine is handed text while the layout is refused.** A reload that fails to read the file refuses it, and only taking up a layout ends that. That an edit leads to such a reload, and that a wrong file makes it fail, is only tested. Text that a connection collected earlier may still be on its way.
+The rules on keys, the pointer and text are about the messages that the relay prepares for each machine. Sending them is only tested, and can be slow: a machine's input, even a release, waits behind a long text that it's being sent.
+
+One exception runs through these rules. A machine that's too slow loses its screens, even during a drag or a lock, or just as you jump to it. The pointer is then forced off it, and input is paused. That this takes over 10,000 waiting messages is only tested.
+
+### Keys
+- **No key is stuck.** A key is only down on a machine while the pointer is there and you're holding it. So its release is prepared as soon as you let go, the pointer leaves, or the machine loses its screens.
+- **Presses and scrolling go only to the machine under the pointer,** and nowhere during a pause. Only the desk causes any. Outside a pause each does go there, once, except for a press when that key is down already, or when 256 are.
+- **Held modifiers follow the pointer.** When you take the pointer to another machine, it's given a press for each modifier that you're holding, translated, in the order that you pressed them. Two that become the same key take one press. If input is still paused, it's given none. That the presses come straight after `enter`, and don't end a push, is only tested.
+- **No other key or button is pressed on a machine** unless you press it while the pointer is there.
+- **No message is taken back.** It waits, in order, until its machine's connection takes it or that machine goes.
+
+### The pointer
+- **The pointer is never lost.** It's on a pixel of a connected screen, if there is one.
+- **Input pauses whenever the pointer comes to a machine without your putting it there,** as when the relay starts, or the machine that had it goes.
+- **Only you end a pause.** A `jump` to a connected screen ends it, and so do moves that add up to 100 pixels across or down, either way. Nothing else does. Moves count from zero each time that the pointer is forced onto a machine, and only while there's a pointer.
+- **No machine can take the pointer from another.** While its screen is still there, at the same size, only the desk moves it.
+- **A drag or a lock keeps the pointer on its machine.** It leaves only if you jump, or the machine goes or loses its screens.
+- **You're never trapped.** A `jump` to a connected screen puts the pointer there, whatever the guards.
+- **You're never locked onto a machine that you didn't choose.** `lock` is refused if input is paused or there's no pointer, and otherwise works. The lock lasts until you send `unlock` or the pointer is forced off its machine.
+- **A push against a border ends** when a `jump` succeeds, a machine is given a `down`, a layout is taken up, or the pointer's screen goes or is resized. Nothing else ends one but a move, and which moves do is only tested.
+- **Along a row or a column, the pointer keeps its place in proportion.** It loses no distance at an edge but the `resist` of each machine that it leaves. It only stops short at the end of the line, at a border that stops it outright, or at one that you haven't yet pushed through. This is proved of one slide along a given line of screens. That a `move` gives the slide the right direction, screens and push, and isn't held back when there's no drag or lock, is only tested.
+
+### Copied text
+- **Text stays with its client.** It's only handed to a machine in the group where it was copied, even if a machine changes group while the text is on its way to the relay. The relay has to trust a machine not to report text from before its `welcome`.
+- **No machine is handed text while the layout is refused.** If the relay tries to load the file and can't, the layout is refused until it takes up a good one.
 - **A copy makes no difference to what a machine outside the group is handed next,** or to the desk's focus. That it makes none later in a session is only tested. A long text can delay everyone's messages by some milliseconds.
-- **Presses and scrolling go only to the machine under the pointer,** and nowhere during a pause. Only the desk's input causes any. Each does go there, once, unless input is paused, 256 keys are down or that key is down already.
-- **Held modifiers follow the pointer.** When she takes the pointer to another machine, and input isn't then paused, that machine is given a press for each modifier that she's holding, translated, in the order that she pressed them. Two that become the same key take one. That the presses come straight after `enter`, and don't end a push, is only tested.
-- **No other key or button is pressed on a machine** except by her own `down` for it, while the pointer is there.
-- **Only she ends a pause.** Input is paused whenever the pointer comes to a machine without her putting it there, as when the relay starts, or when the machine that had it goes or is sent away. Her moves then count from zero, and only while there's a pointer. Nothing ends the pause but a `jump` to a connected screen, or a `move` that takes the sum of their DX or of their DY to 100 pixels either way. Those do end it, provided that no machine has 10,000 messages waiting, counting any modifiers that would follow the pointer there.
-- **No machine can take the pointer from another.** While its screen is still there, at the same size, only the desk's input moves it.
-- **A drag or a lock keeps the pointer on its machine.** It leaves only if she jumps, or the machine goes or loses its screens, as one that's too slow does.
-- **She's never trapped.** A `jump` to a connected screen puts the pointer there, whatever the guards, unless that machine is then too slow and loses its screens.
-- **She's never locked onto a machine that she didn't choose.** `lock` is refused just when input is paused or there's no pointer, and otherwise locks it. The lock ends just when she sends `unlock` or the pointer is forced off its machine.
-- **Apart from a move, the pushes end just when** the pointer's screen changes or is resized, a `jump` succeeds, a machine is given a `down` or a layout is taken up. That a move ends them when it changes screen is only tested.
-- **No message is taken back.** It waits, in order, until its own machine's connection collects it or that machine is removed. Removing one machine takes nothing from the others.
-- **Sliding along a row or a column keeps the pointer's place** in proportion, and loses no distance at an edge but the `resist` of each machine that it leaves. It only stops short at the end of the line, at a border that stops it outright, or at one where the rest is a push of no more than `resist`. That a `move` slides it the right way, along the right screens, with the right pushes, and isn't held back when there's no drag or lock, is only tested.
 
-These are about the connections.
-- **Nobody else can type, or pass for a machine.** Input is only taken from a connection whose token the library accepted as the desk's. A machine's screens, messages and copied text are only exchanged with one whose token it accepted as that machine's. Either also has to have been given its role's one seat.
-- **Accepted input, a copy, a new or refused layout, a change of screens and a client's leaving each call for the connections to be woken.** A machine's connection then finds that it has output just when there's some to collect, or it's being sent away. That the call does wake them, and that they then send it, is only tested.
+The groups in these rules are those of the last layout that the relay took up. Until it notices your edit, text follows the old groups, and text that's already being sent isn't called back. Noticing an edit, and finding that a file is wrong, are only tested. An empty file or a pipe isn't loaded, so it's never refused.
 
-**Only tested:** reading the tokens and refusing weak ones, reading the layout, noticing an edit of the layout, telling the desk of a refusal or the lock, telling machines where the pointer is, what each modifier becomes, that a key stays down for as long as she holds it, that text does follow the pointer, when a machine counts as too slow, that hub.stet passes each call on unchanged, that a seat is given to one connection at a time, comparing tokens, TLS, reading and writing lines, keeping text and keystrokes out of the log, and everything about ending a connection, including sending its last releases and releasing keys when the desk goes. No release can reach a machine whose connection has broken, which is what `release-all` is for.
+### Connections
+- **Nobody else can type, or pass for a machine.** Input is only taken from a connection that was accepted as the desk, by its token. A machine's screens, messages and text are only exchanged with a connection that was accepted as that machine, by its token.
+- **The relay signals the connections after every change** that could give one something to send. A machine's connection then finds whatever is waiting for it. That the signal does wake them is only tested.
 
-harms.tests plays drawn sessions, and judges each step by the lines that it causes. borders.tests compares the guards with a model that moves the pointer a pixel at a time. main.tests plays other sessions through the real connections, and expects each client to be sent just what the relay has for it.
+### Only tested
+- **Keys:** what each modifier becomes, that a key stays down for as long as you hold it, and releasing keys when the desk goes.
+- **Text:** that it does follow the pointer, and which of two copies wins.
+- **Signing in:** reading and comparing tokens, refusing weak ones, allowing one connection at a time for the desk and for each machine, and TLS.
+- **Lines:** reading and writing them, telling machines where the pointer is, telling the desk of a refusal or the lock, and that hub.stet passes each call on unchanged.
+- **Ending a connection,** including sending its last releases. No release can reach a machine whose connection has broken, which is what `release-all` is for.
+- Reading the layout, and keeping text and keystrokes out of the log.
+
+harms.tests plays random sessions, and judges each step by the lines that it causes. borders.tests compares the guards with a model that moves the pointer a pixel at a time. main.tests plays other sessions through the real connections, and expects each client to be sent just what the relay has for it. [REVIEWS.md](REVIEWS.md) has the bugs that reviews have found.
 
 **Checked at run time:** that a connection's machine is still in the relay's table. Only a bug could make that false, and it would stop the relay. Nothing else in the rules can panic.
 
