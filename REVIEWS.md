@@ -34,3 +34,34 @@ Each of these looks deliberate, but could hurt.
 - Odd tokens, a token in the wrong role, a second sign-in, and 1,500 strangers who never sign in.
 - A silent machine under a busy mouse, and SIGINT and SIGTERM with a key down.
 - A burst of 200,000 moves, which all arrive. With TLS, a burst of 100,000 made the machine too slow, but it got its release first.
+
+## 2027-01-09, a second review, at ae034a5
+The code is as it was for the review above, whose findings aren't repeated. The machines and groups are the same, and the desk has sent `jump a/1`. All were seen in the built relay.
+
+### Bugs, worst first
+**1. A paste puts in text that she only copied afterwards,** if its machine was being sent a long text. Nothing warns her. The later text could be a password, and the paste could be into a chat or a terminal. It stays in its group.
+- Input: c reads 200 KB a second. a copies 1,000,000 bytes. Half a second later the desk sends `jump c/1`, and 0.3 s after that `down left-ctrl`, `down v`, `up v` and `up left-ctrl`. A second later the desk sends `jump a/1`, and then a sends `copied "second"`.
+- Right answer: c is sent the long text and then her Ctrl+V, with no other text between them, since that's what she had copied when she pasted. README.md and NOTES.md let her input wait behind a long text, but not be overtaken by a later one. It's right if the long text has 10 bytes instead.
+- Seen: c is sent the long text, `enter 1 960 540`, `clipboard "second"`, and only then `down left-ctrl` and `down v`. So "second" is pasted, and the long text never is. It's the same with TLS, and with 300,000 bytes if c stops reading for two seconds.
+
+**2. The pointer stays on a screen that has gone, and input isn't paused,** for as long as its machine is being sent a long text. It's like bug 2 above, but with `screens` in place of `copied`.
+- Input: c reads 500 KB a second. The desk sends `jump c/1`, and a copies 4,000,000 bytes. Half a second later c sends `screens`, with none, as when its lid is shut. Half a second after that, the desk sends `down p` and `up p`.
+- Right answer: the desk is sent `focus a/1 paused` at once, and the key is dropped (rule 2 and settled rule 4). That's what happens if the text has 10 bytes instead.
+- Seen: the desk is told about 7 seconds late, and c is sent `down p` and `up p`, though it has no screen. It's the same with TLS.
+
+### For the owner to decide
+Each of these looks deliberate, but could hurt.
+1. **A fast fling at a corner gets past its guard.** a has `"corner": 20`, and the pointer is at 1900 30. `move 50 -50` meets the edge 11 pixels from the corner, but the row is taken first, so b is sent `enter 1 30 0`, and then her click. Ten of `move 5 -5` stop at 1919 0 on a. README.md offers corners for just such a fling. Should a diagonal move be judged where it meets the edge?
+2. **Typing goes to another client when the machine that she aims at has just gone.** With the pointer on b, c hangs up. `jump c/1` gets `error no-such-screen`, and her next keys go to b. Likewise, if b has just hung up, `move 1000 0` from a lands on c, which gets her keys. Should a refused `jump` pause input?
+3. **A paste that beats a long copy puts in the text before it.** a has copied "old", and is sending a copy of 1,000,000 bytes at 200 KB a second. She jumps to c and pastes, and c is sent `clipboard "old"` and her Ctrl+V. The new text follows 4 seconds later. Should the desk be told that a copy is on its way?
+4. **So does a paste after a copy that's too long.** a copies "old", and then 5,000,000 bytes. It's sent `bye too-long` and loses the pointer, and after `jump c/1`, c is sent `clipboard "old"`. Should the group's text be forgotten then?
+5. **The machine where a text was copied never gets it back.** If a copies, restarts and dials in again, it isn't sent its group's text, though c would be. This is the other side of question 5 above.
+
+### Tried, with nothing found
+- Four runs of 45 seconds, two with TLS, in which everything acted at once: input, copies, changes of screens, hang-ups, bad lines, regrouping and refused layouts. Over some 360 connections and 42,000 presses, no key was down at a `leave` or a `bye`, and no text left its group.
+- Over 5 million moves on one connection, with and without TLS, in 4 MB of memory. While another client's machine flooded the relay with long texts, `screens` or `ping`, input was never delayed by over 90 ms.
+- Links that go dead with no hang-up, with and without TLS. Keys were released, or the pointer moved on, within the timeout. If only the way back to the desk is dead, and it goes on resending, the release takes about 24 seconds.
+- Machines that read a long text at just 20 or 50 KB a second, a desk or a machine that hangs up straight after its last line, and copied text that looks like HTTP or the relay's own lines.
+- TLS: 1,500 strangers stalled in the handshake, 600 with only 256 file descriptors, the helper killed or missing, and wrong, swapped or missing keys.
+- Signals to the whole process group, and the relay stopped for 25 seconds. A SIGTERM during a long text resets that connection with no release, which settled rule 2 covers.
+- The layout bad, away or empty for over a minute and then mended, saved twice in 3 ms, saved over and over, and in 17 odd forms, such as with a byte order mark, a repeated name or a misspelled field.
