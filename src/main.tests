@@ -794,6 +794,51 @@ test "a desk that's behind with its reading still hears of each refusal" {
   })
 }
 
+// ## Noticing an edit
+
+// Overwrites the layout in place and leaves its modification time alone, as `cp -p` may.
+fn overwrite_unseen(text: Str) {
+  scenarios.main_host().edit_disk(disk => { disk.files["layout.json"] = copy text.bytes })
+}
+
+// Waits this long, with everyone pinging. Returns what else the desk, a, b and c are sent.
+fn idle_for(time: Duration) -> List<Text> {
+  wait(time)
+  ["desk", "a", "b", "c"].map(name => send(name, "ping\n").replace("pong\n", ""))
+}
+
+const swapped_layout = """
+  \{
+    "rows": [["a/1", "b/1", "c/1"]],
+    "machines": \{"a": \{"group": "acme"}, "b": \{"group": "acme"}, "c": \{"group": "globex"}}
+  }
+  """
+
+test "a swap of groups is taken up, though the file's size and time are the same" {
+  with_row(() => {
+    _ = idle_for(3s)
+    overwrite_unseen(swapped_layout)
+    wait(4s)
+    for name in ["b", "c"] { expect receive(name) == "bye regrouped\n(closed)" }
+
+    close("c")
+    _ = dial_in("c", "1920x1080")
+    _ = send("a", "copied \"secret\"\n")
+    _ = send("desk", "jump c/1\n")
+    expect receive("c") == "enter 1 960 540\n"
+  })
+}
+
+test "a stray comma is refused, though the file's size and time are the same" {
+  with_row(() => {
+    _ = idle_for(3s)
+    overwrite_unseen(row_layout.trim_suffix("}") + ",")
+    expect idle_for(4s) == ["layout refused\n", "", "", ""]
+    overwrite_unseen(row_layout)
+    expect idle_for(4s) == ["layout ok\n", "", "", ""]
+  })
+}
+
 // ## Drawn sessions
 
 // harms.tests judges what a Relay prepares. This checks that the connections pass on just that, and
