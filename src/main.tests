@@ -839,6 +839,47 @@ test "a stray comma is refused, though the file's size and time are the same" {
   })
 }
 
+// These are all the same size.
+type Draft = usual | swapped | broken
+type SaveMethod = keeping_time | in_place | with_sighup | after_emptying | after_removing
+type Tenths = Int where 0 <= it <= 25
+data Save { draft: Draft, method: SaveMethod, delay: Tenths }
+type Saves = List<Save> where 1 <= it.size <= 4
+
+fn Save.perform(self) {
+  good = if @draft is :swapped { swapped_layout } else { row_layout }
+  text = good.replace(`"a": {`, `"a": {"resist": 100` + if @draft is :broken { ";" } else { "," })
+  if @method is :after_emptying { write_file("layout.json", "") }
+  if @method is :after_removing { remove_file("layout.json") }
+  wait(100ms * @delay)
+  match @method {
+    :keeping_time | :after_emptying => overwrite_unseen(text)
+    :in_place | :after_removing => write_file("layout.json", text)
+    :with_sighup => reload_config([("layout.json", text)])
+  }
+}
+
+test "however the layout is saved, the last save counts within five seconds, and only once" (
+  saves: Saves,
+) {
+  with_relay(row_names, row_layout, () => {
+    Save { draft: :usual, method: :with_sighup, delay: 0 }.perform()
+    for save in saves { save.perform() }
+    wait(4s)
+    last = saves[saves.size - 1].draft
+    for name in row_names { _ = dial_in(name, "1920x1080") }
+    _ = send("a", "copied \"secret\"\n")
+    told = send("desk", "desk {token_of("desk")}\njump b/1\njump c/1\njump a/1\nmove 1059 0\n")
+    expect told.contains("layout refused") == (last is :broken)
+    expect receive("b").contains("secret") == (last is :swapped)
+    expect receive("c").contains("secret") == (last is :usual)
+
+    // To take the layout up again would end that push.
+    expect idle_for(8s)[0] == ""
+    expect send("desk", "move 1 0\n") == "focus b/1\n"
+  })
+}
+
 // ## Drawn sessions
 
 // harms.tests judges what a Relay prepares. This checks that the connections pass on just that, and
