@@ -1,12 +1,12 @@
 # Notes
 
 ## Open questions
-1. **Should held modifiers be pressed when a pause ends?** They're meant to follow the pointer whenever it enters a machine, but rule 4 lets nothing through during a pause. So a machine that the pointer enters during one is sent no presses, as if she had just pressed the keys there and they had been dropped. They aren't sent later either: if the pause ends with the pointer still on that machine, she has to press them again. A `jump` or a move that both ends the pause and enters a machine does bring them.
+None.
 
 ## Rules that must always hold
 1. **No key is left stuck down.** Every press sent to a machine is followed by its release there, even if the pointer leaves first.
 2. **I never lose the pointer.** It always lies on a connected screen, if there is one.
-3. **One client never sees another's text.** Copied text only goes to a machine in the group where it was copied.
+3. **One client never sees another's text.** Copied text only goes to a machine in the group where it was copied, however I saved the layout.
 4. **What I type goes only to the machine under the pointer.** If I didn't put the pointer on that machine, nothing that I type reaches it until I jump, or my moves add up to 100 pixels.
 5. **Nobody else can type, or pass for one of my machines.**
 6. **While my layout file is refused, no machine is handed any text.** That's from when the relay finds that the file is wrong, missing or unreadable until it next takes up a good one, even one that's the same as the last.
@@ -31,6 +31,8 @@
 11. **A border stops the pointer outright during a drag, under a lock and in a corner.** A border is an edge where a move would take the pointer to another machine. A drag lasts from when a machine is sent `down` for a `mouse-` key until it's sent the `up`. A corner is the first or last `corner` pixels of the edge, on the screen that the pointer would leave.
 12. **Otherwise it takes `resist` extra pixels to leave a machine.** They add up in a push, one across and one up or down, and the pointer travels as far as the excess. Each further border in a move is judged afresh. A push goes back to zero when a move goes the opposite way or is stopped outright. Both do when the pointer changes screen, its screen changes size, a `jump` succeeds, a machine is sent `down` for anything but a modifier that follows the pointer, or a layout is taken up, and at no other time.
 13. **Held modifiers follow the pointer,** by a move or a `jump`, and whatever the machines' groups. They're the eight keys made of `left-` or `right-` and `shift`, `ctrl`, `alt` or `meta`. They're pressed straight after `enter`, in the order in which she pressed them, and translated for the machine entered. From then on they're like any key that she pressed there.
+14. **Modifiers aren't pressed when a pause ends with the pointer still on that machine.** She has to press them again. A `jump` or a move that both ends the pause and enters a machine does bring them.
+15. **Any change to the layout file's contents is taken up or refused within five seconds,** whatever its size and time. An untouched file isn't taken up again.
 
 ## Other rules
 - Any key but a modifier that's held while the pointer goes to another machine isn't pressed there. She has to press it again, so a button that's held through a `jump` to another machine is no drag there. Between one machine's own screens it stays down, so a drag goes on, even through a `jump`.
@@ -50,7 +52,7 @@
 - A machine's input waits behind a long text that it's being sent.
 - A machine loses the pointer and is sent away if over 10,000 messages are waiting for it, counting the modifiers that it has just been given, and text that it reports after that is dropped. One that reads nothing for the length of the timeout is cut off with no goodbye.
 - Keystrokes are never logged.
-- A layout file that's empty, is still being written or is a pipe isn't read again, so it neither begins a refusal nor ends one.
-- A SIGHUP or a new save takes up the layout, and so ends a push, even if it's the same as the last. The relay's own first look at the file, just after it starts, doesn't unless the layout differs.
+- A layout file that's empty, is still being written or is a pipe is passed over, so it neither begins a refusal nor ends one. It counts as still being written until two checks, a second apart, find it the same, unless it has replaced the old file, as by a rename, or there's a SIGHUP.
+- A SIGHUP or a new save takes up the layout, and so ends a push, even if it's the same as the last.
 - White space in a token means any of Unicode's, such as a no-break space.
 - The layout may only name machines that have a token, and a change of tokens needs a restart.

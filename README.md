@@ -40,7 +40,7 @@ down v
 ```
 
 ## The layout
-[layout.example.json](layout.example.json) shows every field, and all are optional. The relay takes up an edit within a few seconds, or at once on SIGHUP. If the file is then wrong, missing or unreadable, it logs why, and the layout is *refused* until it next takes up a good one. Meanwhile the pointer and the keys go on under the last good layout, and copies are taken in, but no machine is sent any text. An empty file, as in mid-save, is passed over. A wrong layout at startup stops the relay.
+[layout.example.json](layout.example.json) shows every field, and all are optional. The relay takes up an edit within five seconds, even one that keeps the file's size and time, or at once on SIGHUP. If the file is then wrong, missing or unreadable, it logs why, and the layout is *refused* until it next takes up a good one. Meanwhile the pointer and the keys go on under the last good layout, and copies are taken in, but no machine is sent any text. A file that's empty, still being written or a pipe is passed over. A wrong layout at startup stops the relay.
 
 - `rows` lists screens from left to right, and `columns` from top to bottom. `globex/2` is the second screen that globex reported. A screen can be in one row and one column. Neighbors share a whole edge, whatever their sizes, and a screen that isn't connected is passed over.
 - `group` is the client that a machine belongs to. A machine without one shares no text. If you change this, the machine is sent `bye regrouped`, and dials in again.
@@ -161,4 +161,4 @@ harms.tests plays random sessions, and judges each step by the lines that it cau
 | screens.stet, borders.stet, keyboard.stet, layout.stet | Geometry, the guards, keys and the layout file |
 | machines.stet, outbox.stet, clipboards.stet | The connected machines, their messages and held keys, and each group's text |
 | protocol.stet, talk.stet, access.stet | Lines, connections and tokens |
-| hub.stet, main.stet | The relay that connections share, and startup |
+| hub.stet, reloading.stet, main.stet | The relay that connections share, noticing edits of the layout, and startup |

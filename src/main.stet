@@ -5,20 +5,18 @@
 
 import cli
 import net
-import settings
 import tasks
 import tls
 import server/config
 import server/listener
 import ./access
 import ./hub { Hub }
-import ./layout { Layout }
+import ./layout
+import ./reloading
 import ./talk
 
 // The rules on who may do what are claims of `serve_client`, so nothing may go around it.
 claim never uses Hub except [talk.serve_client, Hub.set_layout, Hub.refuse_layout]
-
-const layout_check_interval = 1s
 
 data Options is cli.Cli {
   listen: net.Address,      // where the desk and the machines connect
@@ -40,32 +38,6 @@ fn load_identity(cert: cli.File?, key: cli.File?) -> tls.Identity? {
   none
 }
 
-// `on_reload` only logs a failure, so this is where the relay hears of one.
-fn reload_layout(file: Path, machine_names: [Text]) -> Layout {
-  claim if succeeds { layout.load returned _ } else { Hub.refuse_layout called }
-
-  layout.load(file, machine_names) catch problem {
-    Hub.refuse_layout()
-    fail problem
-  }
-}
-
-// Takes up the layout after each edit or SIGHUP. The first check reads the file even if nobody has
-// touched it, and to take it up again then would end a push for no reason.
-fn follow_layout(file: Path, machine_names: [Text], at_start: Layout) {
-  var is_first = true
-  settings.on_reload<Layout?>(
-    [file],
-    layout_check_interval,
-    is_sighup => {
-      is_routine = replace(edit is_first, false) and not is_sighup
-      found = reload_layout(file, machine_names)
-      if is_routine and found == at_start { none } else { found }
-    },
-    news => if news is some(changed) { Hub.set_layout(changed) },
-  )
-}
-
 // The exit code is 2 for a bad setting, and 1 for any other failure.
 fn main() {
   Options { listen: address, layout: layout_file, timeout, cert, key } = cli.read<Options>("relay")
@@ -76,8 +48,8 @@ fn main() {
   identity = load_identity(cert, key)
   tokens = access.tokens_from_env()
   (file, names) = (layout_file.path(), tokens.machine_names())
-  at_start = layout.load(file, names)
-  with Hub = hub.new(at_start) {
+  at_start = reloading.look_at(file)
+  with Hub = hub.new(layout.load(file, names)) {
     has_listened = listener.serve(
       address.host,
       address.port,
@@ -85,7 +57,7 @@ fn main() {
       port => Console.line("listening on {address.line_with_port(port)}"),
       connection => talk.handle_connection(edit connection, tokens, identity),
       talk.send_goodbye,
-      background: () => follow_layout(file, names, at_start),
+      background: () => reloading.follow_layout(file, names, at_start),
     )
     if not has_listened { tasks.quit(1) }
   }

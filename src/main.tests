@@ -839,6 +839,18 @@ test "a stray comma is refused, though the file's size and time are the same" {
   })
 }
 
+test "a file that's still being written is passed over" {
+  keeps_time = each(true, false)
+  with_row(() => {
+    for written in 1..12 {
+      text = swapped_layout.first_bytes(written).pad_end(row_layout.size)
+      if keeps_time { overwrite_unseen(text) } else { write_file("layout.json", text) }
+      expect send("desk", "ping\n") == "pong\n"
+      wait(500ms)
+    }
+  })
+}
+
 // These are all the same size.
 type Draft = usual | swapped | broken
 type SaveMethod = keeping_time | in_place | with_sighup | after_emptying | after_removing
