@@ -694,6 +694,82 @@ test "two clients copy while the pointer crosses, and neither gets the other's t
   })
 }
 
+// ## Long texts
+
+// The relay treats this as it does one of 4,000,000 bytes, which test/run.stet tries. It's several
+// times what the simulated network holds.
+const big_size = 300_000
+
+fn copy_letters(name: Str, size: Size = big_size) -> Text {
+  send(name, "copied \"{"x".repeat(size)}\"\n")
+}
+
+// Reads all that a machine has coming, with the size of each text of letters in place of its line.
+fn receive_briefly(name: Str) -> Text {
+  var lines = List<Text>()
+  for line in receive(name).lines() {
+    letters = line.strip_prefix(`clipboard "x`)?.strip_suffix(`"`)
+    lines.push(if letters is some(rest) { "{rest.size + 1} letters" } else { line })
+  }
+
+  lines.join("; ")
+}
+
+test "a long text waits for a key or a button to come up, and goes before the next press" {
+  (key, size) = (each("backspace", "mouse-left"), each(big_size, 10_001))
+  with_row(() => {
+    _ = send("desk", "jump c/1\ndown left-shift\ndown {key}\n")
+    _ = copy_letters("a", size)
+    expect receive_briefly("c") == "enter 1 960 540; down left-shift; down {key}"
+    _ = send("desk", "up {key}\ndown v\n")
+    expect receive_briefly("c") == "up {key}; {size} letters; down v"
+  })
+}
+
+test "a shorter text doesn't wait for a key, and none waits for a modifier" {
+  (key, size) = each(("backspace", 10_000), ("left-alt", big_size))
+  with_row(() => {
+    _ = send("desk", "jump c/1\ndown left-shift\ndown {key}\n")
+    _ = copy_letters("a", size)
+    _ = send("desk", "up {key}\ndown v\n")
+    expect receive_briefly("c")
+      == "enter 1 960 540; down left-shift; down {key}; {size} letters; up {key}; down v"
+  })
+}
+
+test "a text that's waiting for a key obeys a refusal" {
+  with_row(() => {
+    _ = send("desk", "jump c/1\ndown backspace\n")
+    _ = copy_letters("a")
+    reload_config([("layout.json", with_c_moved(after_group: ","))])
+    _ = send("desk", "up backspace\n")
+    expect receive_briefly("c") == "enter 1 960 540; down backspace; up backspace"
+    reload_config([("layout.json", row_layout)])
+    expect receive_briefly("c") == "{big_size} letters"
+  })
+}
+
+test "a text that's waiting for a key obeys a change of group" {
+  with_row(() => {
+    _ = send("desk", "jump c/1\ndown backspace\n")
+    _ = copy_letters("a")
+    reload_config([("layout.json", with_c_moved())])
+    expect receive_briefly("c")
+      == "enter 1 960 540; down backspace; up backspace; leave; bye regrouped; (closed)"
+  })
+}
+
+test "a machine that is sent away gets all its releases, though a text was waiting for one" {
+  with_row(() => {
+    _ = send("desk", "jump c/1\ndown left-shift\ndown x\n")
+    _ = copy_letters("a", 10_001)
+    expect receive_briefly("c") == "enter 1 960 540; down left-shift; down x"
+    send_sigterm()
+    expect receive_briefly("c")
+      == "up x; 10001 letters; up left-shift; leave; bye shutting-down; (closed)"
+  })
+}
+
 // ## A refused layout
 
 fn with_c_moved(after_group: Str = "") -> Text {
