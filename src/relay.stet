@@ -6,7 +6,7 @@ import ./clipboards { Clip, Clipboards }
 import ./keyboard { Key, is_modifier }
 import ./layout { Layout }
 import ./machines { Dismissal, Machine, Machines }
-import ./outbox { Hold, Message, modifier_presses }
+import ./outbox { Hold, Message, is_down, modifier_presses }
 import ./screens { Axis, Distance, Extent, ScreenId, Slide, Spot, is_on }
 
 const max_pressed_keys = 256
@@ -406,6 +406,13 @@ pub fn Relay.collect(edit self, name: Str) -> Delivery {
 
   // **No text is handed out while the layout is refused.**
   claim if old @is_layout_refused { result.clip is none }
+
+  // **No long text comes between a key's press and its release,** unless that key is a modifier.
+  claim if result.clip is some(clip) and clip.text.value.size > 10_000 {
+    (old @machines).by_name.get(name) is some(machine) and every key: Key {
+      is_modifier(key) or not is_down(machine.outbox.collected, key)
+    }
+  }
 
   // The machine gets every message that was waiting for it, and none of another's.
   claim (old @machines).by_name.get(name)?.outbox.waiting == result.messages
