@@ -6,7 +6,7 @@ None.
 ## Rules that must always hold
 1. **No key is left stuck down.** Every press sent to a machine is followed by its release there, even if the pointer leaves first.
 2. **I never lose the pointer.** It always lies on a connected screen, if there is one.
-3. **One client never sees another's text.** Copied text only goes to a machine in the group where it was copied, however I saved the layout.
+3. **One client never sees another's text.** Copied text only goes to a machine in the group where it was copied, however I saved the layout. A text that's waiting its turn still obeys a change of group or a refusal.
 4. **What I type goes only to the machine under the pointer.** If I didn't put the pointer on that machine, nothing that I type reaches it until I jump, or my moves add up to 100 pixels.
 5. **Nobody else can type, or pass for one of my machines.**
 6. **While my layout file is refused, no machine is handed any text.** That's from when the relay finds that the file is wrong, missing or unreadable until it next takes up a good one, even one that's the same as the last.
@@ -16,6 +16,7 @@ None.
 10. **I'm never locked onto a machine that I didn't choose.** `lock` is refused during a pause, and the lock ends when the pointer is forced off its machine.
 11. **A modifier that I'm holding works on the machine that the pointer enters,** as if I had just pressed it there. During a pause, rule 4 comes first.
 12. **No other key, and no mouse button, is ever pressed on a machine unless I pressed it while the pointer was there.**
+13. **No long text comes between a key's press and its release,** unless that key is a modifier. A long text has over 10,000 bytes.
 
 ## Rules that the owner has settled
 1. **The relay is the whole project.** The small programs that read a real keyboard, and that feed input to each operating system, are clients of its protocol.
@@ -33,6 +34,7 @@ None.
 13. **Held modifiers follow the pointer,** by a move or a `jump`, and whatever the machines' groups. They're the eight keys made of `left-` or `right-` and `shift`, `ctrl`, `alt` or `meta`. They're pressed straight after `enter`, in the order in which she pressed them, and translated for the machine entered. From then on they're like any key that she pressed there.
 14. **Modifiers aren't pressed when a pause ends with the pointer still on that machine.** She has to press them again. A `jump` or a move that both ends the pause and enters a machine does bring them.
 15. **Any change to the layout file's contents is taken up or refused within five seconds,** whatever its size and time. An untouched file isn't taken up again.
+16. **A long text waits while its machine has been sent `down`, and not yet `up`, for any key or button but a modifier.** Input goes on meanwhile. The text goes once the last of them is up, before any later press. Shorter texts don't wait for keys.
 
 ## Other rules
 - Any key but a modifier that's held while the pointer goes to another machine isn't pressed there. She has to press it again, so a button that's held through a `jump` to another machine is no drag there. Between one machine's own screens it stays down, so a drag goes on, even through a `jump`.
@@ -49,6 +51,8 @@ None.
 - A screen that the layout leaves out has no neighbors, so only `jump` moves the pointer to it or from it.
 - Each group has one text, the latest. It's kept in memory only, even after its machine disconnects, and is never logged.
 - A machine that dials in while its old connection is still open is refused, so after a network failure it may have to retry until the timeout has passed.
+- If the pointer leaves a machine while a long text is waiting for a key, the text goes before the next `enter`, so it doesn't hold up a release or a goodbye.
+- A text's size is that of its own UTF-8, without the quotes and escapes of its line.
 - A machine's input waits behind a long text that it's being sent.
 - A machine loses the pointer and is sent away if over 10,000 messages are waiting for it, counting the modifiers that it has just been given, and text that it reports after that is dropped. One that reads nothing for the length of the timeout is cut off with no goodbye.
 - Keystrokes are never logged.

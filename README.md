@@ -52,6 +52,11 @@ Keep your finger on Ctrl as you cross to another machine, by a move or a `jump`,
 
 A machine that the pointer enters during a pause is sent no presses, unless that same move or `jump` ends the pause. If the pause ends with the pointer still there, press the modifier again.
 
+## When text is sent
+A machine is sent its group's latest text when the pointer enters it, or as soon as that's copied if the pointer is there.
+
+A *long* text has over 10,000 bytes. It waits while that machine has been sent `down`, and not yet `up`, for any key or button but a modifier, so that no key repeats while the text is on its way. Input goes on meanwhile. The text goes once the last of them is up, before any later press, or before the next `enter` if the pointer leaves first. A text that's waiting still obeys a change of group or a refusal.
+
 ## Guarded borders
 A *border* is an edge where a move would take the pointer to another machine. Edges between one machine's own screens are never guarded, and no guard stops a `jump`.
 

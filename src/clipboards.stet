@@ -3,12 +3,16 @@ must not panic
 
 import ./layout { Layout }
 
+const max_short_text_size = 10_000
+
 // The fields can't be changed, so a text always carries the group in which it was copied.
 pub type Clip {
   pub readonly text: Frozen<Text>,
   pub readonly source: Text,
   pub readonly group: Text,
 }
+
+pub fn Clip.is_long(self) -> Bool { @text.value.size > max_short_text_size }
 
 pub type Clipboards {
   pub readonly latest: Map<Text, Clip> = Map(),

@@ -762,11 +762,21 @@ test "a text that's waiting for a key obeys a change of group" {
 test "a machine that is sent away gets all its releases, though a text was waiting for one" {
   with_row(() => {
     _ = send("desk", "jump c/1\ndown left-shift\ndown x\n")
-    _ = copy_letters("a", 10_001)
+    _ = copy_letters("a")
     expect receive_briefly("c") == "enter 1 960 540; down left-shift; down x"
     send_sigterm()
-    expect receive_briefly("c")
-      == "up x; 10001 letters; up left-shift; leave; bye shutting-down; (closed)"
+    expect receive_briefly("c") == "up x; up left-shift; leave; bye shutting-down; (closed)"
+  })
+}
+
+test "if the pointer leaves first, a long text waits until just before the next enter" {
+  with_row(() => {
+    _ = send("desk", "jump c/1\ndown x\n")
+    _ = copy_letters("a")
+    _ = send("desk", "jump a/1\n")
+    expect receive_briefly("c") == "enter 1 960 540; down x; up x; leave"
+    _ = send("desk", "jump c/1\n")
+    expect receive_briefly("c") == "{big_size} letters; enter 1 960 540"
   })
 }
 

@@ -14,7 +14,10 @@ pub type Outbox {
   pub readonly collected: ProofOnly<List<Message>> = proof_only([]),
   pub readonly waiting: List<Message> = [],
   pub readonly held: List<Hold> = [],  // In the order that they were pressed.
+  typing: Typing = Typing {},          // As of the last message that was collected.
 }
+  claim @typing.follows(@collected)
+
   // **Every press is accounted for.** Once the machine has had all its messages, just the keys in
   // `held` are down there.
   claim every key: Key {
@@ -23,6 +26,23 @@ pub type Outbox {
   claim every a in @held {
     every b in @held { a.key != b.key or a == b }
   }
+
+// The keys and buttons that are down on a machine, apart from modifiers.
+data Typing { keys: Set<Key> = Set() }
+
+spec fn Typing.follows(self, messages: [Message]) -> Bool {
+  every key: Key {
+    @keys.has(key) == (not is_modifier(key) and is_down(messages, key))
+  }
+}
+
+fn Typing.note(edit self, message: Message) {
+  match message {
+    :down(key) => if not is_modifier(key) { @keys.add(key) }
+    :up(key) => @keys.swap_remove(key)
+    :mouse(_) => {}
+  }
+}
 
 // Every message so far, in order.
 pub spec fn Outbox.history(self) -> [Message] { @collected + @waiting }
@@ -112,10 +132,39 @@ pub fn Outbox.release_all(edit self) {
   while @held.last() is some(hold) { @release(hold.key) }
 }
 
-// Removes and returns the messages that are waiting.
-pub fn Outbox.collect(edit self) -> List<Message> {
-  claim @collected == old @collected + result and @waiting.is_empty()
+// Returns how many of the waiting messages have to go before a text, or none if it has to wait for
+// more than those. A long one waits until no key but a modifier is down, since a machine repeats a
+// key for as long as its release is held up.
+pub fn Outbox.turn_for_text(self, is_long: Bool) -> Size? {
+  if not is_long { return 0 }
+  var typing = copy @typing
+  for at, message in @waiting {
+    // If it took the pointer's leaving to release the key, the text waits for the next `enter`. It
+    // would only hold up the other releases, and perhaps a goodbye.
+    if typing.keys.is_empty() {
+      return if at > 0 and is_parting(@waiting[at..]) { none } else { at }
+    }
 
-  @collected = proof_only(@collected + @waiting)
-  replace(edit @waiting, [])
+    typing.note(message)
+  }
+
+  if typing.keys.is_empty() { @waiting.size } else { none }
+}
+
+// Whether these messages do nothing but release keys and take the pointer away.
+fn is_parting(messages: [Message]) -> Bool {
+  messages.last() == :mouse(:leave) and messages.all(message => message is :up(_) | :mouse(:leave))
+}
+
+// Removes and returns the first `count` of the messages that are waiting.
+pub fn Outbox.collect(edit self, count: Size) -> List<Message> {
+  proved require count <= @waiting.size
+  claim @collected == old @collected + result
+  claim result == (old @waiting)[..count] and @waiting == (old @waiting)[count..]
+
+  rest = @waiting.split_off(count)
+  messages = replace(edit @waiting, rest)
+  for message in messages { @typing.note(message) }
+  @collected = proof_only(@collected + messages)
+  messages
 }

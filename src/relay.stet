@@ -37,8 +37,8 @@ fn Pause.after_move(self, dx: Distance, dy: Distance) -> Pause? {
 // Where input goes.
 pub data Focus { screen: ScreenId, is_paused: Bool, is_locked: Bool = false }
 
-// What a machine is to be sent next. The text goes first, since the messages may paste it.
-// If there's a dismissal, its connection has to end after these.
+// What a machine is to be sent next. The text goes first, since the messages may paste it. The
+// messages stop where a text is to follow. If there's a dismissal, its connection has to end.
 pub data Delivery { clip: Clip?, messages: List<Message>, dismissal: Dismissal? }
 
 pub type Relay {
@@ -390,7 +390,7 @@ pub fn Relay.store_copy(edit self, name: Str, take text: Text) {
 
 // A connection sleeps until this is true, so it has to agree with `collect`.
 pub fn Relay.has_output(self, name: Str) -> Bool {
-  @has_messages(name) or @clip_due(name) is not none or @machines.is_dismissed(name)
+  @has_messages(name) or @text_turn(name) == 0 or @machines.is_dismissed(name)
 }
 
 pub fn Relay.collect(edit self, name: Str) -> Delivery {
@@ -425,10 +425,14 @@ pub fn Relay.collect(edit self, name: Str) -> Delivery {
     == (result.clip is not none or not result.messages.is_empty() or result.dismissal is not none)
   claim @has_output(name) == (result.dismissal is not none)
 
-  clip: Clip? = @clip_due(name)
+  // A text is left here until the messages ahead of it have been sent, so that it still obeys a
+  // change of group or a refusal.
+  turn = @text_turn(name)
+  clip: Clip? = if turn == 0 { @clip_due(name) } else { none }
   if clip is some(due) { @clipboards.mark_sent(name, due) }
   edit machine = @machines.by_name.get(name) else not_connected()
-  Delivery { clip, messages: machine.outbox.collect(), dismissal: machine.dismissal }
+  count = if turn is some(ahead) and ahead > 0 { ahead } else { machine.outbox.waiting.size }
+  Delivery { clip, messages: machine.outbox.collect(count), dismissal: machine.dismissal }
 }
 
 // **A machine outside the group can't even tell that something was copied.** Only the prover uses
@@ -463,6 +467,14 @@ fn Relay.has_messages(self, name: Str) -> Bool {
 fn Relay.clip_due(self, name: Str) -> read Clip? {
   if @is_layout_refused or not (is_on(@pointer, name) or @has_messages(name)) { return none }
   @clipboards.news_for(name, try @layout.group_of(name))
+}
+
+// Returns how many messages a machine is to be sent before its text, or none if it has no text due
+// or that has to wait for a release.
+fn Relay.text_turn(self, name: Str) -> Size? {
+  clip = try @clip_due(name)
+  machine = @machines.by_name.get(name) else not_connected()
+  machine.outbox.turn_for_text(clip.is_long())
 }
 
 fn not_connected() -> never { panic("a machine is only removed when its connection ends") }

@@ -120,9 +120,12 @@ fn serve_machine(edit connection: listener.Connection, name: Str, take extents: 
     // Taking away its screens releases its keys, and the machine has to get that before its
     // goodbye.
     Hub.set_screens(name, [])
-    send_to_machine(edit connection, protocol.delivery_lines(Hub.collect(name)))
-    connection.mark_idle()  // Or the listener would reset the connection, and lose those lines.
-    fail ending
+    loop {
+      lines = protocol.delivery_lines(Hub.collect(name))
+      if lines.is_empty() { fail ending }
+      send_to_machine(edit connection, lines)
+      connection.mark_idle()  // Or the listener would reset the connection, and lose those lines.
+    }
   }
 }
 
