@@ -780,6 +780,21 @@ test "if the pointer leaves first, a long text waits until just before the next 
   })
 }
 
+test "a paste that's waiting behind a long text isn't overtaken by a later copy" {
+  is_back_first = each(false, true)
+  with_row(() => {
+    _ = copy_letters("a")
+    _ = send("desk", "jump c/1\n")
+    _ = send("desk", "down left-ctrl\ndown v\nup v\nup left-ctrl\njump a/1\n")
+    _ = send("a", "copied \"second\"\n")
+    early = if is_back_first { "" } else { receive_briefly("c") + "; " }
+    _ = send("desk", "jump c/1\n")
+    expect early + receive_briefly("c")
+      == "{big_size} letters; enter 1 960 540; down left-ctrl; down v; up v; up left-ctrl; leave; "
+        + `clipboard "second"; enter 1 960 540`
+  })
+}
+
 // ## A refused layout
 
 fn with_c_moved(after_group: Str = "") -> Text {
