@@ -37,6 +37,8 @@ data Laptop {
   is_dismissed: Bool = false,
   typing: Set<Text> = Set(),  // The keys and buttons that are down, apart from modifiers.
   last_text: Int? = none,
+  lines_sent: Int = 0,         // Apart from texts.
+  lines_before_text: Int = 0,  // How many it was to be sent when its group's text came.
 }
 
 type Studio {
@@ -112,11 +114,25 @@ fn Studio.copy_text(edit self, source: Str, is_long: Bool) {
   @relay.store_copy(source, copied.text())
   if @laptops[source].is_dismissed { return }
   @texts[@group_of(source)] = copied
+  for name in @laptops.keys() {
+    if @group_of(name) == @group_of(source) { @note_new_text(name) }
+  }
 }
 
 fn Studio.regroup_b(edit self) {
   @laptops["b"].is_dismissed = true
   @texts.retain((_, copied) => copied.source != "b")
+  @note_new_text("b")
+}
+
+fn Studio.note_new_text(edit self, name: Str) {
+  var preview = copy @relay, lines = @laptops[name].lines_sent
+  while preview.collect(name) is Delivery { clip, messages, .. }
+      and (clip is not none or not messages.is_empty()) {
+    lines += messages.size
+  }
+
+  @laptops[name].lines_before_text = lines
 }
 
 // ## What the machines are sent
@@ -128,6 +144,7 @@ fn Studio.is_text_free(self, name: Str) -> Bool {
     and copied.source != name
     and copied.number != laptop.last_text
     and not @is_file_bad
+    and laptop.lines_sent >= laptop.lines_before_text
     and (not copied.is_long or laptop.typing.is_empty())
 }
 
@@ -145,6 +162,7 @@ fn Studio.read_once(edit self, name: Str) {
     if words[0] is "down" | "enter" { expect not @is_text_free(name) }
     if words is ["down", key] and key != "left-ctrl" { @laptops[name].typing.add(key) }
     if words is ["up", key] { @laptops[name].typing.swap_remove(key) }
+    @laptops[name].lines_sent += 1
   }
 }
 
