@@ -17,6 +17,7 @@ None.
 11. **A modifier that I'm holding works on the machine that the pointer enters,** as if I had just pressed it there. During a pause, rule 4 comes first.
 12. **No other key, and no mouse button, is ever pressed on a machine unless I pressed it while the pointer was there.**
 13. **No long text comes between a key's press and its release,** unless that key is a modifier. A long text has over 10,000 bytes.
+14. **A paste never puts in text that I only copied afterwards.** A machine is never sent a text ahead of input that reached the relay before that text did.
 
 ## Rules that the owner has settled
 1. **The relay is the whole project.** The small programs that read a real keyboard, and that feed input to each operating system, are clients of its protocol.
@@ -35,6 +36,7 @@ None.
 14. **Modifiers aren't pressed when a pause ends with the pointer still on that machine.** She has to press them again. A `jump` or a move that both ends the pause and enters a machine does bring them.
 15. **Any change to the layout file's contents is taken up or refused within five seconds,** whatever its size and time. An untouched file isn't taken up again.
 16. **A long text waits while its machine has been sent `down`, and not yet `up`, for any key or button but a modifier.** Input goes on meanwhile. The text goes once the last of them is up, before any later press. Shorter texts don't wait for keys.
+17. **Otherwise text goes ahead of later presses.** But one that's replaced before its turn may be skipped, so that a paste gets an earlier one.
 
 ## Other rules
 - Any key but a modifier that's held while the pointer goes to another machine isn't pressed there. She has to press it again, so a button that's held through a `jump` to another machine is no drag there. Between one machine's own screens it stays down, so a drag goes on, even through a `jump`.
@@ -52,6 +54,7 @@ None.
 - Each group has one text, the latest. It's kept in memory only, even after its machine disconnects, and is never logged.
 - A machine that dials in while its old connection is still open is refused, so after a network failure it may have to retry until the timeout has passed.
 - If the pointer leaves a machine while a long text is waiting for a key, the text goes before the next `enter`, so it doesn't hold up a release or a goodbye.
+- If a machine changes group, its new group's text counts as having just come, so it goes behind the input that's waiting.
 - A text's size is that of its own UTF-8, without the quotes and escapes of its line.
 - A machine's input waits behind a long text that it's being sent.
 - A machine loses the pointer and is sent away if over 10,000 messages are waiting for it, counting the modifiers that it has just been given, and text that it reports after that is dropped. One that reads nothing for the length of the timeout is cut off with no goodbye.

@@ -53,7 +53,7 @@ Keep your finger on Ctrl as you cross to another machine, by a move or a `jump`,
 A machine that the pointer enters during a pause is sent no presses, unless that same move or `jump` ends the pause. If the pause ends with the pointer still there, press the modifier again.
 
 ## When text is sent
-A machine is sent its group's latest text when the pointer enters it, or as soon as that's copied if the pointer is there.
+A machine is sent its group's latest text when the pointer enters it, or as soon as that's copied if the pointer is there. The text goes behind all input that reached the relay before it did, so a paste never puts in text that you only copied afterwards. It goes ahead of later presses, unless it's long and has to wait.
 
 A *long* text has over 10,000 bytes. It waits while that machine has been sent `down`, and not yet `up`, for any key or button but a modifier, so that no key repeats while the text is on its way. Input goes on meanwhile. The text goes once the last of them is up, before any later press, or before the next `enter` if the pointer leaves first. A text that's waiting still obeys a change of group or a refusal.
 
@@ -111,6 +111,7 @@ Before it hangs up, the relay sends a machine its releases, and then sends any c
 
 ## Limits
 - Of two overlapping copies in a group, the one that finishes arriving last wins. So a long text that's still on its way from one machine replaces a short one that you have since copied on another.
+- A text that's replaced before its turn may be skipped, so a paste that was waiting gets an earlier one. So does a paste while a long text is waiting for another key to come up.
 - The pointer doesn't turn a corner where a screen is missing. If the only screen that joins a row to a column is disconnected, it takes a `jump` to get from one to the other.
 
 ## What's proved

@@ -1,5 +1,6 @@
 // Plays random sessions, and judges them only by what the desk and the machines are told.
 import json
+import ./helpers { collect_all, collect_lines }
 import ./layout { Layout, Profile }
 import ./machines { Dismissal }
 import ./protocol
@@ -209,13 +210,14 @@ fn Office.catch_up(edit self, name: Str) {
 }
 
 fn Office.collect(edit self, name: Str) {
-  sent = protocol.delivery_lines(@relay.collect(name))
+  sent = collect_lines(edit @relay, name)
   @transcripts.get_or_insert(name, "").add(sent)
   var lines = sent.lines().map(line => copy line)
-  if lines.first()?.strip_prefix("clipboard ") is some(quoted) {
+
+  // pastes.tests judges where the text falls.
+  if lines.find_where(line => line.starts_with("clipboard ")) is some(at) {
     expect not @is_file_bad
-    expect @groups.get(name) == json.decode<Text>(quoted)
-    lines.remove(0)
+    expect @groups.get(name) == json.decode<Text>(lines.remove(at).trim_prefix("clipboard "))
   }
 
   expect lines == replace(edit @laptops[name].unread, [])
@@ -307,8 +309,9 @@ fn Office.read_new_lines(
 ) {
   for name in @laptops.keys() {
     var preview = copy @relay
-    delivery = preview.collect(name)
-    all_lines = protocol.delivery_lines(Delivery { ..delivery, clip: none })
+    deliveries = collect_all(edit preview, name)
+    messages = deliveries.flat_map(delivery => delivery.messages)
+    all_lines = protocol.delivery_lines(Delivery { clip: none, messages, dismissal: none })
     lines = all_lines.lines().map(line => copy line)
     edit laptop = @laptops[name]
     expect lines.first_items(laptop.unread.size) == laptop.unread
@@ -325,7 +328,7 @@ fn Office.read_new_lines(
       laptop.dismissal = :too_slow
     }
 
-    expect delivery.dismissal == laptop.dismissal
+    expect deliveries.all(delivery => delivery.dismissal == laptop.dismissal)
     if new_lines.has("leave") and (is_abandoned or not is_steering) {
       @holds.clear()
       @is_paused = true

@@ -5,6 +5,7 @@ import server/scenarios {
   checkpoint, close, reload_config, remove_file, run_command, send_sigterm, wait, write_bytes,
   write_file,
 }
+import ./helpers { collect_lines }
 import ./protocol
 import ./relay { Focus, Relay }
 import ./screens { Extent }
@@ -1112,7 +1113,7 @@ fn Mirror.dismiss(edit self, name: Str) {
   if not @connected.swap_remove(name) { return }
   var lines = protocol.delivery_lines(@relay.collect(name))
   @relay.set_screens(name, [])
-  lines.add(protocol.delivery_lines(@relay.collect(name)))
+  lines.add(collect_lines(edit @relay, name))
   @relay.remove_machine(name)
   expect receive(name) == "{lines}bye regrouped\n(closed)"
   close(name)
@@ -1151,7 +1152,7 @@ fn play(actions: [Action]) {
       reply = mirror.act(action, number)
       for name in mirror.connected.keys() + ["desk"] {
         expected = if name != "desk" {
-          protocol.delivery_lines(mirror.relay.collect(name))
+          collect_lines(edit mirror.relay, name)
         } else {
           mirror.desk_lines(earlier_focus, was_file_bad)
         }

@@ -15,7 +15,10 @@ pub type Outbox {
   pub readonly waiting: List<Message> = [],
   pub readonly held: List<Hold> = [],  // In the order that they were pressed.
   typing: Typing = Typing {},          // As of the last message that was collected.
+  // How many of the waiting messages came before the latest text of the machine's group.
+  pub readonly ahead_of_text: Size = 0,
 }
+  claim @ahead_of_text <= @waiting.size
   claim @typing.follows(@collected)
 
   // **Every press is accounted for.** Once the machine has had all its messages, just the keys in
@@ -132,17 +135,21 @@ pub fn Outbox.release_all(edit self) {
   while @held.last() is some(hold) { @release(hold.key) }
 }
 
-// Returns how many of the waiting messages have to go before a text, or none if it has to wait for
-// more than those. A long one waits until no key but a modifier is down, since a machine repeats a
-// key for as long as its release is held up.
+// Keeps the messages that are waiting ahead of a text that has just come, since one of them may be
+// a paste of the text before it.
+pub fn Outbox.note_new_text(edit self) { @ahead_of_text = @waiting.size }
+
+// Returns how many of the waiting messages have to go before the text, or none if it has to wait
+// for more than those. A long one also waits until no key but a modifier is down, since a machine
+// repeats a key for as long as its release is held up.
 pub fn Outbox.turn_for_text(self, is_long: Bool) -> Size? {
-  if not is_long { return 0 }
+  if not is_long { return @ahead_of_text }
   var typing = copy @typing
   for at, message in @waiting {
-    // If it took the pointer's leaving to release the key, the text waits for the next `enter`. It
-    // would only hold up the other releases, and perhaps a goodbye.
-    if typing.keys.is_empty() {
-      return if at > 0 and is_parting(@waiting[at..]) { none } else { at }
+    if at >= @ahead_of_text and typing.keys.is_empty() {
+      // If it took the pointer's leaving to release the key, the text waits for the next `enter`.
+      // It would only hold up the other releases, and perhaps a goodbye.
+      return if at > @ahead_of_text and is_parting(@waiting[at..]) { none } else { at }
     }
 
     typing.note(message)
@@ -165,6 +172,7 @@ pub fn Outbox.collect(edit self, count: Size) -> List<Message> {
   rest = @waiting.split_off(count)
   messages = replace(edit @waiting, rest)
   for message in messages { @typing.note(message) }
+  @ahead_of_text = max(@ahead_of_text - count, 0)
   @collected = proof_only(@collected + messages)
   messages
 }

@@ -1,5 +1,6 @@
 // Plays random sessions of typing and copying, in which the machines read at their own pace, and
 // judges where each text falls among the other lines that a machine is sent.
+import ./helpers { collect_all }
 import ./layout { Layout, Profile }
 import ./protocol
 import ./relay { Delivery, Relay }
@@ -126,13 +127,9 @@ fn Studio.regroup_b(edit self) {
 }
 
 fn Studio.note_new_text(edit self, name: Str) {
-  var preview = copy @relay, lines = @laptops[name].lines_sent
-  while preview.collect(name) is Delivery { clip, messages, .. }
-      and (clip is not none or not messages.is_empty()) {
-    lines += messages.size
-  }
-
-  @laptops[name].lines_before_text = lines
+  var preview = copy @relay
+  waiting = collect_all(edit preview, name).sum(delivery => delivery.messages.size)
+  @laptops[name].lines_before_text = @laptops[name].lines_sent + waiting
 }
 
 // ## What the machines are sent

@@ -295,7 +295,10 @@ pub fn Relay.set_layout(edit self, take layout: Layout) {
   }
 
   for name, edit machine in @machines.by_name {
-    if layout.group_of(name) != @layout.group_of(name) { machine.dismissal = :regrouped }
+    if layout.group_of(name) != @layout.group_of(name) {
+      machine.dismissal = :regrouped
+      machine.outbox.note_new_text()  // That of its new group.
+    }
   }
 
   @clipboards.forget_regrouped(layout)
@@ -385,7 +388,11 @@ pub fn Relay.store_copy(edit self, name: Str, take text: Text) {
   claim if (old @machines).is_dismissed(name) { identical(self, old self) }
 
   if @machines.is_dismissed(name) { return }
-  if @layout.group_of(name) is some(group) { @clipboards.store(group, name, text) }
+  group = @layout.group_of(name) else return
+  @clipboards.store(group, name, text)
+  for member, edit machine in @machines.by_name {
+    if @layout.group_of(member) == group { machine.outbox.note_new_text() }
+  }
 }
 
 // A connection sleeps until this is true, so it has to agree with `collect`.

@@ -1,4 +1,5 @@
 import json
+import ./helpers { collect_lines }
 import ./protocol
 
 const small = Extent { width: 100, height: 50 }
@@ -22,9 +23,7 @@ fn Relay.connect(edit self, name: Str, take extents: List<Extent>) {
 }
 
 // Returns the lines that the machine is sent, with "; " between them.
-fn Relay.sent_to(edit self, name: Str) -> Text {
-  protocol.delivery_lines(@collect(name)).lines().join("; ")
-}
+fn Relay.sent_to(edit self, name: Str) -> Text { collect_lines(edit self, name).lines().join("; ") }
 
 // Returns a relay with a, b and c connected, and the pointer in the middle of a's only screen,
 // where she has put it.
@@ -468,6 +467,32 @@ test "text that is reported after the pointer has crossed still arrives, once" {
     expect relay.sent_to("c") == "clipboard \"{text}\""
     expect not relay.has_output("c")
   }
+}
+
+test "a text that's waiting behind earlier input obeys a refusal or a change of group" {
+  var relay = usual_relay()
+  relay.perform("jump c/1; down v")
+  relay.store_copy("a", "plans")
+  relay.perform("up v")
+  expect protocol.delivery_lines(relay.collect("c")) == "enter 1 50 25\ndown v\n"
+  if each(true, false) {
+    relay.refuse_layout()
+  } else {
+    relay.edit_layout(`"c": {"group": "acme"`, `"c": {"group": "globex"`)
+  }
+
+  expect relay.sent_to("c") == "up v"
+}
+
+test "a text that's replaced before its turn is skipped" {
+  var relay = usual_relay()
+  relay.perform("jump c/1")
+  for text in ["one", "two"] {
+    relay.store_copy("a", text)
+    relay.perform("down v; up v")
+  }
+
+  expect relay.sent_to("c") == `enter 1 50 25; down v; up v; clipboard "two"; down v; up v`
 }
 
 test "machines with no group don't share one" {
