@@ -494,6 +494,23 @@ test "a border can't be crossed in a corner" {
   })
 }
 
+test "a fling at a corner stops there, wherever on the edge it begins" {
+  (corner, move, sent_to_a, sent_to_b) = each(
+    (20, "50 -50", "move 1 1919 0\n", ""),
+    (20, "50 -11", "move 1 1919 19\n", ""),
+    (20, "50 1030", "move 1 1919 1060\n", ""),
+    (20, "50 -10", "leave\n", "enter 1 30 20\n"),
+    (0, "50 -50", "leave\n", "enter 1 30 0\n"),
+  )
+  with_row(row_layout.replace(`"a": {`, `"a": {"corner": ` + "{corner}, "), () => {
+    _ = send("desk", "move 940 -510\n")
+    expect receive("a") == "move 1 1900 30\n"
+    _ = send("desk", "move {move}\n")
+    expect receive("a") == sent_to_a
+    expect receive("b") == sent_to_b
+  })
+}
+
 test "there's a push on each axis, and a layout that's refused ends neither" {
   bent = guarded_layout.replace(`"b/1", "c/1"]]`, `"b/1"]], "columns": [["a/1", "c/1"]]`)
   with_row(bent, () => {
