@@ -60,7 +60,8 @@ fn Model.neighbor(self, id: Str, axis: Int, way: Int) -> Text? {
   line.get((try line.find_where(other => other == id)) + way)
 }
 
-fn Model.slide(edit self, axis: Int, distance: Int) {
+// `then_down` is the DY that's still to come, while the move goes along the row.
+fn Model.slide(edit self, axis: Int, distance: Int, then_down: Int = 0) {
   var place = copy (@place else return)
   (way, side) = (distance.sign(), 1 - axis)
   (first_position, first_length) = (place.at[side], @sizes[place.id][side])
@@ -79,7 +80,10 @@ fn Model.slide(edit self, axis: Int, distance: Int) {
 
     if machine_of(next) != machine_of(place.id) {
       Settings { resist, corner } = @settings[machine_of(place.id)]
-      is_in_corner = place.at[side] < corner or place.at[side] >= size[side] - corner
+      is_in_corner = corner > 0
+        and [place.at[side], place.at[side] + then_down].any(
+          at => not (corner <= at < size[side] - corner)
+        )
       if @holds.has(:button) or @is_locked or is_in_corner {
         @pushes[axis] = 0
         break
@@ -102,7 +106,7 @@ fn Model.machine(self) -> Text? { copy machine_of((try @place).id) }
 
 fn Model.move(edit self, dx: Int, dy: Int) {
   before = @machine()
-  @slide(0, dx)
+  @slide(0, dx, then_down: dy)
   @slide(1, dy)
   if @machine() != before { @holds.clear() }
 }
@@ -241,5 +245,36 @@ test "the pointer goes where a plain model of the guards takes it" (
       pair.act(action)
       pair.probe()
     }
+  }
+}
+
+type Pixels = Int where 1 <= it <= 200
+
+test "a fling straight at a guarded corner never leaves the machine, however fast" (
+  from_side: Pixels,
+  from_end: Pixels,
+  speed: Pixels,
+  is_left: Bool,
+  is_up: Bool,
+) {
+  var relay = Relay(
+    json.decode<Layout>(`{"rows": [["b/1", "a/1", "c/1"]], "machines": {"a": {"corner": 1}}}`)
+  )
+  for name in Name.all {
+    _ = relay.add_machine(name.name)
+    relay.set_screens(name.name, [Extent { width: 401, height: 401 }])
+  }
+
+  (across, down) = (if is_left { -1 } else { 1 }, if is_up { -1 } else { 1 })
+  relay.handle(:jump(ScreenId { machine: "a", number: 1 }))
+  relay.handle(:move(across * (200 - from_side), down * (200 - from_end)))
+
+  // Each move ends on the straight line through the corner's pixel.
+  longer = max(from_side, from_end)
+  for done in 0..2 * longer by speed {
+    dx = (done + speed) * from_side / longer - done * from_side / longer
+    dy = (done + speed) * from_end / longer - done * from_end / longer
+    relay.handle(:move(across * dx, down * dy))
+    expect relay.focus()?.screen.machine == "a"
   }
 }
