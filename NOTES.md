@@ -30,7 +30,7 @@ None.
 8. **It takes a jump or 100 pixels to end a pause.** The DX of the desk's moves are summed with their signs, and so are the DY, and the pause ends with the move that takes either sum to 100 or more, or to -100 or less. What the desk sent counts, even where an edge or a guard stopped the pointer, but not while there's no pointer. Both sums go back to zero whenever the pointer comes to a machine without her putting it there, even during a pause, and at no other time.
 9. **Of two overlapping copies, the one that finishes arriving last wins.** So a long text that's still on its way from one machine replaces a short one that she has since copied on another in that group.
 10. **The pointer doesn't turn a corner where a screen is missing.** If the only screen that joins a row to a column is disconnected, it takes a `jump` to get from one to the other.
-11. **A border stops the pointer outright during a drag, under a lock and in a corner.** A border is an edge where a move would take the pointer to another machine. A drag lasts from when a machine is sent `down` for a `mouse-` key until it's sent the `up`. A corner is the first or last `corner` pixels of the edge, on the screen that the pointer would leave.
+11. **A border stops the pointer outright during a drag, under a lock and in a corner.** A border is an edge where a move would take the pointer to another machine. A drag lasts from when a machine is sent `down` for a `mouse-` key until it's sent the `up`. A corner is the first or last `corner` pixels of the edge, on the screen that the pointer would leave. Where `corner` is above 0, a border along the row also stops it if its Y on that screen, plus the move's DY, is in a corner or beyond the top or bottom.
 12. **Otherwise it takes `resist` extra pixels to leave a machine.** They add up in a push, one across and one up or down, and the pointer travels as far as the excess. Each further border in a move is judged afresh. A push goes back to zero when a move goes the opposite way or is stopped outright. Both do when the pointer changes screen, its screen changes size, a `jump` succeeds, a machine is sent `down` for anything but a modifier that follows the pointer, or a layout is taken up, and at no other time.
 13. **Held modifiers follow the pointer,** by a move or a `jump`, and whatever the machines' groups. They're the eight keys made of `left-` or `right-` and `shift`, `ctrl`, `alt` or `meta`. They're pressed straight after `enter`, in the order in which she pressed them, and translated for the machine entered. From then on they're like any key that she pressed there.
 14. **Modifiers aren't pressed when a pause ends with the pointer still on that machine.** She has to press them again. A `jump` or a move that both ends the pause and enters a machine does bring them.
@@ -46,7 +46,7 @@ None.
 - If two modifiers become the same key, that stays down until both are up.
 - A diagonal move goes along the row first, and then along the column. A machine that it only passes over hears nothing.
 - If the column takes a diagonal move to another screen, the push that its first half left along the row is lost.
-- On a screen that a move only passes over, the corners are judged by where the pointer would be if it stopped there.
+- On a screen that a move only passes over, the corners are judged by where the pointer would be if it stopped there. The move's DY is added to that unscaled.
 - A push outlasts a change in what's beyond the edge, as when a neighbor hangs up. If that's then the end of the row, the next move that way is stopped outright. If it's the machine's own screen, the push adds nothing to that move.
 - When the pointer's screen changes size, the pointer keeps its place in proportion. When that screen goes, it moves to the middle of the machine's first screen, or else of the first connected screen in the layout, or else of any.
 - The pointer moves as usual during a pause, and the pause goes with it to another screen.

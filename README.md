@@ -63,7 +63,7 @@ A *border* is an edge where a move would take the pointer to another machine. Ed
 In three cases a border stops the pointer outright, as the end of a row does. The move's other direction still applies.
 - **A drag.** The machine has been sent `down` for a key whose name begins `mouse-`, and not yet its `up`.
 - **A lock.** It lasts from `lock` until `unlock`. It goes along with a `jump`, and outlasts a layout edit and the desk's connection. If the pointer is forced off its machine, the lock ends and input is paused.
-- **A corner.** With `"corner": N`, a machine can't be left by the first N or last N pixels of an edge, so you can fling the pointer at a close button.
+- **A corner.** With `"corner": N`, a machine can't be left by the first N or last N pixels of an edge, so you can fling the pointer at a close button. If N is above 0, a border along the row also stops a move whose DY would take the pointer into a corner of the screen that it would leave, or beyond the top or bottom.
 
 Otherwise a machine with `"resist": N` takes N extra pixels to leave. The pointer stays on the last pixel, and the rest of each move adds to a *push*. There's one push across, and one up or down. When a push exceeds N, the pointer crosses and travels as far as the excess, so N + 1 reaches the next screen's first pixel. Each further border in that move is judged afresh, by the machine that it would leave.
 

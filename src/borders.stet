@@ -12,6 +12,7 @@ pub data Pushes { across: Distance = 0, down: Distance = 0 }
 pub data Guards {
   layout: read Layout,
   is_confined: Bool = false,  // Whether the pointer has to stay on its machine.
+  dy: Distance = 0,           // The move's, which is still to come as it goes along the row.
 }
 
 // Returns how many extra pixels it takes to leave this spot's machine along an axis, or none if the
@@ -25,12 +26,17 @@ pub fn Guards.resistance(self, spot: Spot, axis: Axis) -> Margin? {
   }
 
   spec corner = @layout.machines.get(spot.machine())?.corner else 0
-  claim (result is none) == (@is_confined or place < corner or place >= length - corner)
+  spec is_aimed_at_corner =
+    axis is :horizontal and corner > 0 and (place + @dy < corner or place + @dy >= length - corner)
+  claim (result is none)
+    == (@is_confined or place < corner or place >= length - corner or is_aimed_at_corner)
   claim if result is some(pixels) {
     pixels == (@layout.machines.get(spot.machine())?.resist else 0)
   }
 
   if @is_confined { return none }
   profile = @layout.machines.get(spot.machine()) else return 0
-  if spot.pixels_from_corner(axis) < profile.corner { none } else { profile.resist }
+  aim = if axis is :horizontal { @dy } else { 0 }
+  nearest = min(spot.pixels_from_corner(axis, 0), spot.pixels_from_corner(axis, aim))
+  if profile.corner > 0 and nearest < profile.corner { none } else { profile.resist }
 }

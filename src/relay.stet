@@ -750,7 +750,7 @@ fn Relay.travel(self, spot: Spot, dx: Distance, dy: Distance) -> (Spot, Pushes) 
   claim if @is_confined_to(spot.machine()) { result.0.machine() == spot.machine() }
 
   machine = @machines.by_name.get(spot.machine()) else not_connected()
-  guards = Guards { layout: @layout, is_confined: @is_locked or machine.outbox.is_dragging() }
+  guards = Guards { layout: @layout, is_confined: @is_locked or machine.outbox.is_dragging(), dy }
   row = @slide(spot, :horizontal, dx, guards, @pushes.across)
   earlier_down = if row.spot.screen == spot.screen { @pushes.down } else { 0 }
   column = @slide(row.spot, :vertical, dy, guards, earlier_down)

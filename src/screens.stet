@@ -170,9 +170,10 @@ fn Spot.room(self, axis: Axis, step: Step) -> Position {
   if step < 0 { @position(axis) } else { @screen.length(axis) - 1 - @position(axis) }
 }
 
-// How far from the nearer corner a move along this axis would meet the screen's edge.
-pub fn Spot.pixels_from_corner(self, axis: Axis) -> Int {
-  min(@room(axis.other(), -1), @room(axis.other(), 1))
+// How far from the nearer corner a move along this axis would meet the screen's edge, if it
+// were shifted sideways by this much. That's negative beyond either end of the edge.
+pub fn Spot.pixels_from_corner(self, axis: Axis, shift: Distance) -> Int {
+  min(@room(axis.other(), -1) + shift, @room(axis.other(), 1) - shift)
 }
 
 fn Spot.with_room(self, axis: Axis, step: Step, room: Position) -> Spot {
