@@ -1,5 +1,6 @@
 // These tests run the real main on a simulated network and clock.
 import json
+import net
 import tasks
 import server/scenarios {
   checkpoint, close, reload_config, remove_file, run_command, send_sigterm, wait, write_bytes,
@@ -722,10 +723,12 @@ fn copy_letters(name: Str, size: Size = big_size) -> Text {
   send(name, "copied \"{"x".repeat(size)}\"\n")
 }
 
-// Reads all that a machine has coming, with the size of each text of letters in place of its line.
-fn receive_briefly(name: Str) -> Text {
+fn receive_briefly(name: Str) -> Text { briefly(receive(name)) }
+
+// Puts lines on one, with the size of each text of letters in place of its line.
+fn briefly(received: Str) -> Text {
   var lines = List<Text>()
-  for line in receive(name).lines() {
+  for line in received.lines() {
     letters = line.strip_prefix(`clipboard "x`)?.strip_suffix(`"`)
     lines.push(if letters is some(rest) { "{rest.size + 1} letters" } else { line })
   }
@@ -810,6 +813,61 @@ test "a paste that's waiting behind a long text isn't overtaken by a later copy"
     expect early + receive_briefly("c")
       == "{big_size} letters; enter 1 960 540; down left-ctrl; down v; up v; up left-ctrl; leave; "
         + `clipboard "second"; enter 1 960 540`
+  })
+}
+
+// A machine with a socket of its own, since a scene's connection can't send without reading.
+unique type SlowMachine { socket: net.Conn }
+
+fn SlowMachine.report(self, text: Str) {
+  @socket.add(text)
+  wait(200ms)
+}
+
+// Reads all that it has coming, as `receive_briefly` does.
+fn SlowMachine.catch_up(self) -> Text {
+  var bytes = List<u8>()
+  loop {
+    match tasks.limit_waits(150ms, () => Net.read(@socket, edit bytes, 1 << 16)) {
+      :ok(_) => {}
+      :closed => return briefly(bytes.utf8_lossy() + "(closed)")
+      else => return briefly(bytes.utf8_lossy())
+    }
+  }
+}
+
+// She has jumped to c, which has then read nothing of a text of this size from a.
+fn with_c_stalled(size: Size = big_size, scene: fn(SlowMachine)) {
+  with_relay(row_names, row_layout, () => {
+    for name in ["a", "b"] { _ = dial_in(name, "1920x1080") }
+    c = SlowMachine { socket: net.connect("127.0.0.1", scenarios.port) }
+    c.report("machine {token_of("c")} 1920x1080\n")
+    _ = send("desk", "desk {token_of("desk")}\njump c/1\n")
+    expect c.catch_up() == "welcome c; release-all; enter 1 960 540"
+    expect copy_letters("a", size) == "leave\n"
+    scene(c)
+  })
+}
+
+test "the pointer leaves a machine that loses its screens while it's being sent a text" {
+  with_c_stalled(c => {
+    c.report("screens\n")
+    expect receive("desk") == "focus a/1 paused\n"
+    _ = send("desk", "down p\nup p\n")
+    expect receive("a") == "enter 1 960 540\n"
+    expect c.catch_up() == "{big_size} letters; leave"
+  })
+}
+
+test "a copy on a machine that's being sent a text doesn't replace a later one" {
+  with_c_stalled(c => {
+    c.report("copied \"first\"\n")
+    _ = send("desk", "jump a/1\n")
+    expect send("a", "copied \"second\"\n") == "clipboard \"first\"\nenter 1 960 540\n"
+    expect c.catch_up() == "{big_size} letters; leave"
+    _ = send("desk", "jump c/1\n")
+    expect c.catch_up() == `clipboard "second"; enter 1 960 540`
+    expect receive("a") == "leave\n"
   })
 }
 
