@@ -871,6 +871,50 @@ test "a copy on a machine that's being sent a text doesn't replace a later one" 
   })
 }
 
+table Report | line: Str {
+  dark       | "screens\n"
+  lit        | "screens 50x50\n"
+  copy_text  | "copied \"plans\"\n"
+  ping       | "ping\n"
+}
+
+type Rounds = List<(Report, Bool)> where it.size <= 5
+type Ending = nonsense | half_close
+
+// Has c make these reports, with her jumping to a or to c after each. Returns what the others are
+// sent after each step, and then what c is sent after the text.
+fn play_reports(size: Size, rounds: Rounds, ending: Ending?) -> (List<Text>, List<Text>) {
+  var to_others = List<Text>(), to_c = List<Text>()
+  with_c_stalled(size, c => {
+    for (report, is_back) in rounds {
+      c.report(report.line)
+      to_others += [receive("desk"), receive("a")]
+      to_others += [send("desk", if is_back { "jump a/1\n" } else { "jump c/1\n" }), receive("a")]
+    }
+
+    if ending is :nonsense { c.report("nonsense\nscreens 9x9\n") }
+    if ending is :half_close { Net.shutdown(c.socket) }
+    to_others += [receive("desk"), receive("a")]
+    to_c = c.catch_up().split_text("; ").map(line => copy line)
+  })
+
+  expect to_c.remove(0) == "{size} letters"
+  (to_others, to_c)
+}
+
+test "a machine's reports have the same effects, as soon, while it's being sent a text" (
+  rounds: Rounds,
+  ending: Ending?,
+) {
+  (usual, usual_to_c) = play_reports(10, rounds, ending)
+  (stalled, stalled_to_c) = play_reports(big_size, rounds, ending)
+  expect stalled == usual
+
+  // Only the pongs may fall in other places.
+  expect stalled_to_c.sorted_by(line => line == "pong")
+    == usual_to_c.sorted_by(line => line == "pong")
+}
+
 // ## A refused layout
 
 fn with_c_moved(after_group: Str = "") -> Text {
