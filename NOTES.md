@@ -37,6 +37,7 @@ None.
 15. **Any change to the layout file's contents is taken up or refused within five seconds,** whatever its size and time. An untouched file isn't taken up again.
 16. **A long text waits while its machine has been sent `down`, and not yet `up`, for any key or button but a modifier.** Input goes on meanwhile. The text goes once the last of them is up, before any later press. Shorter texts don't wait for keys.
 17. **Otherwise text goes ahead of later presses.** But one that's replaced before its turn may be skipped, so that a paste gets an earlier one.
+18. **Whatever a machine reports takes effect within a second of reaching the relay,** even while it's being sent a text. That text isn't cut short.
 
 ## Other rules
 - Any key but a modifier that's held while the pointer goes to another machine isn't pressed there. She has to press it again, so a button that's held through a `jump` to another machine is no drag there. Between one machine's own screens it stays down, so a drag goes on, even through a `jump`.
@@ -56,8 +57,8 @@ None.
 - If the pointer leaves a machine while a long text is waiting for a key, the text goes before the next `enter`, so it doesn't hold up a release or a goodbye.
 - If a machine changes group, its new group's text counts as having just come, so it goes behind the input that's waiting.
 - A text's size is that of its own UTF-8, without the quotes and escapes of its line.
-- A machine's input waits behind a long text that it's being sent.
-- A machine loses the pointer and is sent away if over 10,000 messages are waiting for it, counting the modifiers that it has just been given, and text that it reports after that is dropped. One that reads nothing for the length of the timeout is cut off with no goodbye.
+- A machine's input waits behind a long text that it's being sent, and so do its pongs and any goodbye. But a bad line or a hang-up takes the pointer off it at once.
+- A machine loses the pointer and is sent away if over 10,000 messages are waiting for it, counting the modifiers that it has just been given, or if it reports screens with that many waiting. Text that it reports after that is dropped. One that reads nothing for the length of the timeout is cut off with no goodbye.
 - Keystrokes are never logged.
 - A layout file that's empty, is still being written or is a pipe is passed over, so it neither begins a refusal nor ends one. It counts as still being written until two checks, a second apart, find it the same, unless it has replaced the old file, as by a rename, or there's a SIGHUP.
 - A SIGHUP or a new save takes up the layout, and so ends a push, even if it's the same as the last.

@@ -57,6 +57,8 @@ A machine is sent its group's latest text when the pointer enters it, or as soon
 
 A *long* text has over 10,000 bytes. It waits while that machine has been sent `down`, and not yet `up`, for any key or button but a modifier, so that no key repeats while the text is on its way. Input goes on meanwhile. The text goes once the last of them is up, before any later press, or before the next `enter` if the pointer leaves first. A text that's waiting still obeys a change of group or a refusal.
 
+What a machine reports takes effect at once, even while it's being sent a text, and that text isn't cut short.
+
 ## Guarded borders
 A *border* is an edge where a move would take the pointer to another machine. Edges between one machine's own screens are never guarded, and no guard stops a `jump`.
 

@@ -22,6 +22,7 @@ pub shared port Hub = State {
   set_screens,
   store_copy,
   has_output,
+  is_too_slow,
   collect,
   add_desk,
   remove_desk,
@@ -76,6 +77,8 @@ fn State.store_copy(edit self, name: Str, take text: Text) {
 }
 
 fn State.has_output(self, name: Str) -> Bool { @relay.has_output(name) }
+
+fn State.is_too_slow(self, name: Str) -> Bool { @relay.is_too_slow(name) }
 
 fn State.collect(edit self, name: Str) -> Delivery { @relay.collect(name) }
 

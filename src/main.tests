@@ -825,10 +825,10 @@ fn SlowMachine.report(self, text: Str) {
 }
 
 // Reads all that it has coming, as `receive_briefly` does.
-fn SlowMachine.catch_up(self) -> Text {
+fn SlowMachine.catch_up(self, patience: Duration = 150ms) -> Text {
   var bytes = List<u8>()
   loop {
-    match tasks.limit_waits(150ms, () => Net.read(@socket, edit bytes, 1 << 16)) {
+    match tasks.limit_waits(patience, () => Net.read(@socket, edit bytes, 1 << 16)) {
       :ok(_) => {}
       :closed => return briefly(bytes.utf8_lossy() + "(closed)")
       else => return briefly(bytes.utf8_lossy())
@@ -868,6 +868,50 @@ test "a copy on a machine that's being sent a text doesn't replace a later one" 
     _ = send("desk", "jump c/1\n")
     expect c.catch_up() == `clipboard "second"; enter 1 960 540`
     expect receive("a") == "leave\n"
+  })
+}
+
+test "a machine that's being sent a text can't pile up messages by changing its screens" {
+  with_c_stalled(c => {
+    c.report("screens 10x10\nscreens 20x20\n".repeat(5_001))
+    expect receive("desk") == "focus a/1 paused\n"
+    sent = c.catch_up()
+    expect sent.starts_with("{big_size} letters; move") and sent.count("move") == 10_001
+    expect sent.ends_with("; leave; bye too-slow; (closed)")
+  })
+}
+
+test "a text isn't cut short by a line that's too long, even if the machine sends it all first" {
+  with_c_stalled(c => {
+    c.report("x".repeat(5 << 20))
+    expect receive("desk") == "focus a/1 paused\n"
+    expect c.catch_up() == "{big_size} letters; leave; bye too-long; (closed)"
+  })
+}
+
+test "nor by a shutdown, if the machine reads it in time" {
+  with_c_stalled(c => {
+    _ = send("desk", "down x\n")
+    c.report(each("", "ping\n", "pin"))
+    (_, sent) = tasks.all(
+      () => send_sigterm(),
+      () => {
+        wait(1s)
+        c.catch_up(patience: 4s)  // A shutdown waits for the rest of a line.
+      },
+    )
+
+    expect sent.replace("pong; ", "")
+      == "{big_size} letters; down x; up x; leave; bye shutting-down; (closed)"
+  })
+}
+
+test "a shutdown doesn't wait long for a machine that isn't reading" {
+  with_c_stalled(c => {
+    c.report(each("", "ping\n"))
+    (since, start) = (checkpoint(), Clock.monotonic())
+    send_sigterm()
+    expect since.exit_codes() == [0] and Clock.monotonic() - start < 4s
   })
 }
 

@@ -400,6 +400,11 @@ pub fn Relay.has_output(self, name: Str) -> Bool {
   @has_messages(name) or @text_turn(name) == 0 or @machines.is_dismissed(name)
 }
 
+pub fn Relay.is_too_slow(self, name: Str) -> Bool {
+  machine = @machines.by_name.get(name) else not_connected()
+  machine.outbox.waiting.size > @max_waiting
+}
+
 pub fn Relay.collect(edit self, name: Str) -> Delivery {
   // **Text stays with its client.** It only goes to a machine in the group where it was copied, and
   // only while the machine that it came from is still in that group too.
@@ -702,7 +707,7 @@ fn Relay.abandon_if_too_slow(edit self) {
   }
 
   name: Text = (@pointer else return).machine()
-  if @machines.by_name[name].outbox.waiting.size > @max_waiting {
+  if @is_too_slow(name) {
     @machines.by_name[name].dismissal = :too_slow
     @set_screens(name, [])
   }
