@@ -60,11 +60,13 @@ pub spec fn Machines.has_same_screens_as(self, other: Machines) -> Bool {
   }
 }
 
-// Whether each earlier machine is still here, with all the messages that it had.
+// Whether each earlier machine is still here, with all the messages that it had, and those that
+// were to go before a text still are.
 pub spec fn Machines.only_adds_to(self, earlier: Machines) -> Bool {
   every name, before in earlier.by_name {
     @by_name.get(name) is some(after)
       and before.outbox.history().is_prefix_of(after.outbox.history())
+      and before.outbox.text_floor() <= after.outbox.text_floor()
   }
 }
 

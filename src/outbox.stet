@@ -55,6 +55,14 @@ pub spec fn Outbox.typed(self) -> [Message] {
   @history().filter(message => message is :down(_) | :mouse(:scroll(_, _)))
 }
 
+// How many of the machine's messages so far it's to be sent before any text.
+pub spec fn Outbox.text_floor(self) -> Int { @collected.size + @ahead_of_text }
+
+// Whether these messages leave a key or a button down that isn't a modifier.
+pub spec fn is_typing(messages: [Message]) -> Bool {
+  any key: Key { not is_modifier(key) and is_down(messages, key) }
+}
+
 // Whether these messages have a press of the key that no release follows.
 pub spec fn is_down(messages: [Message], key: Key) -> Bool {
   last = messages.last() else return false
@@ -143,9 +151,20 @@ pub fn Outbox.note_new_text(edit self) { @ahead_of_text = @waiting.size }
 // for more than those. A long one also waits until no key but a modifier is down, since a machine
 // repeats a key for as long as its release is held up.
 pub fn Outbox.turn_for_text(self, is_long: Bool) -> Size? {
+  claim if result is some(turn) { @ahead_of_text <= turn <= @waiting.size }
+  claim (result == 0) == (@ahead_of_text == 0 and not (is_long and is_typing(@collected)))
+  claim if is_long and result is some(turn) { not is_typing(@collected + @waiting[..turn]) }
+
   if not is_long { return @ahead_of_text }
   var typing = copy @typing
+  prove if @typing.keys.keys().first() is some(key) {
+    is_down(@collected, key) and not is_modifier(key)
+  }
+
   for at, message in @waiting {
+    invariant typing.follows(@collected + @waiting[..at])
+    invariant at == 0 or @ahead_of_text > 0 or is_typing(@collected)
+
     if at >= @ahead_of_text and typing.keys.is_empty() {
       // If it took the pointer's leaving to release the key, the text waits for the next `enter`.
       // It would only hold up the other releases, and perhaps a goodbye.
@@ -168,10 +187,16 @@ pub fn Outbox.collect(edit self, count: Size) -> List<Message> {
   proved require count <= @waiting.size
   claim @collected == old @collected + result
   claim result == (old @waiting)[..count] and @waiting == (old @waiting)[count..]
+  claim @ahead_of_text == max(old @ahead_of_text - count, 0)
 
   rest = @waiting.split_off(count)
   messages = replace(edit @waiting, rest)
-  for message in messages { @typing.note(message) }
+  for at, message in messages {
+    invariant @typing.follows(@collected + messages[..at])
+
+    @typing.note(message)
+  }
+
   @ahead_of_text = max(@ahead_of_text - count, 0)
   @collected = proof_only(@collected + messages)
   messages

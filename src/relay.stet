@@ -6,7 +6,7 @@ import ./clipboards { Clip, Clipboards }
 import ./keyboard { Key, is_modifier }
 import ./layout { Layout }
 import ./machines { Dismissal, Machine, Machines }
-import ./outbox { Hold, Message, is_down, modifier_presses }
+import ./outbox { Hold, Message, is_down, is_typing, modifier_presses }
 import ./screens { Axis, Distance, Extent, ScreenId, Slide, Spot, is_on }
 
 const max_pressed_keys = 256
@@ -120,7 +120,8 @@ pub type Relay {
   // Only the desk changes which keys count as held.
   claim every pub method except [handle, release_all] { identical(@pressed, old @pressed) }
 
-  // No message is taken back while its machine is connected, so a press can't be forgotten.
+  // No message is taken back while its machine is connected, so a press can't be forgotten, and
+  // none loses its place ahead of a text.
   // `remove_machine` claims the same of the machines that stay.
   claim every method except [remove_machine] { @machines.only_adds_to(old @machines) }
 
@@ -277,6 +278,14 @@ spec fn Relay.holds_modifiers_on(self, name: Str) -> Bool {
   }
 }
 
+// Whether a machine has a text due, with no earlier message or held key to wait for.
+spec fn Relay.is_text_next(self, name: Str) -> Bool {
+  @machines.by_name.get(name) is some(machine)
+    and @clip_due(name) is some(clip)
+    and machine.outbox.ahead_of_text == 0
+    and not (clip.text.value.size > 10_000 and is_typing(machine.outbox.collected))
+}
+
 // Tests pass a small limit, so that short sessions reach it.
 pub fn Relay.new(take layout: Layout, max_waiting: Size = max_waiting_messages) -> Relay {
   Relay { layout, max_waiting }
@@ -287,6 +296,12 @@ pub fn Relay.new(take layout: Layout, max_waiting: Size = max_waiting_messages) 
 pub fn Relay.set_layout(edit self, take layout: Layout) {
   claim identical(@layout, old layout) and not @is_layout_refused
   claim @pushes == Pushes {}
+
+  // Its new group's text goes behind all its messages so far.
+  claim every name, machine in @machines.by_name {
+    @layout.group_of(name) == (old @layout).group_of(name)
+      or machine.outbox.text_floor() == machine.outbox.history().size
+  }
 
   // No other machine is sent away.
   claim every name: Text {
@@ -334,7 +349,8 @@ pub fn Relay.remove_machine(edit self, name: Str) {
     other == name
       or (@machines.by_name.get(other) is some(after)
         and after.extents == before.extents
-        and before.outbox.history().is_prefix_of(after.outbox.history()))
+        and before.outbox.history().is_prefix_of(after.outbox.history())
+        and before.outbox.text_floor() <= after.outbox.text_floor())
   }
 
   if not @machines.by_name.has(name) { return }
@@ -384,6 +400,20 @@ pub fn Relay.store_copy(edit self, name: Str, take text: Text) {
       or @clipboards.latest.get(other) == (old @clipboards).latest.get(other)
   }
 
+  // Every message that a machine in the group has been given so far is to go before the text.
+  claim if @layout.group_of(name) is some(group) and not @machines.is_dismissed(name) {
+    every member, machine in @machines.by_name {
+      if @layout.group_of(member) == group {
+        machine.outbox.text_floor() == machine.outbox.history().size
+      }
+    }
+  }
+
+  claim every other: Text {
+    (@layout.group_of(name) is some(group) and @layout.group_of(other) == group)
+      or identical(@machines.by_name.get(other), (old @machines).by_name.get(other))
+  }
+
   // A machine that is being sent away may have been another client's when this was copied.
   claim if (old @machines).is_dismissed(name) { identical(self, old self) }
 
@@ -397,6 +427,8 @@ pub fn Relay.store_copy(edit self, name: Str, take text: Text) {
 
 // A connection sleeps until this is true, so it has to agree with `collect`.
 pub fn Relay.has_output(self, name: Str) -> Bool {
+  claim result == (@has_messages(name) or @is_text_next(name) or @machines.is_dismissed(name))
+
   @has_messages(name) or @text_turn(name) == 0 or @machines.is_dismissed(name)
 }
 
@@ -426,8 +458,19 @@ pub fn Relay.collect(edit self, name: Str) -> Delivery {
     }
   }
 
-  // The machine gets every message that was waiting for it, and none of another's.
-  claim (old @machines).by_name.get(name)?.outbox.waiting == result.messages
+  // **No text goes ahead of the messages that came before it.**
+  claim if result.clip is not none {
+    (old @machines).by_name.get(name) is some(machine)
+      and machine.outbox.collected.size >= machine.outbox.text_floor()
+  }
+
+  // The machine gets the messages that were waiting for it, in order, and none of another's. Some
+  // are only left if a text is to go first.
+  claim (old @machines).by_name.get(name) is some(before)
+    and @machines.by_name.get(name) is some(after)
+    and before.outbox.waiting == result.messages + after.outbox.waiting
+  claim if @has_messages(name) { @is_text_next(name) }
+  claim (result.clip is not none) == (old self).is_text_next(name)
   claim every other: Text {
     other == name or identical(@machines.by_name.get(other), (old @machines).by_name.get(other))
   }
@@ -435,7 +478,11 @@ pub fn Relay.collect(edit self, name: Str) -> Delivery {
   // Its connection neither sleeps while there's something to send, nor spins when there isn't.
   claim (old self).has_output(name)
     == (result.clip is not none or not result.messages.is_empty() or result.dismissal is not none)
-  claim @has_output(name) == (result.dismissal is not none)
+  claim if @has_output(name) returns is_awake {
+    is_awake == (result.dismissal is not none or @is_text_next(name))
+  }
+
+  claim if @is_text_next(name) { result.clip is none and not result.messages.is_empty() }
 
   // A text is left here until the messages ahead of it have been sent, so that it still obeys a
   // change of group or a refusal.
@@ -464,6 +511,9 @@ pub fn keeps_copy_hidden(
 
   var with_copy = copy relay, without = relay
   with_copy.store_copy(copier, text)
+  prove identical(with_copy.machines.by_name.get(outsider), without.machines.by_name.get(outsider))
+  prove identical(with_copy.clip_due(outsider), without.clip_due(outsider))
+  prove with_copy.text_turn(outsider) == without.text_turn(outsider)
   seen = (with_copy.focus(), with_copy.has_output(outsider), with_copy.collect(outsider))
   usual = (without.focus(), without.has_output(outsider), without.collect(outsider))
   proof_only(identical(seen, usual))
