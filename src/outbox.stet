@@ -157,6 +157,8 @@ pub fn Outbox.turn_for_text(self, is_long: Bool) -> Size? {
 
   if not is_long { return @ahead_of_text }
   var typing = copy @typing
+
+  // This gives the prover a key that's down, if there is one.
   prove if @typing.keys.keys().first() is some(key) {
     is_down(@collected, key) and not is_modifier(key)
   }

@@ -54,6 +54,37 @@ fn save_layout(names: [Text]) {
   io.save("layout.json", json.object().put("rows", rows).put("machines", profiles).finish())
 }
 
+// Waits until the relay has taken in all that this client has sent.
+fn Client.sync(edit self) {
+  @send(["ping"])
+  while tasks.limit_waits(20s, () => @socket.next_line(edit @lines)) {
+    if @lines.line() == "pong" { return }
+  }
+
+  panic("didn't get pong")
+}
+
+// m0 copies the longest text while m2 has a key down, and m2 then leaves the text unread.
+fn try_slow_reader(edit desk: Client, edit machines: List<Client>, quoted: Str) {
+  desk.send(["jump m2/1", "down backspace"])
+  machines[machine_count - 1].receive(["leave"])
+  machines[2].receive(["enter 1 500 500", "down backspace"])
+  machines[0].send(["copied {quoted}"])
+  machines[0].sync()
+  desk.send(["up backspace", "down v"])
+  machines[2].receive(["up backspace"])
+
+  // Her paste stays ahead of a later copy, and what m2 reports counts before it has read the text.
+  desk.send(["up v", "down p", "up p"])
+  desk.sync()
+  machines[0].send(["copied \"second\""])
+  machines[0].sync()
+  machines[2].send(["screens"])
+  desk.receive(["focus m0/1 paused"])
+  machines[2].receive(["clipboard {quoted}", "down v", "up v", "down p", "up p"])
+  machines[2].receive(["clipboard \"second\"", "leave"])
+}
+
 fn main() {
   program = Env.get("PROGRAM") else panic("PROGRAM isn't set")
   port = settings.port("PORT") else panic("PORT isn't set")
@@ -123,8 +154,10 @@ fn main() {
     ["enter 1 500 500"] + presses(modifiers) + releases(modifiers)
   )
 
-  desk.send(["down x"])
-  machines[machine_count - 1].receive(["down x"])
+  try_slow_reader(edit desk, edit machines, quoted)
+
+  desk.send(["jump m{machine_count - 1}/1", "down x"])
+  machines[machine_count - 1].receive(["enter 1 500 500", "down x"])
   if exec.stop(relay, :term, 10s) is not :exited(0) { panic("the relay didn't stop cleanly") }
   machines[machine_count - 1].receive(["up x"])
 }
