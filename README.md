@@ -113,11 +113,21 @@ Before it hangs up, the relay sends a machine its releases, and then sends any c
 
 ## Limits
 - Of two overlapping copies in a group, the one that finishes arriving last wins. So a long text that's still on its way from one machine replaces a short one that you have since copied on another.
+- Two copies that cross, as when one machine is sent a text while its own is still on its way, leave each machine with the other's text until you copy again.
+- A paste that beats a long copy to the relay puts in the text before it.
+- So does a paste after a copy that's over 4 MiB, and that machine is sent `bye too-long`.
 - A text that's replaced before its turn may be skipped, so a paste that was waiting gets an earlier one. So does a paste while a long text is waiting for another key to come up.
+- Input waits behind a long text that's already being sent, and so does a modifier's release.
+- A long text can keep a machine on a slow link out of use. It's sent away as too slow, dials in again and is sent the same text.
+- A machine that dials in again is sent its group's text again, however old, which overwrites whatever you copied there meanwhile.
+- But the machine where that text was copied is never sent it, even after it restarts.
+- Text follows the old groups for a second or two after an edit, and for as long as the file is empty, still being written or a pipe.
+- A modifier that you hold through a pause isn't pressed when that ends, if the pointer is still on the same machine.
+- If the machine that you aim at has just gone, your typing may go to another client's. A refused `jump` leaves the pointer where it was, a move passes over the missing screen, and neither pauses input.
 - The pointer doesn't turn a corner where a screen is missing. If the only screen that joins a row to a column is disconnected, it takes a `jump` to get from one to the other.
 
 ## What's proved
-The rules on keys, the pointer and text are about the messages that the relay prepares for each machine. Sending them is only tested, and can be slow: a machine's input, even a release, waits behind a long text that it's being sent.
+The rules on keys, the pointer and text are about the messages that the relay prepares for each machine. Sending them is only tested, and can be slow: a machine's input waits behind a long text that it's being sent.
 
 One exception runs through these rules. A machine that's too slow loses its screens, even during a drag or a lock, or just as you jump to it. The pointer is then forced off it, and input is paused. That this takes over 10,000 waiting messages is only tested.
 
@@ -126,6 +136,7 @@ One exception runs through these rules. A machine that's too slow loses its scre
 - **Presses and scrolling go only to the machine under the pointer,** and nowhere during a pause. Only the desk causes any. Outside a pause each does go there, once, except for a press when that key is down already, or when 256 are.
 - **Held modifiers follow the pointer.** When you take the pointer to another machine, it's given a press for each modifier that you're holding, translated, in the order that you pressed them. Two that become the same key take one press. If input is still paused, it's given none. That the presses come straight after `enter`, and don't end a push, is only tested.
 - **No other key or button is pressed on a machine** unless you press it while the pointer is there.
+- **No long text comes between a key's press and its release,** unless that key is a modifier.
 - **No message is taken back.** It waits, in order, until its machine's connection takes it or that machine goes.
 
 ### The pointer
@@ -137,11 +148,12 @@ One exception runs through these rules. A machine that's too slow loses its scre
 - **You're never trapped.** A `jump` to a connected screen puts the pointer there, whatever the guards.
 - **You're never locked onto a machine that you didn't choose.** `lock` is refused if input is paused or there's no pointer, and otherwise works. The lock lasts until you send `unlock` or the pointer is forced off its machine.
 - **A push against a border ends** when a `jump` succeeds, a machine is given a `down`, a layout is taken up, or the pointer's screen goes or is resized. Nothing else ends one but a move, and which moves do is only tested.
-- **Along a row or a column, the pointer keeps its place in proportion.** It loses no distance at an edge but the `resist` of each machine that it leaves. It only stops short at the end of the line, at a border that stops it outright, or at one that you haven't yet pushed through. This is proved of one slide along a given line of screens. That a `move` gives the slide the right direction, screens and push, and isn't held back when there's no drag or lock, is only tested.
+- **Along a row or a column, the pointer keeps its place in proportion.** It loses no distance at an edge but the `resist` of each machine that it leaves. It only stops short at the end of the line, at a border that stops it outright, or at one that you haven't yet pushed through. This is proved of one slide along a given line of screens. That a `move` gives the slide the right direction, screens, push and DY, and isn't held back when there's no drag or lock, is only tested.
 
 ### Copied text
 - **Text stays with its client.** It's only handed to a machine in the group where it was copied, even if a machine changes group while the text is on its way to the relay. The relay has to trust a machine not to report text from before its `welcome`.
 - **No machine is handed text while the layout is refused.** If the relay tries to load the file and can't, the layout is refused until it takes up a good one.
+- **A paste never puts in text that you only copied afterwards.** A machine isn't handed a text until it has been handed every message that was prepared for it before the relay took that text in.
 - **A copy makes no difference to what a machine outside the group is handed next,** or to the desk's focus. That it makes none later in a session is only tested. A long text can delay everyone's messages by some milliseconds.
 
 The groups in these rules are those of the last layout that the relay took up. Until it notices your edit, text follows the old groups, and text that's already being sent isn't called back. Noticing an edit, and finding that a file is wrong, are only tested. An empty file or a pipe isn't loaded, so it's never refused.
@@ -152,13 +164,14 @@ The groups in these rules are those of the last layout that the relay took up. U
 
 ### Only tested
 - **Keys:** what each modifier becomes, that a key stays down for as long as you hold it, and releasing keys when the desk goes.
-- **Text:** that it does follow the pointer, and which of two copies wins.
+- **Text:** that it does follow the pointer, that it goes ahead of later presses, and which of two copies wins.
 - **Signing in:** reading and comparing tokens, refusing weak ones, allowing one connection at a time for the desk and for each machine, and TLS.
 - **Lines:** reading and writing them, telling machines where the pointer is, telling the desk of a refusal or the lock, and that hub.stet passes each call on unchanged.
+- **Taking in a machine's reports while it's being sent a text.**
 - **Ending a connection,** including sending its last releases. No release can reach a machine whose connection has broken, which is what `release-all` is for.
 - Reading the layout, and keeping text and keystrokes out of the log.
 
-harms.tests plays random sessions, and judges each step by the lines that it causes. borders.tests compares the guards with a model that moves the pointer a pixel at a time. main.tests plays other sessions through the real connections, and expects each client to be sent just what the relay has for it. [REVIEWS.md](REVIEWS.md) has the bugs that reviews have found.
+harms.tests plays random sessions, and judges each step by the lines that it causes. borders.tests compares the guards with a model that moves the pointer a pixel at a time. pastes.tests judges where each text falls among a machine's other lines. main.tests plays other sessions through the real connections, and expects each client to be sent just what the relay has for it. [REVIEWS.md](REVIEWS.md) has what reviews have found, and the findings that still stand are under Limits.
 
 **Checked at run time:** that a connection's machine is still in the relay's table. Only a bug could make that false, and it would stop the relay. Nothing else in the rules can panic.
 
