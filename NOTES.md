@@ -60,7 +60,7 @@ None.
 - A machine's input waits behind a long text that it's being sent, and so do its pongs and any goodbye. But a bad line or a hang-up takes the pointer off it at once.
 - A machine loses the pointer and is sent away if over 10,000 messages are waiting for it, counting the modifiers that it has just been given, or if it reports screens with that many waiting. Text that it reports after that is dropped. One that reads nothing for the length of the timeout is cut off with no goodbye.
 - Keystrokes are never logged.
-- A layout file that's empty, is still being written or is a pipe is passed over, so it neither begins a refusal nor ends one. It counts as still being written until two checks, a second apart, find it the same, unless it has replaced the old file, as by a rename, or there's a SIGHUP.
+- A layout file that's empty, is still being written or is a pipe is passed over, so it neither begins a refusal nor ends one. It counts as still being written until two checks, a second apart, find the same contents, unless it has replaced the old file, as by a rename, or there's a SIGHUP.
 - A SIGHUP or a new save takes up the layout, and so ends a push, even if it's the same as the last.
 - White space in a token means any of Unicode's, such as a no-break space.
 - The layout may only name machines that have a token, and a change of tokens needs a restart.

@@ -1116,6 +1116,17 @@ test "a file that's still being written is passed over" {
   })
 }
 
+test "an edit is taken up, though it's saved again before each check" {
+  with_row(() => {
+    for _ in 0..8 {
+      write_file("layout.json", swapped_layout)
+      wait(500ms)
+    }
+
+    expect receive("c") == "bye regrouped\n(closed)"
+  })
+}
+
 // These are all the same size.
 type Draft = usual | swapped | broken
 type SaveMethod = keeping_time | in_place | with_sighup | after_emptying | after_removing

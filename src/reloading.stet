@@ -20,10 +20,11 @@ pub fn look_at(file: Path) -> Look {
 
 fn Look.is_passed_over(self) -> Bool { @stat?.kind == :pipe or @contents?.size == 0 }
 
-// Whether the file seems to be whole. It hasn't changed since the check before, or else it has
-// taken another's place, as by a rename.
+// Whether the file seems to be whole. Its contents haven't changed since the check before, or else
+// it has taken another's place, as by a rename.
 fn Look.is_settled(self, before: Look) -> Bool {
   self == before
+    or (@contents is not none and @contents == before.contents)
     or (@stat is some(new) and before.stat is some(past) and not new.is_same_file(past))
 }
 
