@@ -28,22 +28,25 @@ const usual_layout = """
   }
   """
 
-fn environment(names: [Text] = machine_names) -> List<Text> {
+fn environment(names: [Text]) -> List<Text> {
   machine_tokens = names.map(name => "{name}:{token_of(name)}").join(",")
   ["DESK_TOKEN={token_of("desk")}", "MACHINE_TOKENS={machine_tokens}"]
 }
 
-fn with_relay(names: [Text] = machine_names, layout_text: Str = usual_layout, scene: fn()) {
-  with_settings(environment(names), layout_text, scene)
-}
+const usual_variables: List<Text> = environment(machine_names)
 
-fn with_settings(variables: [Text], layout_text: Str, scene: fn()) {
-  scenarios.run(
-    main,
-    settings: variables + ["--listen", "127.0.0.1:8090", "--layout", "layout.json"],
-    files: [("layout.json", layout_text)],
-    scene,
-  )
+fn command_line(flags: Str) -> Text { "--listen 127.0.0.1:8090 --layout layout.json {flags}" }
+
+// Every scene runs the relay through this. Without `autostart`, the scene has to start it.
+fn with_relay(
+  layout_text: Str = usual_layout,
+  variables: [Text] = usual_variables,
+  flags: Str = "",
+  autostart: Bool = true,
+  scene: fn(),
+) {
+  settings = variables + command_line(flags).words().map(word => copy word)
+  scenarios.run(main, autostart, settings, files: [("layout.json", layout_text)], scene)
 }
 
 // Sends text on the named connection, and returns what arrives. That ends with "(closed)" if the
@@ -82,7 +85,7 @@ const row_names: List<Text> = ["a", "b", "c"]
 
 // Connects the desk, and that row's machines with full-size screens. She has jumped to a.
 fn with_row(layout_text: Str = row_layout, scene: fn()) {
-  with_relay(row_names, layout_text, () => {
+  with_relay(layout_text, environment(row_names), () => {
     for name in row_names { _ = dial_in(name, "1920x1080") }
     expect send("desk", "desk {token_of("desk")}\njump a/1\n").ends_with("focus a/1\n")
     scene()
@@ -396,7 +399,7 @@ test "moves count with their signs, and from zero when the pointer is forced on 
 }
 
 test "at startup, moves count once there's a pointer, even where an edge stops it" {
-  with_relay(row_names, row_layout, () => {
+  with_relay(row_layout, environment(row_names), () => {
     expect send("desk", "desk {token_of("desk")}\nmove 500 0\n") == "welcome\nfocus none\n"
     expect dial_in("a", "10x10") == "welcome a\nrelease-all\nenter 1 5 5\n"
     expect receive("desk") == "focus a/1 paused\n"
@@ -544,7 +547,7 @@ test "a layout that's taken up ends a push, even if it's the same as the last" {
 }
 
 test "a push outlasts the checks of a layout file that nobody has touched since" {
-  with_relay(row_names, guarded_layout, () => {
+  with_relay(guarded_layout, environment(row_names), () => {
     match each("nothing", "SIGHUP", "an edit and SIGHUP") {
       "nothing" => {}
       "SIGHUP" => reload_config([])
@@ -559,7 +562,7 @@ test "a push outlasts the checks of a layout file that nobody has touched since"
 }
 
 test "an edit that's made just as the relay starts is taken up" {
-  with_relay(row_names, guarded_layout.replace("100", "0"), () => {
+  with_relay(guarded_layout.replace("100", "0"), environment(row_names), () => {
     write_file("layout.json", guarded_layout)
     for name in ["a", "b"] { _ = dial_in(name, "1920x1080") }
     wait(3s)
@@ -568,7 +571,7 @@ test "an edit that's made just as the relay starts is taken up" {
 }
 
 test "a border resists during a pause, and what it takes still counts toward the 100 pixels" {
-  with_relay(row_names, guarded_layout, () => {
+  with_relay(guarded_layout, environment(row_names), () => {
     for name in row_names { _ = dial_in(name, "10x10") }
     expect send("desk", "desk {token_of("desk")}\nmove 99 0\n") == "welcome\nfocus a/1 paused\n"
     expect send("desk", "move 1 0\n") == "focus a/1\n"
@@ -838,11 +841,12 @@ fn SlowMachine.catch_up(self, patience: Duration = 150ms) -> Text {
 
 // She has jumped to c, which has then read nothing of a text of this size from a.
 fn with_c_stalled(size: Size = big_size, scene: fn(SlowMachine)) {
-  with_relay(row_names, row_layout, () => {
-    for name in ["a", "b"] { _ = dial_in(name, "1920x1080") }
+  with_row(() => {
+    close("c")
+    wait(100ms)
     c = SlowMachine { socket: net.connect("127.0.0.1", scenarios.port) }
     c.report("machine {token_of("c")} 1920x1080\n")
-    _ = send("desk", "desk {token_of("desk")}\njump c/1\n")
+    _ = send("desk", "jump c/1\n")
     expect c.catch_up() == "welcome c; release-all; enter 1 960 540"
     expect copy_letters("a", size) == "leave\n"
     scene(c)
@@ -1150,7 +1154,7 @@ fn Save.perform(self) {
 test "however the layout is saved, the last save counts within five seconds, and only once" (
   saves: Saves,
 ) {
-  with_relay(row_names, row_layout, () => {
+  with_relay(row_layout, environment(row_names), () => {
     Save { draft: :usual, method: :with_sighup, delay: 0 }.perform()
     for save in saves { save.perform() }
     wait(4s)
@@ -1315,9 +1319,7 @@ fn Mirror.desk_lines(self, earlier_focus: Focus?, was_file_bad: Bool) -> Text {
 }
 
 fn play(actions: [Action]) {
-  settings = environment() + ["--listen", "127.0.0.1:8090", "--layout", "layout.json"]
-  files: List<(Str, [u8])> = [("layout.json", usual_layout)]
-  scenarios.run(main, settings: settings + ["--timeout", "1h"], files: files, () => {
+  with_relay(flags: "--timeout 1h", () => {
     var mirror = Mirror { relay: Relay(json.decode<layout.Layout>(usual_layout)) }
     expect send("desk", "desk {token_of("desk")}\n") == "welcome\nfocus none\n"
     opening = Member.all.map(member => Action.plug(member, true)) + [Action.input(:left)]
@@ -1375,20 +1377,13 @@ fn expect_refusal(
   complaint: Str,
   secret: Str = token_of(""),
 ) {
-  files: List<(Str, [u8])> = [("layout.json", layout_text)]
-  scenarios.run(
-    main,
-    autostart: false,
-    settings: variables.map(text => text[..]),
-    files: files,
-    () => {
-      ended = run_command("--listen 127.0.0.1:8090 --layout layout.json {flags}")
-      expect ended.exit_code == 2
-      expect ended.stdout == ""
-      expect ended.stderr.contains(complaint)
-      expect not ended.stderr.contains(secret)
-    },
-  )
+  with_relay(layout_text, variables, autostart: false, () => {
+    ended = run_command(command_line(flags))
+    expect ended.exit_code == 2
+    expect ended.stdout == ""
+    expect ended.stderr.contains(complaint)
+    expect not ended.stderr.contains(secret)
+  })
 }
 
 test "the relay won't start with tokens that can't be right" {
@@ -1429,7 +1424,7 @@ test "nor with a token that's empty, or in a list that can't be read" {
 
 test "the longest token and the shortest can both sign in" {
   (longest, shortest) = ("x".repeat(512), "0123456789abcdef")
-  with_settings(["DESK_TOKEN={longest}", "MACHINE_TOKENS=a:{shortest}"], "\{}", () => {
+  with_relay("\{}", ["DESK_TOKEN={longest}", "MACHINE_TOKENS=a:{shortest}"], () => {
     expect send("desk", "desk {longest}\n") == "welcome\nfocus none\n"
     expect send("a", "machine {shortest}\n") == "welcome a\nrelease-all\n"
   })
@@ -1470,7 +1465,7 @@ test "the relay starts just when each token keeps the rule, and each can then si
     return expect_refusal(variables, "\{}", "", "{setting}: {token_rule}", "zz")
   }
 
-  with_settings(variables, "\{}", () => {
+  with_relay("\{}", variables, () => {
     role = if place is :desk { "desk" } else { "machine" }
     expect send("client", "{role} {token}\n").starts_with("welcome")
   })
@@ -1488,22 +1483,22 @@ test "the relay won't start with a layout that can't be right" {
     (`{"machines": {"acne": {}}}`, "has no token"),
     (`{"machines": {"acme": {"modifiers": {"ctrl": "cmd"}}}}`, "meta"),
   )
-  expect_refusal(environment(), layout_text, "", complaint)
+  expect_refusal(usual_variables, layout_text, "", complaint)
 }
 
 test "the relay won't start with a guard that isn't a whole number from 0 to 1,000,000" {
   value = each("-1", "1000001", "1.5", `"5"`, "null", "true", "[5]", "99999999999999999999")
   setting = each("resist", "corner")
   text = usual_layout.replace(`"group": "globex"`, "\"{setting}\": {value}")
-  expect_refusal(environment(), text, "", setting)
+  expect_refusal(usual_variables, text, "", setting)
 }
 
 test "the relay won't start with no time for a client to speak" {
-  expect_refusal(environment(), usual_layout, "--timeout 0s", "more than zero")
+  expect_refusal(usual_variables, usual_layout, "--timeout 0s", "more than zero")
 }
 
 test "the relay won't start with half of what TLS needs" {
-  expect_refusal(environment(), usual_layout, each("--cert a.pem", "--key a.pem"), "go together")
+  expect_refusal(usual_variables, usual_layout, each("--cert a.pem", "--key a.pem"), "go together")
 }
 
 // ## Hanging up
