@@ -13,20 +13,27 @@ import ./screens { Extent }
 
 with scenarios
 
-const machine_names: List<Text> = ["acme", "acme-mac", "globex"]
+const machine_names: List<Text> = ["a", "b", "c"]
 
 fn token_of(name: Str) -> Text { "0123456789abcdef-{name}" }
 
-const usual_layout = """
-  \{
-    "rows": [["acme/1", "acme/2", "globex/1", "acme-mac/1"]],
-    "machines": \{
-      "acme": \{"group": "acme"},
-      "acme-mac": \{"group": "acme", "modifiers": \{"ctrl": "meta"}},
-      "globex": \{"group": "globex"}
-    }
-  }
+const acme = `"group": "acme"`
+const globex = `"group": "globex"`
+const acme_mac = `"group": "acme", "modifiers": {"ctrl": "meta", "meta": "ctrl"}`
+
+// Returns a layout that has the machines in one row, with these fields in their profiles. Unless
+// it's told otherwise, the middle one is another client's. Few scenes connect a/2.
+fn layout_with(a: Str = acme, b: Str = globex, c: Str = acme) -> Text {
   """
+    \{
+      "rows": [["a/1", "a/2", "b/1", "c/1"]],
+      "machines": \{"a": \{{a}}, "b": \{{b}}, "c": \{{c}}}
+    }
+    """
+}
+
+const usual_layout: Text = layout_with()
+const mac_layout: Text = layout_with(c: acme_mac)
 
 fn environment(names: [Text]) -> List<Text> {
   machine_tokens = names.map(name => "{name}:{token_of(name)}").join(",")
@@ -58,36 +65,17 @@ fn send(connection: Str, text: Str) -> Text {
 
 fn receive(connection: Str) -> Text { send(connection, "") }
 
-// Connects the desk, and each machine with a screen of 100x100. Connections have their clients'
-// names, and she has put the pointer in the middle of acme's screen.
-fn with_everyone(scene: fn()) {
-  with_relay(() => {
-    for name in machine_names { _ = dial_in(name) }
-    expect send("desk", "desk {token_of("desk")}\n") == "welcome\nfocus acme/1 paused\n"
-    expect send("desk", "jump acme/1\n") == "focus acme/1\n"
-    scene()
-  })
-}
-
-fn dial_in(name: Str, size: Str = "100x100") -> Text {
+fn dial_in(name: Str, size: Str = "1920x1080") -> Text {
   send(name, "machine {token_of(name)} {size}\n")
 }
 
-// The machines are in one row, and the middle one is another client's.
-const row_layout = """
-  \{
-    "rows": [["a/1", "b/1", "c/1"]],
-    "machines": \{"a": \{"group": "acme"}, "b": \{"group": "globex"}, "c": \{"group": "acme"}}
-  }
-  """
-
-const row_names: List<Text> = ["a", "b", "c"]
-
-// Connects the desk, and that row's machines with full-size screens. She has jumped to a.
-fn with_row(layout_text: Str = row_layout, scene: fn()) {
-  with_relay(layout_text, environment(row_names), () => {
-    for name in row_names { _ = dial_in(name, "1920x1080") }
-    expect send("desk", "desk {token_of("desk")}\njump a/1\n").ends_with("focus a/1\n")
+// Connects the desk, and each machine with one screen. Connections have their clients' names, and
+// she has put the pointer in the middle of a's screen.
+fn with_row(layout_text: Str = usual_layout, scene: fn()) {
+  with_relay(layout_text, () => {
+    for name in machine_names { _ = dial_in(name) }
+    expect send("desk", "desk {token_of("desk")}\n") == "welcome\nfocus a/1 paused\n"
+    expect send("desk", "jump a/1\n") == "focus a/1\n"
     scene()
   })
 }
@@ -96,15 +84,22 @@ fn with_row(layout_text: Str = row_layout, scene: fn()) {
 
 test "a machine is known by its token" {
   with_relay(() => {
-    expect send("a", "machine {token_of("globex")}\nping\n")
-      == "welcome globex\nrelease-all\npong\n"
-    expect send("b", "desk {token_of("desk")}\r\nping\r\n") == "welcome\nfocus none\npong\n"
+    expect send("first", "machine {token_of("b")}\nping\n") == "welcome b\nrelease-all\npong\n"
+    expect send("second", "desk {token_of("desk")}\r\nping\r\n") == "welcome\nfocus none\npong\n"
+  })
+}
+
+test "a machine's name can be longer, and have a hyphen" {
+  with_relay(`{"rows": [["acme-mac/1"]]}`, environment(["acme-mac"]), () => {
+    expect dial_in("acme-mac") == "welcome acme-mac\nrelease-all\nenter 1 960 540\n"
+    expect send("desk", "desk {token_of("desk")}\njump acme-mac/1\n")
+      == "welcome\nfocus acme-mac/1 paused\nfocus acme-mac/1\n"
   })
 }
 
 test "a token only works for its own role" {
   with_relay(() => {
-    expect send("a", "desk {token_of("acme")}\nping\n") == "bye bad-token\n(closed)"
+    expect send("a", "desk {token_of("a")}\nping\n") == "bye bad-token\n(closed)"
     expect send("b", "machine {token_of("desk")}\nping\n") == "bye bad-token\n(closed)"
     expect send("c", "machine guess\n") == "bye bad-token\n(closed)"
     expect send("d", "ping\n") == "bye bad-line\n(closed)"
@@ -113,7 +108,7 @@ test "a token only works for its own role" {
 }
 
 test "of those who dial in at once with one token, just one gets in" {
-  hello = "{each("desk {token_of("desk")}", "machine {token_of("acme")} 10x10")}\n"
+  hello = "{each("desk {token_of("desk")}", "machine {token_of("a")} 10x10")}\n"
   with_relay(() => {
     replies = simulate(only: [], () => tasks.map_index(3, i => send("client-{i}", hello)))
     expect replies.count(reply => reply.starts_with("welcome")) == 1
@@ -124,55 +119,55 @@ test "of those who dial in at once with one token, just one gets in" {
 test "a client that is refused doesn't disturb the one that it claimed to be" {
   (hello, reason) = each(
     ("desk {token_of("desk")}", "already-connected"),
-    ("machine {token_of("acme")} 5x5", "already-connected"),
+    ("machine {token_of("a")} 5x5", "already-connected"),
     ("desk {token_of("desk")}x", "bad-token"),
-    ("machine acme 5x5", "bad-token"),
+    ("machine a 5x5", "bad-token"),
   )
-  with_everyone(() => {
+  with_row(() => {
     since = checkpoint()
     _ = send("desk", "down x\n")
     expect send("intruder", "{hello}\ndown y\n") == "bye {reason}\n(closed)"
     expect send("desk", "move 1 0\n") == ""
-    expect receive("acme") == "down x\nmove 1 51 50\n"
+    expect receive("a") == "down x\nmove 1 961 540\n"
     expect since.places_reached(token_of("")).is_empty()
   })
 }
 
 test "a machine can't send input" {
-  with_everyone(() => {
-    expect send("globex", each("move 1 1\n", "lock\n", "unlock\n")) == "bye bad-line\n(closed)"
-    expect receive("acme") == ""
+  with_row(() => {
+    expect send("b", each("move 1 1\n", "lock\n", "unlock\n")) == "bye bad-line\n(closed)"
+    expect receive("a") == ""
   })
 }
 
 // ## The pointer
 
 test "the pointer crosses to a screen of another size, and the desk is told" {
-  with_everyone(() => {
-    expect send("globex", "screens 3000x2000\n") == ""
-    expect send("desk", "move 10 -25\nmove 45 0\n") == "focus globex/1\n"
-    expect receive("acme") == "move 1 60 25\nleave\n"
-    expect receive("globex") == "enter 1 5 510\n"
-    expect send("desk", "jump acme/2\njump acme/1\n") == "error no-such-screen\nfocus acme/1\n"
+  with_row(() => {
+    expect send("b", "screens 3000x2000\n") == ""
+    expect send("desk", "move 10 -270\nmove 955 0\n") == "focus b/1\n"
+    expect receive("a") == "move 1 970 270\nleave\n"
+    expect receive("b") == "enter 1 5 500\n"
+    expect send("desk", "jump a/2\njump a/1\n") == "error no-such-screen\nfocus a/1\n"
   })
 }
 
 test "the pointer leaves a machine that hangs up, which can then come back" {
-  with_everyone(() => {
-    close("acme")
-    expect receive("globex") == "enter 1 50 50\n"
-    expect receive("desk") == "focus globex/1 paused\n"
-    expect send("desk", "down x\nmove 0 100\n") == "focus globex/1\n"
-    expect receive("globex") == "move 1 50 99\n"
-    expect dial_in("acme") == "welcome acme\nrelease-all\n"
+  with_row(() => {
+    close("a")
+    expect receive("b") == "enter 1 960 540\n"
+    expect receive("desk") == "focus b/1 paused\n"
+    expect send("desk", "down x\nmove 0 100\n") == "focus b/1\n"
+    expect receive("b") == "move 1 960 640\n"
+    expect dial_in("a") == "welcome a\nrelease-all\n"
   })
 }
 
 test "the desk and the next machine are told at once when a machine loses its screens" {
-  with_everyone(() => {
-    expect send("acme", "screens\n") == "leave\n"
-    expect receive("globex") == "enter 1 50 50\n"
-    expect receive("desk") == "focus globex/1 paused\n"
+  with_row(() => {
+    expect send("a", "screens\n") == "leave\n"
+    expect receive("b") == "enter 1 960 540\n"
+    expect receive("desk") == "focus b/1 paused\n"
   })
 }
 
@@ -180,9 +175,9 @@ test "the desk and the next machine are told at once when a machine loses its sc
 
 test "keys are released however the desk goes" {
   ending = each("closes", "sends nonsense", "sends too much", "falls silent")
-  with_everyone(() => {
+  with_row(() => {
     expect send("desk", "down x\ndown y\n") == ""
-    expect receive("acme") == "down x\ndown y\n"
+    expect receive("a") == "down x\ndown y\n"
     match ending {
       "closes" => close("desk")
       "sends nonsense" => expect send("desk", "down X!\n") == "bye bad-line\n(closed)"
@@ -190,39 +185,39 @@ test "keys are released however the desk goes" {
         expect send("desk", "ping".pad_end(1025) + "\n") == "bye too-long\n(closed)"
       else => {
         wait(5s)
-        expect send("acme", "ping\n") == "pong\n"
+        expect send("a", "ping\n") == "pong\n"
         wait(5s)
       }
     }
 
-    expect receive("acme") == "up y\nup x\n"
+    expect receive("a") == "up y\nup x\n"
 
     // The next desk starts with no keys down.
     _ = send("next desk", "desk {token_of("desk")}\ndown x\n")
-    expect receive("acme") == "down x\n"
+    expect receive("a") == "down x\n"
   })
 }
 
 test "a machine that is sent away for a bad line gets its releases first" {
   (line, reason) = each(("nonsense\n", "bad-line"), ("x".repeat((4 << 20) + 2), "too-long"))
-  with_everyone(() => {
+  with_row(() => {
     _ = send("desk", "down x\n")
-    expect send("acme", line) == "down x\nup x\nleave\nbye {reason}\n(closed)"
+    expect send("a", line) == "down x\nup x\nleave\nbye {reason}\n(closed)"
   })
 }
 
 test "a machine that falls silent gets its releases first, even in the middle of a line" {
-  with_everyone(() => {
-    _ = send("acme", each("", "pin"))
+  with_row(() => {
+    _ = send("a", each("", "pin"))
     wait(5s)
     _ = send("desk", "down x\n")
     wait(6s)
-    expect receive("acme") == "down x\nup x\nleave\nbye silent\n(closed)"
+    expect receive("a") == "down x\nup x\nleave\nbye silent\n(closed)"
   })
 }
 
 test "a password that's being typed as its machine hangs up doesn't reach the next one" {
-  with_everyone(() => {
+  with_row(() => {
     keys = ["s", "e", "c", "r", "e", "t"]
     simulate(
       only: [],
@@ -230,69 +225,54 @@ test "a password that's being typed as its machine hangs up doesn't reach the ne
         () => {
           for key in keys { _ = send("desk", "down {key}\nup {key}\n") }
         },
-        () => close("acme"),
+        () => close("a"),
       ),
     )
 
     // Nor does it help to edit the layout, to lose another machine or to bring in a new desk.
-    reload_config([("layout.json", usual_layout.replace("meta", "alt"))])
-    close("acme-mac")
+    reload_config([("layout.json", mac_layout)])
+    close("c")
     close("desk")
-    expect receive("globex") == "enter 1 50 50\n"
-    expect send("desk", "desk {token_of("desk")}\ndown x\n") == "welcome\nfocus globex/1 paused\n"
-    expect receive("globex") == ""
+    expect receive("b") == "enter 1 960 540\n"
+    expect send("desk", "desk {token_of("desk")}\ndown x\n") == "welcome\nfocus b/1 paused\n"
+    expect receive("b") == ""
   })
 }
 
 test "a password that's being typed as the relay restarts doesn't reach the first machine back" {
-  with_everyone(() => {
+  with_row(() => {
     _ = send("desk", "down s\nup s\n")
-    expect receive("acme") == "down s\nup s\n"
+    expect receive("a") == "down s\nup s\n"
     if each(true, false) { send_sigterm() } else { scenarios.kill() }
     for name in machine_names + ["desk"] { close(name) }
     scenarios.start([])
 
-    expect dial_in("globex") == "welcome globex\nrelease-all\nenter 1 50 50\n"
-    _ = dial_in("acme")
+    expect dial_in("b") == "welcome b\nrelease-all\nenter 1 960 540\n"
+    _ = dial_in("a")
     _ = send("desk", "desk {token_of("desk")}\ndown e\nup e\n")
-    expect receive("globex") == ""
+    expect receive("b") == ""
   })
 }
 
 test "what she types isn't logged, even in a bad line" {
-  with_everyone(() => {
+  with_row(() => {
     since = checkpoint()
     expect send("desk", "down hunter2\nup hunter2\ndown hunter2!\n") == "bye bad-line\n(closed)"
-    expect receive("acme") == "down hunter2\nup hunter2\n"
+    expect receive("a") == "down hunter2\nup hunter2\n"
     expect since.places_reached("hunter2").is_empty()
   })
 }
 
 test "a shutdown releases the keys" {
-  with_everyone(() => {
+  with_row(() => {
     _ = send("desk", "down x\n" + each("", "down"))
-    expect send("acme", each("", "pin")) == "down x\n"
+    expect send("a", each("", "pin")) == "down x\n"
     simulate(only: [], () => send_sigterm())
-    expect receive("acme") == "up x\nleave\nbye shutting-down\n(closed)"
+    expect receive("a") == "up x\nleave\nbye shutting-down\n(closed)"
   })
 }
 
 // ## Modifiers that follow the pointer
-
-const mac_layout = """
-  \{
-    "rows": [["a/1", "a/2", "b/1", "c/1"]],
-    "machines": \{
-      "a": \{"group": "acme"},
-      "b": \{"group": "globex"},
-      "c": \{"group": "acme", "modifiers": \{"ctrl": "meta", "meta": "ctrl"}}
-    }
-  }
-  """
-
-fn mac_layout_with_b(setting: Str) -> Text {
-  mac_layout.replace(`"globex"`, `"globex", ` + setting)
-}
 
 test "she copies, keeps her finger on Ctrl, and pastes on the Mac" {
   with_row(mac_layout, () => {
@@ -320,7 +300,7 @@ test "modifiers follow in the order that she pressed them, and then follow again
 }
 
 test "two modifiers that follow as one key press it once, and hold it until both are up" {
-  with_row(mac_layout_with_b(`"modifiers": {"meta": "ctrl"}`), () => {
+  with_row(layout_with(b: globex + `, "modifiers": {"meta": "ctrl"}`), () => {
     _ = send("desk", "down left-ctrl\ndown left-meta\ndown right-ctrl\nmove 1000 0\n")
     expect receive("b") == "enter 1 40 540\ndown left-ctrl\ndown right-ctrl\n"
     expect send("desk", "up left-ctrl\n") == ""
@@ -349,7 +329,7 @@ test "going between one machine's own screens presses nothing" {
 }
 
 test "a modifier that follows the pointer doesn't end a push" {
-  with_row(mac_layout_with_b(`"resist": 50`), () => {
+  with_row(layout_with(b: globex + `, "resist": 50`, c: acme_mac), () => {
     expect send("desk", "down right-meta\nmove 2900 0\n") == "focus b/1\n"
     expect receive("b") == "enter 1 1919 540\ndown right-meta\n"
     expect send("desk", "move 30 0\n") == "focus c/1\n"
@@ -399,7 +379,7 @@ test "moves count with their signs, and from zero when the pointer is forced on 
 }
 
 test "at startup, moves count once there's a pointer, even where an edge stops it" {
-  with_relay(row_layout, environment(row_names), () => {
+  with_relay(() => {
     expect send("desk", "desk {token_of("desk")}\nmove 500 0\n") == "welcome\nfocus none\n"
     expect dial_in("a", "10x10") == "welcome a\nrelease-all\nenter 1 5 5\n"
     expect receive("desk") == "focus a/1 paused\n"
@@ -411,34 +391,29 @@ test "at startup, moves count once there's a pointer, even where an edge stops i
 }
 
 test "a pause and its moves go on across an edge, a change of screens and a new desk" {
-  with_everyone(() => {
-    close("acme")
-    expect receive("desk") == "focus globex/1 paused\n"
-    expect send("desk", "move 60 0\ndown x\n") == "focus acme-mac/1 paused\n"
-    expect send("acme-mac", "screens 200x200\n") == "enter 1 10 50\nmove 1 21 101\n"
+  with_row(() => {
+    for name in ["b", "c"] { _ = send(name, "screens 100x100\n") }
+    close("a")
+    expect receive("desk") == "focus b/1 paused\n"
+    expect send("desk", "move 60 0\ndown x\n") == "focus c/1 paused\n"
+    expect send("c", "screens 200x200\n") == "enter 1 10 50\nmove 1 21 101\n"
     close("desk")
     wait(100ms)
-    expect send("desk", "desk {token_of("desk")}\nmove 39 0\n")
-      == "welcome\nfocus acme-mac/1 paused\n"
-    expect send("desk", "move 1 0\n") == "focus acme-mac/1\n"
+    expect send("desk", "desk {token_of("desk")}\nmove 39 0\n") == "welcome\nfocus c/1 paused\n"
+    expect send("desk", "move 1 0\n") == "focus c/1\n"
   })
 }
 
 // ## Guarded borders
 
-const guarded_layout = """
-  \{
-    "rows": [["a/1", "b/1", "c/1"]],
-    "machines": \{"a": \{"resist": 100}, "b": \{"resist": 50}}
-  }
-  """
+const guarded_layout: Text = layout_with(a: `"resist": 100`, b: `"resist": 50`, c: "")
 
 test "a border resists, and the push of one more pixel reaches the next screen's first" {
   with_row(guarded_layout, () => {
     expect send("desk", "move 1000 0\n") == ""
     expect receive("a") == "move 1 1919 540\n"
     expect send("desk", "move 59 0\n") == ""
-    for name in row_names { expect receive(name) == "" }
+    for name in machine_names { expect receive(name) == "" }
     expect send("desk", "move 1 0\n") == "focus b/1\n"
     expect receive("a") == "leave\n"
     expect receive("b") == "enter 1 0 540\n"
@@ -472,7 +447,7 @@ test "each border in a move is judged afresh" {
 }
 
 test "a drag crosses a machine's own screens, and stops at its border" {
-  with_row(guarded_layout.replace(`"b/1", "c/1"`, `"a/2", "b/1"`), () => {
+  with_row(guarded_layout, () => {
     expect send("a", "screens 1920x1080 1920x1080\n") == ""
     expect send("desk", "down mouse-left\nmove 5000 7\n") == "focus a/2\n"
     expect receive("a") == "down mouse-left\nmove 2 1919 547\n"
@@ -506,7 +481,7 @@ test "a fling at a corner stops there, wherever on the edge it begins" {
     (20, "50 -10", "leave\n", "enter 1 30 20\n"),
     (0, "50 -50", "leave\n", "enter 1 30 0\n"),
   )
-  with_row(row_layout.replace(`"a": {`, `"a": {"corner": ` + "{corner}, "), () => {
+  with_row(layout_with(a: "{acme}, \"corner\": {corner}"), () => {
     _ = send("desk", "move 940 -510\n")
     expect receive("a") == "move 1 1900 30\n"
     _ = send("desk", "move {move}\n")
@@ -524,7 +499,7 @@ test "there's a push on each axis, and a layout that's refused ends neither" {
     reload_config([("layout.json", bent.replace("100", "-1"))])
     expect receive("desk") == "layout refused\n"
     expect send("desk", "move 0 40\n") == ""
-    for name in row_names { expect receive(name) == "" }
+    for name in machine_names { expect receive(name) == "" }
     expect send("desk", "move 0 1\n") == "focus c/1\n"
     expect receive("c") == "enter 1 3839 0\n"
   })
@@ -547,14 +522,14 @@ test "a layout that's taken up ends a push, even if it's the same as the last" {
 }
 
 test "a push outlasts the checks of a layout file that nobody has touched since" {
-  with_relay(guarded_layout, environment(row_names), () => {
+  with_relay(guarded_layout, () => {
     match each("nothing", "SIGHUP", "an edit and SIGHUP") {
       "nothing" => {}
       "SIGHUP" => reload_config([])
       else => reload_config([("layout.json", guarded_layout + "\n")])
     }
 
-    for name in ["a", "b"] { _ = dial_in(name, "1920x1080") }
+    for name in ["a", "b"] { _ = dial_in(name) }
     _ = send("desk", "desk {token_of("desk")}\njump a/1\nmove 1059 0\n")
     wait(5s)
     expect send("desk", "move 1 0\n") == "focus b/1\n"
@@ -562,17 +537,17 @@ test "a push outlasts the checks of a layout file that nobody has touched since"
 }
 
 test "an edit that's made just as the relay starts is taken up" {
-  with_relay(guarded_layout.replace("100", "0"), environment(row_names), () => {
+  with_relay(guarded_layout.replace("100", "0"), () => {
     write_file("layout.json", guarded_layout)
-    for name in ["a", "b"] { _ = dial_in(name, "1920x1080") }
+    for name in ["a", "b"] { _ = dial_in(name) }
     wait(3s)
     expect send("desk", "desk {token_of("desk")}\nmove 1059 0\n").ends_with("focus a/1\n")
   })
 }
 
 test "a border resists during a pause, and what it takes still counts toward the 100 pixels" {
-  with_relay(guarded_layout, environment(row_names), () => {
-    for name in row_names { _ = dial_in(name, "10x10") }
+  with_relay(guarded_layout, () => {
+    for name in machine_names { _ = dial_in(name, "10x10") }
     expect send("desk", "desk {token_of("desk")}\nmove 99 0\n") == "welcome\nfocus a/1 paused\n"
     expect send("desk", "move 1 0\n") == "focus a/1\n"
     expect receive("a") == "move 1 9 5\n"
@@ -644,75 +619,74 @@ test "a lock that's sent as its machine hangs up doesn't land on the next one" {
 // ## Copied text
 
 test "text is pasted on the same client's Mac, and goes nowhere else" {
-  with_everyone(() => {
+  with_row(mac_layout, () => {
     since = checkpoint()
     quoted = `"merger\nplans: \"é\""`
-    expect send("acme", "copied {quoted}\n") == ""
-    expect send("desk", "move 100 0\n") == "focus globex/1\n"
-    expect send("desk", "move 100 0\ndown left-ctrl\ndown v\n") == "focus acme-mac/1\n"
-    expect receive("globex") == "enter 1 50 50\nleave\n"
-    expect receive("acme-mac") == "clipboard {quoted}\nenter 1 50 50\ndown left-meta\ndown v\n"
+    expect send("a", "copied {quoted}\n") == ""
+    expect send("desk", "move 1920 0\n") == "focus b/1\n"
+    expect send("desk", "move 1920 0\ndown left-ctrl\ndown v\n") == "focus c/1\n"
+    expect receive("b") == "enter 1 960 540\nleave\n"
+    expect receive("c") == "clipboard {quoted}\nenter 1 960 540\ndown left-meta\ndown v\n"
     expect since.places_reached("merger").is_empty()
   })
 }
 
 test "the machine under the pointer gets a text as soon as it's copied" {
-  with_everyone(() => {
-    _ = send("desk", "jump acme-mac/1\n")
-    expect receive("acme-mac") == "enter 1 50 50\n"
-    _ = send("acme", "copied \"plans\"\n")
-    expect receive("acme-mac") == "clipboard \"plans\"\n"
+  with_row(() => {
+    _ = send("desk", "jump c/1\n")
+    expect receive("c") == "enter 1 960 540\n"
+    _ = send("a", "copied \"plans\"\n")
+    expect receive("c") == "clipboard \"plans\"\n"
   })
 }
 
 test "a machine that changes group gets its releases, is sent away, and comes back in that group" {
-  with_everyone(() => {
-    _ = send("acme", "copied \"plans\"\n")
-    _ = send("desk", "jump globex/1\ndown x\n")
-    expect receive("globex") == "enter 1 50 50\ndown x\n"
-    reload_config([("layout.json", usual_layout.replace(`"group": "globex"`, `"group": "acme"`))])
-    expect receive("globex") == "clipboard \"plans\"\nup x\nleave\nbye regrouped\n(closed)"
-    expect receive("desk") == "focus acme/1 paused\n"
+  with_row(() => {
+    _ = send("a", "copied \"plans\"\n")
+    _ = send("desk", "jump b/1\ndown x\n")
+    expect receive("b") == "enter 1 960 540\ndown x\n"
+    reload_config([("layout.json", layout_with(b: acme))])
+    expect receive("b") == "clipboard \"plans\"\nup x\nleave\nbye regrouped\n(closed)"
+    expect receive("desk") == "focus a/1 paused\n"
 
-    close("globex")
-    expect dial_in("globex") == "welcome globex\nrelease-all\n"
-    _ = send("globex", "copied \"more plans\"\n")
-    expect receive("acme") == "leave\nenter 1 50 50\nclipboard \"more plans\"\n"
+    close("b")
+    expect dial_in("b") == "welcome b\nrelease-all\n"
+    _ = send("b", "copied \"more plans\"\n")
+    expect receive("a") == "leave\nenter 1 960 540\nclipboard \"more plans\"\n"
   })
 }
 
 test "text that's on its way as its machine changes group doesn't reach the new group" {
-  with_everyone(() => {
-    _ = send("acme", `copied "acme's pl`)
-    regrouped = usual_layout.replace(`"acme": {"group": "acme"`, `"acme": {"group": "globex"`)
-    reload_config([("layout.json", regrouped)])
-    _ = send("acme", "ans\"\n")
-    _ = send("desk", "jump globex/1\n")
-    expect receive("globex") == "enter 1 50 50\n"
+  with_row(() => {
+    _ = send("a", `copied "acme's pl`)
+    reload_config([("layout.json", layout_with(a: globex))])
+    _ = send("a", "ans\"\n")
+    _ = send("desk", "jump b/1\n")
+    expect receive("b") == "enter 1 960 540\n"
   })
 }
 
 test "a machine can send a long text while it's being sent one" {
-  with_everyone(() => {
+  with_row(() => {
     quoted = json.quote("x".repeat(500_000))
-    _ = send("desk", "jump acme-mac/1\n")
-    expect receive("acme-mac") == "enter 1 50 50\n"
-    _ = send("acme", "copied {quoted}\n")
-    expect send("acme-mac", "copied {quoted}\nping\n") == "clipboard {quoted}\npong\n"
+    _ = send("desk", "jump c/1\n")
+    expect receive("c") == "enter 1 960 540\n"
+    _ = send("a", "copied {quoted}\n")
+    expect send("c", "copied {quoted}\nping\n") == "clipboard {quoted}\npong\n"
   })
 }
 
 test "two clients copy while the pointer crosses, and neither gets the other's text" {
-  with_everyone(() => {
+  with_row(() => {
     lines = [
-      ("acme", "copied \"ours\"\n"),
-      ("globex", "copied \"theirs\"\n"),
-      ("desk", "jump globex/1\ndown x\njump acme-mac/1\n"),
+      ("a", "copied \"ours\"\n"),
+      ("b", "copied \"theirs\"\n"),
+      ("desk", "jump b/1\ndown x\njump c/1\n"),
     ]
     replies = simulate(only: [], () => tasks.map(lines, ((name, text)) => send(name, text)))
-    expect replies[0] + receive("acme") == "leave\n"
-    expect replies[1] + receive("globex") == "enter 1 50 50\ndown x\nup x\nleave\n"
-    expect receive("acme-mac").lines().sorted() == [`clipboard "ours"`, "enter 1 50 50"]
+    expect replies[0] + receive("a") == "leave\n"
+    expect replies[1] + receive("b") == "enter 1 960 540\ndown x\nup x\nleave\n"
+    expect receive("c").lines().sorted() == [`clipboard "ours"`, "enter 1 960 540"]
   })
 }
 
@@ -765,10 +739,10 @@ test "a text that's waiting for a key obeys a refusal" {
   with_row(() => {
     _ = send("desk", "jump c/1\ndown backspace\n")
     _ = copy_letters("a")
-    reload_config([("layout.json", with_c_moved(after_group: ","))])
+    reload_config([("layout.json", layout_with(c: globex + ","))])
     _ = send("desk", "up backspace\n")
     expect receive_briefly("c") == "enter 1 960 540; down backspace; up backspace"
-    reload_config([("layout.json", row_layout)])
+    reload_config([("layout.json", usual_layout)])
     expect receive_briefly("c") == "{big_size} letters"
   })
 }
@@ -777,7 +751,7 @@ test "a text that's waiting for a key obeys a change of group" {
   with_row(() => {
     _ = send("desk", "jump c/1\ndown backspace\n")
     _ = copy_letters("a")
-    reload_config([("layout.json", with_c_moved())])
+    reload_config([("layout.json", layout_with(c: globex))])
     expect receive_briefly("c")
       == "enter 1 960 540; down backspace; up backspace; leave; bye regrouped; (closed)"
   })
@@ -965,14 +939,10 @@ test "a machine's reports have the same effects, as soon, while it's being sent 
 
 // ## A refused layout
 
-fn with_c_moved(after_group: Str = "") -> Text {
-  row_layout.replace(`"c": {"group": "acme"`, `"c": {"group": "globex"` + after_group)
-}
-
 // She moves c to globex but leaves a stray comma, and then copies on a and jumps to c.
 fn with_stray_comma(scene: fn()) {
   with_row(() => {
-    reload_config([("layout.json", with_c_moved(after_group: ","))])
+    reload_config([("layout.json", layout_with(c: globex + ","))])
     expect receive("desk") == "layout refused\n"
     expect send("a", "copied \"secret\"\n") == ""
     expect send("desk", "jump c/1\ndown x\n") == "focus c/1\n"
@@ -983,12 +953,12 @@ fn with_stray_comma(scene: fn()) {
 
 test "a laptop that's moved to another client by an edit with a typo never gets the old one's text" {
   with_stray_comma(() => {
-    reload_config([("layout.json", with_c_moved())])
+    reload_config([("layout.json", layout_with(c: globex))])
     expect receive("desk").lines().sorted() == ["focus a/1 paused", "layout ok"]
     expect receive("c") == "up x\nleave\nbye regrouped\n(closed)"
 
     close("c")
-    expect dial_in("c", "1920x1080") == "welcome c\nrelease-all\n"
+    expect dial_in("c") == "welcome c\nrelease-all\n"
     expect send("desk", "jump c/1\n") == "focus c/1\n"
     expect receive("c") == "enter 1 960 540\n"
   })
@@ -996,7 +966,7 @@ test "a laptop that's moved to another client by an edit with a typo never gets 
 
 test "text that was copied during a refusal arrives as soon as the old layout is put back" {
   with_stray_comma(() => {
-    reload_config([("layout.json", row_layout)])
+    reload_config([("layout.json", usual_layout)])
     expect receive("desk") == "layout ok\n"
     expect receive("c") == "clipboard \"secret\"\n"
   })
@@ -1006,7 +976,7 @@ test "text that's copied during a refusal on a laptop that she has moved goes to
   with_stray_comma(() => {
     expect send("c", "copied \"rival plans\"\n") == ""
     expect send("desk", "jump a/1\n") == "focus a/1\n"
-    reload_config([("layout.json", with_c_moved())])
+    reload_config([("layout.json", layout_with(c: globex))])
     expect receive("desk") == "layout ok\n"
     expect send("desk", "jump b/1\n") == "focus b/1\n"
     expect receive("a") == "leave\nenter 1 960 540\nleave\n"
@@ -1076,12 +1046,7 @@ fn idle_for(time: Duration) -> List<Text> {
   ["desk", "a", "b", "c"].map(name => send(name, "ping\n").replace("pong\n", ""))
 }
 
-const swapped_layout = """
-  \{
-    "rows": [["a/1", "b/1", "c/1"]],
-    "machines": \{"a": \{"group": "acme"}, "b": \{"group": "acme"}, "c": \{"group": "globex"}}
-  }
-  """
+const swapped_layout: Text = layout_with(b: acme, c: globex)
 
 test "a swap of groups is taken up, though the file's size and time are the same" {
   with_row(() => {
@@ -1091,7 +1056,7 @@ test "a swap of groups is taken up, though the file's size and time are the same
     for name in ["b", "c"] { expect receive(name) == "bye regrouped\n(closed)" }
 
     close("c")
-    _ = dial_in("c", "1920x1080")
+    _ = dial_in("c")
     _ = send("a", "copied \"secret\"\n")
     _ = send("desk", "jump c/1\n")
     expect receive("c") == "enter 1 960 540\n"
@@ -1101,9 +1066,9 @@ test "a swap of groups is taken up, though the file's size and time are the same
 test "a stray comma is refused, though the file's size and time are the same" {
   with_row(() => {
     _ = idle_for(3s)
-    overwrite_unseen(row_layout.trim_suffix("}") + ",")
+    overwrite_unseen(usual_layout.trim_suffix("}") + ",")
     expect idle_for(4s) == ["layout refused\n", "", "", ""]
-    overwrite_unseen(row_layout)
+    overwrite_unseen(usual_layout)
     expect idle_for(4s) == ["layout ok\n", "", "", ""]
   })
 }
@@ -1112,7 +1077,7 @@ test "a file that's still being written is passed over" {
   keeps_time = each(true, false)
   with_row(() => {
     for written in 1..12 {
-      text = swapped_layout.first_bytes(written).pad_end(row_layout.size)
+      text = swapped_layout.first_bytes(written).pad_end(usual_layout.size)
       if keeps_time { overwrite_unseen(text) } else { write_file("layout.json", text) }
       expect send("desk", "ping\n") == "pong\n"
       wait(500ms)
@@ -1139,7 +1104,7 @@ data Save { draft: Draft, method: SaveMethod, delay: Tenths }
 type Saves = List<Save> where 1 <= it.size <= 4
 
 fn Save.perform(self) {
-  good = if @draft is :swapped { swapped_layout } else { row_layout }
+  good = if @draft is :swapped { swapped_layout } else { usual_layout }
   text = good.replace(`"a": {`, `"a": {"resist": 100` + if @draft is :broken { ";" } else { "," })
   if @method is :after_emptying { write_file("layout.json", "") }
   if @method is :after_removing { remove_file("layout.json") }
@@ -1154,12 +1119,12 @@ fn Save.perform(self) {
 test "however the layout is saved, the last save counts within five seconds, and only once" (
   saves: Saves,
 ) {
-  with_relay(row_layout, environment(row_names), () => {
+  with_relay(() => {
     Save { draft: :usual, method: :with_sighup, delay: 0 }.perform()
     for save in saves { save.perform() }
     wait(4s)
     last = saves[saves.size - 1].draft
-    for name in row_names { _ = dial_in(name, "1920x1080") }
+    for name in machine_names { _ = dial_in(name) }
     _ = send("a", "copied \"secret\"\n")
     told = send("desk", "desk {token_of("desk")}\njump b/1\njump c/1\njump a/1\nmove 1059 0\n")
     expect told.contains("layout refused") == (last is :broken)
@@ -1177,17 +1142,13 @@ test "however the layout is saved, the last save counts within five seconds, and
 // harms.tests judges what a Relay prepares. This checks that the connections pass on just that, and
 // without waiting for anything else to happen.
 
-table Member | text: Str {
-  acme       | "acme"
-  mac        | "acme-mac"
-  globex     | "globex"
-}
+type Member = a | b | c
 
 table DeskLine | text: Str {
   left         | "move -100 0"
   nudge        | "move 60 0"
   right        | "move 100 1"
-  jump         | "jump acme-mac/1"
+  jump         | "jump c/1"
   scroll       | "scroll 1 -2"
   press        | "down left-ctrl"
   release      | "up left-ctrl"
@@ -1209,8 +1170,8 @@ fn spoil_layout(flaw: Flaw) {
     :blank => "\n"
     :cut_short => `{"rows": [`
     :unknown_field => usual_layout.replace("group", "grope")
-    :unknown_machine => usual_layout.replace("globex/1", "globx/1")
-    :repeated_screen => usual_layout.replace("acme/2", "acme/1")
+    :unknown_machine => usual_layout.replace("b/1", "bb/1")
+    :repeated_screen => usual_layout.replace("a/2", "a/1")
   }
 
   reload_config([("layout.json", text)])
@@ -1222,7 +1183,7 @@ type Action =
   | plug(Member, has_screen: Bool)
   | hang_up(Member)
   | copy_text(Member)
-  | regroup(is_globex_acmes: Bool)
+  | regroup(is_b_acmes: Bool)
   | spoil(Flaw)
 
 type Actions = List<Action> where it.size <= 24
@@ -1231,7 +1192,7 @@ type Actions = List<Action> where it.size <= 24
 type Mirror {
   relay: Relay,
   connected: Set<Text> = Set(),
-  is_globex_acmes: Bool = false,
+  is_b_acmes: Bool = false,
   is_file_bad: Bool = false,
 }
 
@@ -1257,24 +1218,23 @@ fn Mirror.act(edit self, action: Action, number: Int) -> (Text, Text)? {
           + if @is_file_bad { "layout refused\n" } else { "" }
       none
     }
-    :plug(member, has_screen) => (member.text, @plug(member.text, has_screen))
+    :plug(member, has_screen) => (member.name, @plug(member.name, has_screen))
     :hang_up(member) => {
-      if @connected.swap_remove(member.text) { close(member.text) }
-      @relay.remove_machine(member.text)
+      if @connected.swap_remove(member.name) { close(member.name) }
+      @relay.remove_machine(member.name)
       none
     }
     :copy_text(member) => {
-      if not @connected.has(member.text) { return none }
-      @relay.store_copy(member.text, "text {number}")
-      (member.text, send(member.text, "copied \"text {number}\"\n"))
+      if not @connected.has(member.name) { return none }
+      @relay.store_copy(member.name, "text {number}")
+      (member.name, send(member.name, "copied \"text {number}\"\n"))
     }
-    :regroup(is_globex_acmes) => {
-      group = if is_globex_acmes { "acme" } else { "globex" }
-      text = usual_layout.replace(`"group": "globex"`, "\"group\": \"{group}\"")
+    :regroup(is_b_acmes) => {
+      text = layout_with(b: if is_b_acmes { acme } else { globex }, c: acme_mac)
       reload_config([("layout.json", text)])
       @is_file_bad = false
       @relay.set_layout(json.decode<layout.Layout>(text))
-      if is_globex_acmes != replace(edit @is_globex_acmes, is_globex_acmes) { @dismiss("globex") }
+      if is_b_acmes != replace(edit @is_b_acmes, is_b_acmes) { @dismiss("b") }
       none
     }
     :spoil(flaw) => {
@@ -1319,8 +1279,8 @@ fn Mirror.desk_lines(self, earlier_focus: Focus?, was_file_bad: Bool) -> Text {
 }
 
 fn play(actions: [Action]) {
-  with_relay(flags: "--timeout 1h", () => {
-    var mirror = Mirror { relay: Relay(json.decode<layout.Layout>(usual_layout)) }
+  with_relay(mac_layout, flags: "--timeout 1h", () => {
+    var mirror = Mirror { relay: Relay(json.decode<layout.Layout>(mac_layout)) }
     expect send("desk", "desk {token_of("desk")}\n") == "welcome\nfocus none\n"
     opening = Member.all.map(member => Action.plug(member, true)) + [Action.input(:left)]
     for number, action in opening + actions {
@@ -1349,23 +1309,23 @@ test "each client is sent just what the relay has for it, at once" (actions: Act
 }
 
 test "no machine is sent text while the layout file is bad" (flaw: Flaw, actions: Actions) {
-  play([Action.copy_text(:acme), :spoil(flaw)] + actions)
+  play([Action.copy_text(:a), :spoil(flaw)] + actions)
 }
 
 // ## Settings
 
 test "an edit of the layout takes effect, unless it's wrong" {
-  with_everyone(() => {
-    row = `"acme/1", "acme/2", "globex/1", "acme-mac/1"`
-    write_file("layout.json", usual_layout.replace(row, `"acme-mac/1", "acme/1"`))
+  with_row(() => {
+    row = `"a/1", "a/2", "b/1", "c/1"`
+    write_file("layout.json", usual_layout.replace(row, `"c/1", "a/1"`))
     wait(3s)
-    expect send("desk", "move -100 0\n") == "focus acme-mac/1\n"
+    expect send("desk", "move -1920 0\n") == "focus c/1\n"
 
     since = checkpoint()
-    write_file("layout.json", `{"rows": [["acme-mac/1", "globx/1"]]}`)
+    write_file("layout.json", `{"rows": [["c/1", "bb/1"]]}`)
     wait(3s)
     expect since.was_logged("has no token")
-    expect send("desk", "move 100 0\n") == "layout refused\nfocus acme/1\n"
+    expect send("desk", "move 1920 0\n") == "layout refused\nfocus a/1\n"
   })
 }
 
@@ -1387,10 +1347,8 @@ fn expect_refusal(
 }
 
 test "the relay won't start with tokens that can't be right" {
-  (machine_tokens, complaint) = each(
-    ("acme:{token_of("desk")}", "desk's token"),
-    ("a/b:{token_of("acme")}", "only have letters"),
-  )
+  (machine_tokens, complaint) =
+    each(("a:{token_of("desk")}", "desk's token"), ("a/b:{token_of("a")}", "only have letters"))
   variables = ["DESK_TOKEN={token_of("desk")}", "MACHINE_TOKENS={machine_tokens}"]
   expect_refusal(variables, "\{}", "", complaint)
 }
@@ -1473,15 +1431,15 @@ test "the relay starts just when each token keeps the rule, and each can then si
 
 test "the relay won't start with a layout that can't be right" {
   (layout_text, complaint) = each(
-    (`{"rows": [["acme/0"]]}`, "as in acme/1"),
+    (`{"rows": [["a/0"]]}`, "as in acme/1"),
     (`{"row": []}`, "rows"),
-    (`{"rows": [["acme/1", "globex/1"], ["acme/1"]]}`, "twice"),
-    (`{"columns": [["acme/1", "globex/1", "acme/1"]]}`, "twice"),
-    (`{"columns": [["acne/1"]]}`, "has no token"),
-    (`{"machines": {"acme": {"group": ""}}}`, "blank"),
-    (`{"machines": {"acme": {"group": "a"}, "acme": {"group": "b"}}}`, "appears twice"),
-    (`{"machines": {"acne": {}}}`, "has no token"),
-    (`{"machines": {"acme": {"modifiers": {"ctrl": "cmd"}}}}`, "meta"),
+    (`{"rows": [["a/1", "b/1"], ["a/1"]]}`, "twice"),
+    (`{"columns": [["a/1", "b/1", "a/1"]]}`, "twice"),
+    (`{"columns": [["d/1"]]}`, "has no token"),
+    (`{"machines": {"a": {"group": ""}}}`, "blank"),
+    (`{"machines": {"a": {"group": "a"}, "a": {"group": "b"}}}`, "appears twice"),
+    (`{"machines": {"d": {}}}`, "has no token"),
+    (`{"machines": {"a": {"modifiers": {"ctrl": "cmd"}}}}`, "meta"),
   )
   expect_refusal(usual_variables, layout_text, "", complaint)
 }
@@ -1489,7 +1447,7 @@ test "the relay won't start with a layout that can't be right" {
 test "the relay won't start with a guard that isn't a whole number from 0 to 1,000,000" {
   value = each("-1", "1000001", "1.5", `"5"`, "null", "true", "[5]", "99999999999999999999")
   setting = each("resist", "corner")
-  text = usual_layout.replace(`"group": "globex"`, "\"{setting}\": {value}")
+  text = layout_with(b: "\"{setting}\": {value}")
   expect_refusal(usual_variables, text, "", setting)
 }
 
@@ -1504,31 +1462,31 @@ test "the relay won't start with half of what TLS needs" {
 // ## Hanging up
 
 test "a machine that stops reading loses the pointer, and still gets its releases" {
-  with_everyone(() => {
+  with_row(() => {
     // The network holds 64 KB, which is some 6,000 of these, and the relay then holds 10,000.
     expect send("desk", "down x\n" + "scroll 0 1\n".repeat(9_000)) == ""
-    expect send("desk", "scroll 0 1\n".repeat(9_000)) == "focus globex/1 paused\n"
-    expect receive("globex") == "enter 1 50 50\n"
-    expect receive("acme").ends_with("scroll 0 1\nup x\nleave\nbye too-slow\n(closed)")
+    expect send("desk", "scroll 0 1\n".repeat(9_000)) == "focus b/1 paused\n"
+    expect receive("b") == "enter 1 960 540\n"
+    expect receive("a").ends_with("scroll 0 1\nup x\nleave\nbye too-slow\n(closed)")
   })
 }
 
 test "a machine that reads nothing until the timeout is cut off, and input is paused" {
-  with_everyone(() => {
+  with_row(() => {
     // This fills the network, and leaves too few waiting for the machine to count as too slow.
     expect send("desk", "down x\n" + "scroll 0 1\n".repeat(9_000)) == ""
     wait(6s)
-    for name in ["desk", "globex"] { expect send(name, "ping\n") == "pong\n" }
+    for name in ["desk", "b"] { expect send(name, "ping\n") == "pong\n" }
     wait(6s)
-    expect send("desk", "down y\n") == "focus globex/1 paused\n"
-    expect receive("globex") == "enter 1 50 50\n"
-    expect send("new acme", "machine {token_of("acme")}\n") == "welcome acme\nrelease-all\n"
+    expect send("desk", "down y\n") == "focus b/1 paused\n"
+    expect receive("b") == "enter 1 960 540\n"
+    expect send("new a", "machine {token_of("a")}\n") == "welcome a\nrelease-all\n"
   })
 }
 
 test "a client stays for as long as it pings" {
   with_relay(() => {
-    _ = send("a", "machine {token_of("acme")}\n")
+    _ = send("a", "machine {token_of("a")}\n")
     for _ in 0..3 {
       wait(9s)
       expect send("a", "ping\n") == "pong\n"
@@ -1541,7 +1499,7 @@ test "a client stays for as long as it pings" {
 
 test "a shutdown doesn't wait for an idle client" {
   with_relay(() => {
-    _ = send("a", "machine {token_of("acme")}\n")
+    _ = send("a", "machine {token_of("a")}\n")
     since = checkpoint()
     send_sigterm()
     expect since.exit_codes() == [0]
