@@ -394,7 +394,10 @@ test "no key sticks, the pointer isn't lost and nothing strays" (bursts: List<Li
   office.play(bursts)
 }
 
-test "nor when machines fall too far behind" (max_waiting: Backlog, bursts: List<List<Step>>) {
+test "no key sticks, the pointer isn't lost and nothing strays when machines fall too far behind" (
+  max_waiting: Backlog,
+  bursts: List<List<Step>>,
+) {
   var office = Office(max_waiting)
   office.play(bursts)
 }

@@ -48,7 +48,7 @@ test "the relay won't start with a token that's guessable or useless" {
   expect_refusal(environment_with(setting, value), "\{}", "", "{setting}: {token_rule}", secret)
 }
 
-test "nor with a token that's empty, or in a list that can't be read" {
+test "the relay won't start with a token that's empty, or in a list that can't be read" {
   (setting, value) = each(
     ("DESK_TOKEN", ""),
     ("MACHINE_TOKENS", "a:"),

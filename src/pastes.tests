@@ -190,7 +190,7 @@ test "each text comes at its turn as she types" (
   for name in Name.all { studio.catch_up(name.name) }
 }
 
-test "and in any other run of steps" (steps: List<Step>) {
+test "each text comes at its turn in any run of steps" (steps: List<Step>) {
   var studio = Studio()
   for step in steps { studio.take_step(step) }
   for name in Name.all { studio.catch_up(name.name) }

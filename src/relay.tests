@@ -357,7 +357,7 @@ test "the most resistance takes more than the longest move" {
   expect relay.sent_to("c") == "enter 1 99 25"
 }
 
-test "these end a push" {
+test "a push ends at a jump, a corner, a change of the screen's size or the end of the row" {
   var relay = guarded_relay(`"resist": 10, "corner": 5`)
   relay.perform("move 10 0")
   match each("jump", "corner", "resizes", "row ends") {
@@ -377,7 +377,7 @@ test "these end a push" {
   expect is_on(relay.pointer, "b")
 }
 
-test "these don't end a push" {
+test "a push outlasts input that presses nothing, a new desk, a neighbor's going and a copy" {
   var relay = guarded_relay(`"resist": 10, "modifiers": {"ctrl": "meta"}`)
   relay.perform("down left-ctrl; move 10 0")
   match each("input", "unsent press", "bad jump", "desk", "same screen", "neighbor", "copies") {

@@ -80,7 +80,7 @@ test "a text isn't cut short by a line that's too long, even if the machine send
   })
 }
 
-test "nor by a shutdown, if the machine reads it in time" {
+test "a text isn't cut short by a shutdown, if the machine reads it in time" {
   with_c_stalled(c => {
     _ = send("desk", "down x\n")
     c.report(each("", "ping\n", "pin"))
