@@ -89,8 +89,8 @@ pub fn dial_in(name: Str, size: Str = "1920x1080") -> Text {
 
 // Connects the desk, and each machine with one screen. Connections have their clients' names, and
 // she has put the pointer in the middle of a's screen.
-pub fn with_row(layout_text: Str = usual_layout, scene: fn()) {
-  with_relay(layout_text, () => {
+pub fn with_row(layout_text: Str = usual_layout, flags: Str = "", scene: fn()) {
+  with_relay(layout_text, flags: flags, () => {
     for name in machine_names { _ = dial_in(name) }
     expect send("desk", "desk {token_of("desk")}\n") == "welcome\nfocus a/1 paused\n"
     expect send("desk", "jump a/1\n") == "focus a/1\n"
@@ -100,9 +100,10 @@ pub fn with_row(layout_text: Str = usual_layout, scene: fn()) {
 
 // ## Long texts
 
-// The relay treats this as it does one of 4,000,000 bytes, which test/run.stet tries. It's several
-// times what the simulated network holds.
+// This is several times what the simulated network holds. Most scenes use it, since it's quicker
+// than a huge text and the relay treats the two alike.
 pub const big_size = 300_000
+pub const huge_size = 4_000_000
 
 pub fn copy_letters(name: Str, size: Size = big_size) -> Text {
   send(name, "copied \"{"x".repeat(size)}\"\n")

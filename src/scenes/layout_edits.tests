@@ -1,4 +1,5 @@
 // What happens when the layout file is edited, well or badly.
+import io
 import server/scenarios {
   checkpoint, close, reload_config, remove_file, wait, write_bytes, write_file,
 }
@@ -157,6 +158,29 @@ test "a stray comma is refused, though the file's size and time are the same" {
     expect idle_for(4s) == ["layout refused\n", "", "", ""]
     overwrite_unseen(usual_layout)
     expect idle_for(4s) == ["layout ok\n", "", "", ""]
+  })
+}
+
+fn rename_over_layout(text: Str) {
+  scenarios.main_host().run_function(() => {
+    io.save("layout.new", text)
+    io.rename("layout.new", "layout.json")
+  })
+}
+
+test "a layout that's renamed over the file is refused or taken up once, and logged once" {
+  with_row(() => {
+    edits = [
+      (layout_with(c: acme + ","), "layout refused\n", "reload: failed"),
+      (copy usual_layout, "layout ok\n", "reload: done"),
+    ]
+    since = checkpoint()
+    for earlier, (text, told, logged) in edits {
+      rename_over_layout(text)
+      expect idle_for(8s) == [copy told, "", "", ""]
+      lines = since.log_lines().filter(line => line.contains("reload:"))
+      expect lines.size == earlier + 1 and lines[earlier].contains(logged)
+    }
   })
 }
 

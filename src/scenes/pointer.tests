@@ -2,8 +2,8 @@
 import tasks
 import server/scenarios { close, reload_config, wait }
 import ./cast {
-  acme, dial_in, guarded_layout, layout_with, machine_names, receive, send, token_of, with_relay,
-  with_row,
+  acme, dial_in, globex, guarded_layout, layout_with, machine_names, receive, send, token_of,
+  with_relay, with_row,
 }
 
 with scenarios
@@ -174,6 +174,17 @@ test "a fling at a corner stops there, wherever on the edge it begins" {
     _ = send("desk", "move {move}\n")
     expect receive("a") == sent_to_a
     expect receive("b") == sent_to_b
+  })
+}
+
+test "a corner of a screen that a move only passes over is judged with the move's DY unscaled" {
+  (dy, sent_to_b, sent_to_c) =
+    each((-1062, "enter 1 1919 19\n", ""), (-1061, "", "enter 1 120 0\n"))
+  with_row(layout_with(b: globex + `, "corner": 20`), () => {
+    _ = send("b", "screens 1920x2160\n")
+    _ = send("desk", "move 3000 {dy}\n")
+    expect receive("b") == sent_to_b
+    expect receive("c") == sent_to_c
   })
 }
 

@@ -1,8 +1,11 @@
 // What goes on while a write to a machine has to wait.
 import net
 import tasks
-import server/scenarios { checkpoint, close, send_sigterm, wait }
-import ./cast { big_size, briefly, copy_letters, receive, send, token_of, with_row }
+import server/scenarios { checkpoint, close, reload_config, send_sigterm, wait }
+import ./cast {
+  big_size, globex, huge_size, layout_with, briefly, copy_letters, receive, send, token_of,
+  with_row,
+}
 
 with scenarios
 
@@ -27,8 +30,8 @@ fn SlowMachine.catch_up(self, patience: Duration = 150ms) -> Text {
 }
 
 // She has jumped to c, which has then read nothing of a text of this size from a.
-fn with_c_stalled(size: Size = big_size, scene: fn(SlowMachine)) {
-  with_row(() => {
+fn with_c_stalled(size: Size = big_size, flags: Str = "", scene: fn(SlowMachine)) {
+  with_row(flags: flags, () => {
     close("c")
     wait(100ms)
     c = SlowMachine { socket: net.connect("127.0.0.1", scenarios.port) }
@@ -59,6 +62,38 @@ test "a copy on a machine that's being sent a text doesn't replace a later one" 
     _ = send("desk", "jump c/1\n")
     expect c.catch_up() == `clipboard "second"; enter 1 960 540`
     expect receive("a") == "leave\n"
+  })
+}
+
+test "a machine that changes group while it's being sent a text gets it all, and shares no copy" {
+  with_c_stalled(huge_size, c => {
+    wait(500ms)
+    reload_config([("layout.json", layout_with(c: globex))])
+    c.report("copied \"secret\"\n")
+    _ = send("desk", "jump b/1\njump a/1\n")
+    expect c.catch_up() == "{huge_size} letters; leave; bye regrouped; (closed)"
+    expect receive("a") == "enter 1 960 540\n"
+    expect receive("b") == "enter 1 960 540\nleave\n"
+  })
+}
+
+// Has all but c ping, and returns what else the desk is sent. That takes about half a second.
+fn ping_others() -> Text {
+  for name in ["a", "b"] { _ = send(name, "ping\n") }
+  send("desk", "ping\n").replace("pong\n", "")
+}
+
+test "the timeout for silence is back once a text is sent, even in the middle of a line" {
+  with_c_stalled(huge_size, "--timeout 3s", c => {
+    expect ping_others() == ""
+    c.report("pin")
+    expect c.catch_up() == "{huge_size} letters"
+    expect ping_others() == ""
+    var told = send("desk", "down x\n")
+    expect c.catch_up() == "down x"
+    for _ in 0..8 { told.add(ping_others()) }
+    expect told == "focus a/1 paused\n"
+    expect c.catch_up() == "up x; leave; bye silent; (closed)"
   })
 }
 

@@ -3,8 +3,8 @@ import json
 import tasks
 import server/scenarios { checkpoint, close, reload_config, send_sigterm }
 import ./cast {
-  acme, big_size, copy_letters, dial_in, globex, layout_with, mac_layout, receive, receive_briefly,
-  send, usual_layout, with_row,
+  acme, big_size, huge_size, copy_letters, dial_in, globex, layout_with, mac_layout, receive,
+  receive_briefly, send, usual_layout, with_row,
 }
 
 with scenarios
@@ -104,6 +104,31 @@ test "a shorter text doesn't wait for a key, and none waits for a modifier" {
     _ = send("desk", "up {key}\ndown v\n")
     expect receive_briefly("c")
       == "enter 1 960 540; down left-shift; down {key}; {size} letters; up {key}; down v"
+  })
+}
+
+test "a text is long by the bytes of its own UTF-8, and not by its characters or its line" {
+  (letter, count, is_long) = each(("é", 5_000, false), ("\n", 10_000, false), ("é", 5_001, true))
+  quoted = json.quote(letter.repeat(count))
+  with_row(() => {
+    _ = send("desk", "jump c/1\ndown x\n")
+    expect receive("c") == "enter 1 960 540\ndown x\n"
+    _ = send("a", "copied {quoted}\n")
+    _ = send("desk", "up x\n")
+    expect receive("c")
+      == if is_long { "up x\nclipboard {quoted}\n" } else { "clipboard {quoted}\nup x\n" }
+  })
+}
+
+test "a long text waits for a key that's pressed meanwhile, until the desk's hanging up lifts it" {
+  with_row(() => {
+    _ = send("desk", "jump c/1\ndown x\n")
+    expect receive("c") == "enter 1 960 540\ndown x\n"
+    _ = copy_letters("a", huge_size)
+    _ = send("desk", "down y\nup x\n")
+    expect receive("c") == "down y\nup x\n"
+    close("desk")
+    expect receive_briefly("c") == "up y; {huge_size} letters"
   })
 }
 
