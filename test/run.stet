@@ -1,5 +1,5 @@
 // Checks the built relay on real sockets, with many machines, a long burst and the longest text.
-// The program's path is in PROGRAM, and a free port in PORT.
+// The program's path is in PROGRAM, and a free port in PORT. Each scene starts a relay of its own.
 import exec
 import io
 import json
@@ -9,36 +9,180 @@ import streams
 import tasks
 
 const machine_count = 100
+const last = machine_count - 1
 const longest_line = 4 << 20
 const burst_size = 5_000
 const most_keys = 256
+const fling = "move -1000000 0"
 
-unique type Client { socket: net.Conn, lines: streams.LineReader }
+fn main() -> u8 {
+  passes = [
+    play("nothing in a burst is lost or reordered", send_burst),
+    play("the longest text goes to every second machine", carry_longest_text),
+    play("a lock, a drag and the most resistance stop the longest move", fling_at_guards),
+    play("of the most keys that can be down, just the modifiers cross", cross_with_most_keys),
+    play("a machine that leaves the longest text unread is still heard", leave_text_unread),
+    play("a shutdown releases the keys", shut_down),
+  ]
 
-fn token_of(name: Str) -> Text { "0123456789abcdef-{name}" }
-
-fn connect(port: net.Port, hello: Str) -> Client {
-  client = Client {
-    socket: net.connect("127.0.0.1", port),
-    lines: streams.LineReader.new(2 * longest_line),
-  }
-
-  client.send([hello])
-  client
+  if passes.has(false) { 1 } else { 0 }
 }
 
-fn Client.send(self, lines: [Str]) { @socket.add(lines.join("\n") + "\n") }
-
-fn Client.receive(edit self, expected: [Str]) {
-  for line in expected {
-    has_line = tasks.limit_waits(20s, () => @socket.next_line(edit @lines))
-    if not has_line or @lines.line() != line { panic("didn't get {line.first_bytes(40)}") }
+// Returns whether the scene passed.
+fn play<E: Shown>(title: LogLine, scene: fn() fails E) -> Bool {
+  scene() catch problem {
+    Log.line("failed: {title}: {problem}")
+    return false
   }
+
+  true
 }
+
+type Problem { what: Text }
+
+Problem is Shown {
+  fn text(self) -> Text { @what }
+}
+
+// ## The scenes
+
+fn send_burst() {
+  var rig = Rig.start()
+  rig.desk.send(["down x\nup x\n".repeat(burst_size) + "ping"])
+  for _ in 0..burst_size { rig.machines[0].receive(["down x", "up x"]) }
+  rig.desk.receive(["pong"])
+  rig.finish()
+}
+
+// The pointer crosses the row with a key down.
+fn carry_longest_text() {
+  var rig = Rig.start()
+  quoted = longest_text()
+  rig.machines[0].send(["copied {quoted}", "ping"])
+  rig.machines[0].receive(["pong"])
+  for index in 1..machine_count {
+    rig.desk.send(["down x", "move 1000 0", "up x"])
+    rig.machines[index - 1].receive(["down x", "up x", "leave"])
+    if index % 2 == 0 { rig.machines[index].receive(["clipboard {quoted}"]) }
+    rig.machines[index].receive(["enter 1 500 500"])
+  }
+
+  rig.finish()
+}
+
+// With neither a lock nor a drag, it takes two tries to cross the row.
+fn fling_at_guards() {
+  var rig = Rig.start()
+  rig.jump_to(last)
+  rig.desk.send(["lock", fling, fling, "down mouse-left", "unlock", fling, fling, "up mouse-left"])
+  rig.desk.send([fling, "scroll 0 1", fling, "jump m{last}/1"])
+  rig.machines[last].receive(["move 1 0 500", "down mouse-left", "up mouse-left"])
+  rig.machines[last].receive(["scroll 0 1", "leave", "enter 1 500 500"])
+  rig.machines[0].receive(["enter 1 0 500", "leave"])
+  rig.finish()
+}
+
+fn cross_with_most_keys() {
+  var rig = Rig.start()
+  rig.jump_to(last)
+  modifiers = ["shift", "ctrl", "alt", "meta"].flat_map(name => ["left-{name}", "right-{name}"])
+  keys = List.filled_by(most_keys - modifiers.size, index => "key-{index}") + modifiers
+  rig.desk.send(presses(keys) + [copy fling, copy fling, "jump m{last}/1"] + releases(keys))
+  rig.machines[0].receive(["enter 1 0 500"] + presses(modifiers) + releases(modifiers) + ["leave"])
+  rig.machines[last].receive(presses(keys) + ["move 1 0 500"] + releases(keys) + ["leave"])
+  rig.machines[last].receive(["enter 1 500 500"] + presses(modifiers) + releases(modifiers))
+  rig.finish()
+}
+
+// m0 copies the text while m2 has a key down.
+fn leave_text_unread() {
+  var rig = Rig.start()
+  quoted = longest_text()
+  rig.jump_to(2)
+  rig.desk.send(["down backspace"])
+  rig.machines[2].receive(["down backspace"])
+  rig.machines[0].send(["copied {quoted}"])
+  rig.machines[0].sync()
+  rig.desk.send(["up backspace", "down v"])
+  rig.machines[2].receive(["up backspace"])
+
+  // Her paste stays ahead of a later copy, and what m2 reports counts before it has read the text.
+  rig.desk.send(["up v", "down p", "up p"])
+  rig.desk.sync()
+  rig.machines[0].send(["copied \"second\""])
+  rig.machines[0].sync()
+  rig.machines[2].send(["screens"])
+  rig.desk.receive(["focus m0/1 paused"])
+  rig.machines[0].receive(["enter 1 500 500"])
+  rig.machines[2].receive(["clipboard {quoted}", "down v", "up v", "down p", "up p"])
+  rig.machines[2].receive(["clipboard \"second\"", "leave"])
+  rig.finish()
+}
+
+fn shut_down() {
+  var rig = Rig.start()
+  rig.jump_to(last)
+  rig.desk.send(["down x"])
+  rig.machines[last].receive(["down x"])
+  rig.stop()
+  rig.machines[last].receive(["up x"])
+}
+
+fn longest_text() -> Text { json.quote("x".repeat(longest_line - `copied ""`.size)) }
 
 fn presses(keys: [Text]) -> List<Text> { keys.map(key => "down {key}") }
 
 fn releases(keys: [Text]) -> List<Text> { keys.reversed().map(key => "up {key}") }
+
+// ## A relay and its clients
+
+unique type Rig { relay: exec.Child, desk: Client, machines: List<Client> }
+
+// Connects the desk and the machines m0, m1 and so on, and jumps to m0.
+fn Rig.start() -> Rig {
+  port = settings.port("PORT") else panic("PORT isn't set")
+  names = List.filled_by(machine_count, index => "m{index}")
+  save_layout(names)
+  relay = start_relay(port, names)
+
+  var machines = List<Client>()
+  for name in names {
+    var machine = connect(port, name, "machine {token_of(name)} 1000x1000")
+    machine.receive(["welcome {name}", "release-all"])
+    machines.push(machine)
+  }
+
+  var desk = connect(port, "the desk", "desk {token_of("desk")}")
+  desk.receive(["welcome", "focus m0/1 paused"])
+  desk.send(["jump m0/1"])
+  desk.receive(["focus m0/1"])
+  machines[0].receive(["enter 1 500 500"])
+  Rig { relay, desk, machines }
+}
+
+// Takes the pointer from m0 to another machine.
+fn Rig.jump_to(edit self, index: Int) {
+  @desk.send(["jump m{index}/1"])
+  @machines[0].receive(["leave"])
+  @machines[index].receive(["enter 1 500 500"])
+}
+
+// Checks that no machine was sent more than the scene expected, and stops the relay.
+fn Rig.finish(edit self) {
+  @desk.sync()
+  for edit machine in @machines {
+    machine.send(["ping"])
+    machine.receive(["pong"])
+  }
+
+  @stop()
+}
+
+fn Rig.stop(self) {
+  if exec.stop(@relay, :term, 10s) is not :exited(0) {
+    fail Problem { what: "the relay didn't stop cleanly" }
+  }
+}
 
 data Profile is json.Json { group: Text, resist: Int }
 
@@ -54,42 +198,11 @@ fn save_layout(names: [Text]) {
   io.save("layout.json", json.object().put("rows", rows).put("machines", profiles).finish())
 }
 
-// Waits until the relay has taken in all that this client has sent.
-fn Client.sync(edit self) {
-  @send(["ping"])
-  while tasks.limit_waits(20s, () => @socket.next_line(edit @lines)) {
-    if @lines.line() == "pong" { return }
-  }
+fn token_of(name: Str) -> Text { "0123456789abcdef-{name}" }
 
-  panic("didn't get pong")
-}
-
-// m0 copies the longest text while m2 has a key down, and m2 then leaves the text unread.
-fn try_slow_reader(edit desk: Client, edit machines: List<Client>, quoted: Str) {
-  desk.send(["jump m2/1", "down backspace"])
-  machines[machine_count - 1].receive(["leave"])
-  machines[2].receive(["enter 1 500 500", "down backspace"])
-  machines[0].send(["copied {quoted}"])
-  machines[0].sync()
-  desk.send(["up backspace", "down v"])
-  machines[2].receive(["up backspace"])
-
-  // Her paste stays ahead of a later copy, and what m2 reports counts before it has read the text.
-  desk.send(["up v", "down p", "up p"])
-  desk.sync()
-  machines[0].send(["copied \"second\""])
-  machines[0].sync()
-  machines[2].send(["screens"])
-  desk.receive(["focus m0/1 paused"])
-  machines[2].receive(["clipboard {quoted}", "down v", "up v", "down p", "up p"])
-  machines[2].receive(["clipboard \"second\"", "leave"])
-}
-
-fn main() {
+// Returns once it's listening.
+fn start_relay(port: net.Port, names: [Text]) -> exec.Child {
   program = Env.get("PROGRAM") else panic("PROGRAM isn't set")
-  port = settings.port("PORT") else panic("PORT isn't set")
-  names = List.filled_by(machine_count, index => "m{index}")
-  save_layout(names)
   command = exec.any_program("env", [
     "DESK_TOKEN={token_of("desk")}",
     "MACHINE_TOKENS={names.map(name => "{name}:{token_of(name)}").join(",")}",
@@ -102,62 +215,48 @@ fn main() {
     "5m",
   ])
   :started(relay) = exec.start(command, exec.Start { output: :pipe, error: :inherit })
-    else panic("the relay didn't start")
-  if Exec.stream(relay, :output)?.next() is none { panic("the relay didn't start") }
-
-  var machines = List<Client>()
-  for name in names {
-    var machine = connect(port, "machine {token_of(name)} 1000x1000")
-    machine.receive(["welcome {name}", "release-all"])
-    machines.push(machine)
+    else fail Problem { what: "the relay didn't start" }
+  if Exec.stream(relay, :output)?.next() is none {
+    fail Problem { what: "the relay didn't listen" }
   }
 
-  var desk = connect(port, "desk {token_of("desk")}")
-  desk.receive(["welcome", "focus m0/1 paused"])
-  desk.send(["jump m0/1"])
-  desk.receive(["focus m0/1"])
-  machines[0].receive(["enter 1 500 500"])
+  relay
+}
 
-  // Nothing in a burst is lost or reordered.
-  desk.send(["down x\nup x\n".repeat(burst_size) + "ping"])
-  for _ in 0..burst_size { machines[0].receive(["down x", "up x"]) }
-  desk.receive(["pong"])
+// ## A client
 
-  // The longest text goes to every second machine, as the pointer crosses the row with a key down.
-  quoted = json.quote("x".repeat(longest_line - `copied ""`.size))
-  machines[0].send(["copied {quoted}", "ping"])
-  machines[0].receive(["pong"])
-  for index in 1..machine_count {
-    desk.send(["down x", "move 1000 0", "up x"])
-    machines[index - 1].receive(["down x", "up x", "leave"])
-    if index % 2 == 0 { machines[index].receive(["clipboard {quoted}"]) }
-    machines[index].receive(["enter 1 500 500"])
+unique type Client { name: Text, socket: net.Conn, lines: streams.LineReader }
+
+fn connect(port: net.Port, name: Str, hello: Str) -> Client {
+  client = Client {
+    name,
+    socket: net.connect("127.0.0.1", port),
+    lines: streams.LineReader.new(2 * longest_line),
   }
 
-  // The longest move is stopped by a lock and by a drag, and then takes two tries to cross the row.
-  fling = "move -1000000 0"
-  desk.send(["lock", fling, fling, "down mouse-left", "unlock", fling, fling, "up mouse-left"])
-  desk.send([fling, "scroll 0 1", fling, "jump m{machine_count - 1}/1"])
-  machines[machine_count - 1].receive(["move 1 0 500", "down mouse-left", "up mouse-left"])
-  machines[machine_count - 1].receive(["scroll 0 1", "leave", "enter 1 500 500"])
-  machines[0].receive(["enter 1 0 500", "leave"])
+  client.send([hello])
+  client
+}
 
-  // With as many keys down as there can be, just the eight modifiers cross the row and come back.
-  modifiers = ["shift", "ctrl", "alt", "meta"].flat_map(name => ["left-{name}", "right-{name}"])
-  keys = List.filled_by(most_keys - modifiers.size, index => "key-{index}") + modifiers
-  desk.send(
-    presses(keys) + [copy fling, copy fling, "jump m{machine_count - 1}/1"] + releases(keys)
-  )
-  machines[0].receive(["enter 1 0 500"] + presses(modifiers) + releases(modifiers) + ["leave"])
-  machines[machine_count - 1].receive(presses(keys) + ["move 1 0 500"] + releases(keys) + ["leave"])
-  machines[machine_count - 1].receive(
-    ["enter 1 500 500"] + presses(modifiers) + releases(modifiers)
-  )
+fn Client.send(self, lines: [Str]) { @socket.add(lines.join("\n") + "\n") }
 
-  try_slow_reader(edit desk, edit machines, quoted)
+fn Client.receive(edit self, expected: [Str]) {
+  for line in expected {
+    has_line = tasks.limit_waits(20s, () => @socket.next_line(edit @lines))
+    if not has_line or @lines.line() != line { fail @missed(line) }
+  }
+}
 
-  desk.send(["jump m{machine_count - 1}/1", "down x"])
-  machines[machine_count - 1].receive(["enter 1 500 500", "down x"])
-  if exec.stop(relay, :term, 10s) is not :exited(0) { panic("the relay didn't stop cleanly") }
-  machines[machine_count - 1].receive(["up x"])
+// Waits until the relay has taken in all that this client has sent.
+fn Client.sync(edit self) {
+  @send(["ping"])
+  while tasks.limit_waits(20s, () => @socket.next_line(edit @lines)) {
+    if @lines.line() == "pong" { return }
+  }
+
+  fail @missed("pong")
+}
+
+fn Client.missed(self, line: Str) -> Problem {
+  Problem { what: "{@name} didn't get {line.first_bytes(40)}" }
 }
