@@ -1,6 +1,7 @@
 #!/usr/bin/env bash
 # Checks, on a real disk, that the relay notices a save by `cp -p` and passes over a pipe.
 set -e
+source "$(dirname "$0")/lib/relay.sh"
 
 expect_line() {
   read -r -t 20 line <&3 || true
@@ -10,27 +11,14 @@ expect_line() {
   fi
 }
 
-wait_for() {
-  for _ in $(seq 200); do
-    if grep -q "$1" relay.out; then return; fi
-    sleep 0.1
-  done
-  echo "the relay never said: $1" >&2
-  exit 1
-}
-
 echo '{}' > good.json
 echo '{,' > bad.json
-touch -r good.json bad.json relay.out
+touch -r good.json bad.json
 cp -p good.json layout.json
-DESK_TOKEN=0123456789abcdef-desk MACHINE_TOKENS=acme:0123456789abcdef-acme "$PROGRAM" \
-  --listen "127.0.0.1:$PORT" --layout layout.json --timeout 1m > relay.out 2>&1 &
-relay=$!
-trap 'kill $relay 2> /dev/null || true; wait' EXIT
-wait_for listening
+start_relay
 
 exec 3<> "/dev/tcp/127.0.0.1/$PORT"
-echo 'desk 0123456789abcdef-desk' >&3
+echo "desk $desk_token" >&3
 expect_line welcome
 expect_line 'focus none'
 
@@ -41,6 +29,6 @@ expect_line 'layout ok'
 
 mkfifo pipe
 mv pipe layout.json
-wait_for 'is a pipe'
+wait_for relay.out 'is a pipe'
 echo ping >&3
 expect_line pong
