@@ -15,27 +15,18 @@ const burst_size = 5_000
 const most_keys = 256
 const fling = "move -1000000 0"
 
-fn main() -> u8 {
-  passes = [
-    play("nothing in a burst is lost or reordered", send_burst),
-    play("the longest text goes to every second machine", carry_longest_text),
-    play("a lock, a drag and the most resistance stop the longest move", fling_at_guards),
-    play("of the most keys that can be down, just the modifiers cross", cross_with_most_keys),
-    play("a machine that leaves the longest text unread is still heard", leave_text_unread),
-    play("a shutdown releases the keys", shut_down),
-  ]
-
-  if passes.has(false) { 1 } else { 0 }
+fn main() {
+  play("nothing in a burst is lost or reordered", send_burst)
+  play("the longest text goes to every second machine", carry_longest_text)
+  play("a lock, a drag and the most resistance stop the longest move", fling_at_guards)
+  play("of the most keys that can be down, just the modifiers cross", cross_with_most_keys)
+  play("a machine that leaves the longest text unread is still heard", leave_text_unread)
+  play("a shutdown releases the keys", shut_down)
 }
 
-// Returns whether the scene passed.
-fn play<E: Shown>(title: LogLine, scene: fn() fails E) -> Bool {
-  scene() catch problem {
-    Log.line("failed: {title}: {problem}")
-    return false
-  }
-
-  true
+// A failure ends the run, since that scene's relay may still have the port.
+fn play<E: Shown>(title: Str, scene: fn() fails E) {
+  scene() catch problem { fail Problem { what: "{title}: {problem}" } }
 }
 
 type Problem { what: Text }
