@@ -21,6 +21,7 @@ fn main() {
   play("a lock, a drag and the most resistance stop the longest move", fling_at_guards)
   play("of the most keys that can be down, just the modifiers cross", cross_with_most_keys)
   play("a machine that leaves the longest text unread is still heard", leave_text_unread)
+  play("a machine that reads steadily gets a text that outlasts the timeout", read_steadily)
   play("a shutdown releases the keys", shut_down)
 }
 
@@ -110,6 +111,30 @@ fn leave_text_unread() {
   rig.finish()
 }
 
+// m2 reads 500 KB a second, so the text takes eight seconds. Everyone pings meanwhile.
+fn read_steadily() {
+  var rig = Rig.start(count: 3, timeout: 3s)
+  quoted = json.quote("x".repeat(4_000_000))
+  line = "clipboard {quoted}\n"
+  rig.jump_to(2)
+  rig.machines[0].send(["copied {quoted}"])
+  rig.machines[0].sync()
+  for piece in line.bytes.chunks(50_000) {
+    _ = tasks.sleep(100ms)
+    rig.machines[2].receive_bytes(piece)
+    for machine in rig.machines { machine.send(["ping"]) }
+    rig.desk.sync()
+  }
+
+  for edit machine in rig.machines {
+    for _ in 0..line.size.ceil_div(50_000) { machine.receive(["pong"]) }
+  }
+
+  rig.desk.send(["down x"])
+  rig.machines[2].receive(["down x"])
+  rig.finish()
+}
+
 fn shut_down() {
   var rig = Rig.start()
   rig.jump_to(last)
@@ -130,11 +155,11 @@ fn releases(keys: [Text]) -> List<Text> { keys.reversed().map(key => "up {key}")
 unique type Rig { relay: exec.Child, desk: Client, machines: List<Client> }
 
 // Connects the desk and the machines m0, m1 and so on, and jumps to m0.
-fn Rig.start() -> Rig {
+fn Rig.start(count: Size = machine_count, timeout: Duration = 5m) -> Rig {
   port = settings.port("PORT") else panic("PORT isn't set")
-  names = List.filled_by(machine_count, index => "m{index}")
+  names = List.filled_by(count, index => "m{index}")
   save_layout(names)
-  relay = start_relay(port, names)
+  relay = start_relay(port, names, timeout)
 
   var machines = List<Client>()
   for name in names {
@@ -192,7 +217,7 @@ fn save_layout(names: [Text]) {
 fn token_of(name: Str) -> Text { "0123456789abcdef-{name}" }
 
 // Returns once it's listening.
-fn start_relay(port: net.Port, names: [Text]) -> exec.Child {
+fn start_relay(port: net.Port, names: [Text], timeout: Duration) -> exec.Child {
   program = Env.get("PROGRAM") else panic("PROGRAM isn't set")
   command = exec.any_program("env", [
     "DESK_TOKEN={token_of("desk")}",
@@ -203,7 +228,7 @@ fn start_relay(port: net.Port, names: [Text]) -> exec.Child {
     "--layout",
     "layout.json",
     "--timeout",
-    "5m",
+    "{timeout}",
   ])
   :started(relay) = exec.start(command, exec.Start { output: :pipe, error: :inherit })
     else fail Problem { what: "the relay didn't start" }
@@ -236,6 +261,18 @@ fn Client.receive(edit self, expected: [Str]) {
     has_line = tasks.limit_waits(20s, () => @socket.next_line(edit @lines))
     if not has_line or @lines.line() != line { fail @missed(line) }
   }
+}
+
+// Reads no more than these bytes. `receive` mustn't have read any of them ahead.
+fn Client.receive_bytes(self, expected: [u8]) {
+  var bytes = List<u8>()
+  while bytes.size < expected.size {
+    outcome =
+      tasks.limit_waits(20s, () => Net.read(@socket, edit bytes, expected.size - bytes.size))
+    if outcome is not :ok(_) { break }
+  }
+
+  if bytes != expected { fail @missed(expected.utf8_lossy()) }
 }
 
 // Waits until the relay has taken in all that this client has sent.
