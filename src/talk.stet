@@ -5,6 +5,7 @@ import tls { Tls }
 import server/listener
 import ./access { Tokens }
 import ./desk_session
+import ./duplex
 import ./hub { Hub }
 import ./machine_session
 import ./protocol { Goodbye, max_copied_line_size, max_line_size }
@@ -13,7 +14,7 @@ pub fn options(timeout: Duration) -> listener.Options {
   listener.Options {
     idle_timeout: timeout,
     write_timeout: timeout,
-    shutdown_timeout: 4s,
+    shutdown_timeout: duplex.shutdown_timeout,
     files_per_connection: 0,
     limits: tasks.Limits { cpu: :per_slice(10s), memory: 16 * max_copied_line_size },
   }
