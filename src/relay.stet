@@ -1,5 +1,8 @@
-// The relay's state and its rules. Nothing here waits or reaches the network.
+// The relay's state, the rules that always hold of it, and what the layout and the machines'
+// screens do to it. Nothing here or in its parts waits or reaches the network.
 must only panic explicitly
+
+part relay/input, relay/applying, relay/delivery
 
 import ./borders { Guards, Pushes }
 import ./clipboards { Clip, Clipboards }
@@ -9,21 +12,8 @@ import ./machines { Dismissal, Machine, Machines }
 import ./outbox { Hold, Message, is_down, is_typing, modifier_presses }
 import ./screens { Axis, Distance, Extent, ScreenId, Slide, Spot, is_on }
 
-const max_pressed_keys = 256
 const max_waiting_messages = 10_000
 const pixels_to_resume = 100
-
-// What the user does at the desk.
-pub type Input =
-  | move(dx: Distance, dy: Distance)
-  | jump(ScreenId)
-  | scroll(dx: Distance, dy: Distance)
-  | down(Key)
-  | up(Key)
-  | lock
-  | unlock
-
-pub type Refusal = no_such_screen | too_many_keys | paused
 
 // What the desk's moves add up to since a pause began.
 data Pause { dx: Drift = 0, dy: Drift = 0 }
@@ -36,10 +26,6 @@ fn Pause.after_move(self, dx: Distance, dy: Distance) -> Pause? {
 
 // Where input goes.
 pub data Focus { screen: ScreenId, is_paused: Bool, is_locked: Bool = false }
-
-// What a machine is to be sent next. The text goes first, since the messages may paste it. The
-// messages stop where a text is to follow. If there's a dismissal, its connection has to end.
-pub data Delivery { clip: Clip?, messages: List<Message>, dismissal: Dismissal? }
 
 pub type Relay {
   layout: Layout,  // The last good one.
@@ -160,130 +146,9 @@ spec fn has_left(before: Spot?, after: Spot?) -> Bool {
   before is some(spot) and not is_on(after, spot.machine())
 }
 
-// Whether this input is the user choosing where the pointer is to be.
-spec fn Relay.is_steered_by(self, input: Input) -> Bool {
-  match input {
-    :move(dx, dy) => @pointer is not none and (dx, dy) != (0, 0)
-    :jump(id) =>
-      @machines.by_name.get(id.machine) is some(machine) and 1 <= id.number <= machine.extents.size
-    :scroll(_, _) | :down(_) | :up(_) | :lock | :unlock => false
-  }
-}
-
-// Whether she's dragging on this machine, or has locked the pointer.
-spec fn Relay.is_confined_to(self, name: Str) -> Bool {
-  @is_locked or @machines.has_button_down(name)
-}
-
-// Whether the pointer is to be locked after this input, unless it's forced off its machine.
-spec fn Relay.leaves_locked(self, input: Input) -> Bool {
-  if input is :lock { @pause is none } else { @is_locked and input is not :unlock }
-}
-
-// Whether this input is a jump that succeeds, or gives a machine a `down`.
-spec fn Relay.ends_pushes(self, input: Input) -> Bool {
-  match input {
-    :jump(_) => @is_steered_by(input)
-    :down(_) => @pointer is some(spot) and @input_for(spot.machine(), input).size > 0
-    :move(_, _) | :scroll(_, _) | :up(_) | :lock | :unlock => false
-  }
-}
-
 // Whether input is paused, with no move counted yet.
 spec fn Relay.has_just_paused(self) -> Bool {
   @pause is some(pause) and pause.dx == 0 and pause.dy == 0
-}
-
-// Whether `after` is what this input is to leave of the pause. A jump ends it, and so do moves that
-// add up to 100 pixels either way.
-spec fn Relay.leaves_pause(self, input: Input, after: Pause?) -> Bool {
-  if not @is_steered_by(input) { return after == @pause }
-  if input is :move(dx, dy)
-      and @pause is some(before)
-      and -100 < before.dx + dx < 100
-      and -100 < before.dy + dy < 100 {
-    return after is some(sums) and sums.dx == before.dx + dx and sums.dy == before.dy + dy
-  }
-
-  after is none
-}
-
-// Whether every machine has room for another message, and for any modifiers that this input could
-// bring it.
-spec fn Relay.has_room_for(self, input: Input) -> Bool {
-  every name, machine in @machines.by_name {
-    machine.outbox.waiting.size + @modifiers_for(name, input).size < @max_waiting
-  }
-}
-
-// Whether too many messages are waiting for the machine under the pointer.
-spec fn Relay.is_overrun(self) -> Bool {
-  @pointer is some(spot)
-    and @machines.by_name.get(spot.machine()) is some(machine)
-    and machine.outbox.waiting.size > @max_waiting
-}
-
-// The presses and turns of the wheel that this input is to give a machine.
-spec fn Relay.input_for(self, name: Str, input: Input) -> [Message] {
-  if @pause is not none or not is_on(@pointer, name) { return [] }
-  machine = @machines.by_name.get(name) else return []
-  match input {
-    :scroll(dx, dy) => [:mouse(:scroll(dx, dy))]
-    :down(key) => {
-      sent = @layout.translation_for(name).apply(key)
-      is_new = not @pressed.has(key) and not machine.outbox.held.any(hold => hold.sent == sent)
-      if is_new and @pressed.size < max_pressed_keys { [:down(sent)] } else { [] }
-    }
-    :move(_, _) | :jump(_) | :up(_) | :lock | :unlock => []
-  }
-}
-
-// The keys that are to be down at the desk after this input, unless it's refused.
-spec fn Relay.pressed_after(self, input: Input) -> [Key] {
-  match input {
-    :down(key) => if @pressed.has(key) { @pressed } else { @pressed + [key] }
-    :up(key) => @pressed.filter(other => other != key)
-    :move(_, _) | :jump(_) | :scroll(_, _) | :lock | :unlock => @pressed
-  }
-}
-
-// Whether her modifiers are to follow, if this input takes the pointer to this machine. They don't
-// if it's there already, or if a pause goes on.
-spec fn Relay.brings_modifiers(self, name: Str, input: Input) -> Bool {
-  @is_steered_by(input) and not is_on(@pointer, name) and @leaves_pause(input, none)
-}
-
-// The presses that this input is to give a machine, if it takes the pointer there.
-spec fn Relay.modifiers_for(self, name: Str, input: Input) -> [Message] {
-  if not @brings_modifiers(name, input) { return [] }
-  modifier_presses(@pressed, @layout.translation_for(name))
-}
-
-// Whether the desk's last input left the pointer on this machine, or would have if that hadn't then
-// lost its screens for being too slow.
-spec fn Relay.has_reached(self, name: Str, earlier: Machines) -> Bool {
-  if @machines.has_same_screens_as(earlier) {
-    is_on(@pointer, name)
-  } else {
-    @machines.is_dark(name) and not earlier.is_dark(name)
-  }
-}
-
-// Whether each modifier that she's holding is holding its translation down on this machine.
-spec fn Relay.holds_modifiers_on(self, name: Str) -> Bool {
-  @machines.by_name.get(name) is some(machine) and every key in @pressed {
-    if is_modifier(key) {
-      machine.outbox.held.has(Hold { key, sent: @layout.translation_for(name).apply(key) })
-    }
-  }
-}
-
-// Whether a machine has a text due, with no earlier message or held key to wait for.
-spec fn Relay.is_text_next(self, name: Str) -> Bool {
-  @machines.by_name.get(name) is some(machine)
-    and @clip_due(name) is some(clip)
-    and machine.outbox.ahead_of_text == 0
-    and not (clip.text.value.size > 10_000 and is_typing(machine.outbox.collected))
 }
 
 // Tests pass a small limit, so that short sessions reach it.
@@ -387,487 +252,9 @@ pub fn Relay.set_screens(edit self, name: Str, take extents: List<Extent>) {
   @pointer = place
 }
 
-pub fn Relay.store_copy(edit self, name: Str, take text: Text) {
-  // The text is kept for this machine's group, and for no other.
-  claim if @layout.group_of(name) is some(group) and not @machines.is_dismissed(name) {
-    @clipboards.latest.get(group) is some(clip)
-      and clip.source == name
-      and clip.text.value == old text
-  }
-
-  claim every other: Text {
-    @layout.group_of(name) == other
-      or @clipboards.latest.get(other) == (old @clipboards).latest.get(other)
-  }
-
-  // Every message that a machine in the group has been given so far is to go before the text.
-  claim if @layout.group_of(name) is some(group) and not @machines.is_dismissed(name) {
-    every member, machine in @machines.by_name {
-      if @layout.group_of(member) == group {
-        machine.outbox.text_floor() == machine.outbox.history().size
-      }
-    }
-  }
-
-  claim every other: Text {
-    (@layout.group_of(name) is some(group) and @layout.group_of(other) == group)
-      or identical(@machines.by_name.get(other), (old @machines).by_name.get(other))
-  }
-
-  // A machine that is being sent away may have been another client's when this was copied.
-  claim if (old @machines).is_dismissed(name) { identical(self, old self) }
-
-  if @machines.is_dismissed(name) { return }
-  group = @layout.group_of(name) else return
-  @clipboards.store(group, name, text)
-  for member, edit machine in @machines.by_name {
-    if @layout.group_of(member) == group { machine.outbox.note_new_text() }
-  }
-}
-
-// A connection sleeps until this is true, so it has to agree with `collect`.
-pub fn Relay.has_output(self, name: Str) -> Bool {
-  claim result == (@has_messages(name) or @is_text_next(name) or @machines.is_dismissed(name))
-
-  @has_messages(name) or @text_turn(name) == 0 or @machines.is_dismissed(name)
-}
-
 pub fn Relay.is_too_slow(self, name: Str) -> Bool {
   machine = @machines.by_name.get(name) else not_connected()
   machine.outbox.waiting.size > @max_waiting
 }
 
-pub fn Relay.collect(edit self, name: Str) -> Delivery {
-  // **Text stays with its client.** It only goes to a machine in the group where it was copied, and
-  // only while the machine that it came from is still in that group too.
-  claim if result.clip is some(clip) {
-    @layout.machines.get(name)?.group == clip.group
-      and @layout.machines.get(clip.source)?.group == clip.group
-  }
-
-  // It's that group's own text.
-  claim if result.clip is some(clip) { (old @clipboards).latest.get(clip.group) == clip }
-
-  // **No text is handed out while the layout is refused.**
-  claim if old @is_layout_refused { result.clip is none }
-
-  // **No long text comes between a key's press and its release,** unless that key is a modifier.
-  claim if result.clip is some(clip) and clip.text.value.size > 10_000 {
-    (old @machines).by_name.get(name) is some(machine) and every key: Key {
-      is_modifier(key) or not is_down(machine.outbox.collected, key)
-    }
-  }
-
-  // **No text goes ahead of the messages that came before it.**
-  claim if result.clip is not none {
-    (old @machines).by_name.get(name) is some(machine)
-      and machine.outbox.collected.size >= machine.outbox.text_floor()
-  }
-
-  // The machine gets the messages that were waiting for it, in order, and none of another's. Some
-  // are only left if a text is to go first.
-  claim (old @machines).by_name.get(name) is some(before)
-    and @machines.by_name.get(name) is some(after)
-    and before.outbox.waiting == result.messages + after.outbox.waiting
-  claim if @has_messages(name) { @is_text_next(name) }
-  claim (result.clip is not none) == (old self).is_text_next(name)
-  claim every other: Text {
-    other == name or identical(@machines.by_name.get(other), (old @machines).by_name.get(other))
-  }
-
-  // Its connection neither sleeps while there's something to send, nor spins when there isn't.
-  claim (old self).has_output(name)
-    == (result.clip is not none or not result.messages.is_empty() or result.dismissal is not none)
-  claim if @has_output(name) returns is_awake {
-    is_awake == (result.dismissal is not none or @is_text_next(name))
-  }
-
-  claim if @is_text_next(name) { result.clip is none and not result.messages.is_empty() }
-
-  // A text is left here until the messages ahead of it have been sent, so that it still obeys a
-  // change of group or a refusal.
-  turn = @text_turn(name)
-  clip: Clip? = if turn == 0 { @clip_due(name) } else { none }
-  if clip is some(due) { @clipboards.mark_sent(name, due) }
-  edit machine = @machines.by_name.get(name) else not_connected()
-  count = if turn is some(ahead) and ahead > 0 { ahead } else { machine.outbox.waiting.size }
-  Delivery { clip, messages: machine.outbox.collect(count), dismissal: machine.dismissal }
-}
-
-// **A machine outside the group can't even tell that something was copied.** Only the prover uses
-// this.
-pub fn keeps_copy_hidden(
-  take relay: Relay,
-  copier: Str,
-  text: Str,
-  outsider: Str,
-) -> ProofOnly<Bool> fails nothing {
-  claim result
-
-  group = relay.layout.machines.get(copier)?.group
-  if group is not none and group == relay.layout.machines.get(outsider)?.group {
-    return proof_only(true)
-  }
-
-  var with_copy = copy relay, without = relay
-  with_copy.store_copy(copier, text)
-  prove identical(with_copy.machines.by_name.get(outsider), without.machines.by_name.get(outsider))
-  prove identical(with_copy.clip_due(outsider), without.clip_due(outsider))
-  prove with_copy.text_turn(outsider) == without.text_turn(outsider)
-  seen = (with_copy.focus(), with_copy.has_output(outsider), with_copy.collect(outsider))
-  usual = (without.focus(), without.has_output(outsider), without.collect(outsider))
-  proof_only(identical(seen, usual))
-}
-
-fn Relay.has_messages(self, name: Str) -> Bool {
-  machine = @machines.by_name.get(name) else not_connected()
-  not machine.outbox.waiting.is_empty()
-}
-
-// Text follows the pointer. A machine with messages waiting has just had the pointer, even if that
-// has since moved on. Text never waits in an outbox, where it could outlast a change of group.
-fn Relay.clip_due(self, name: Str) -> read Clip? {
-  if @is_layout_refused or not (is_on(@pointer, name) or @has_messages(name)) { return none }
-  @clipboards.news_for(name, try @layout.group_of(name))
-}
-
-// Returns how many messages a machine is to be sent before its text, or none if it has no text due
-// or that has to wait for a release.
-fn Relay.text_turn(self, name: Str) -> Size? {
-  clip = try @clip_due(name)
-  machine = @machines.by_name.get(name) else not_connected()
-  machine.outbox.turn_for_text(clip.is_long())
-}
-
 fn not_connected() -> never { panic("a machine is only removed when its connection ends") }
-
-// ## The desk
-
-pub fn Relay.handle(edit self, input: Input) {
-  // **What she types goes only to the machine under the pointer,** and nowhere during a pause.
-  claim every name: Text {
-    (is_on(old @pointer, name) and (old @pause) is none)
-      or (@has_reached(name, old @machines) and (old self).brings_modifiers(name, input))
-      or @machines.typed_on(name) == (old @machines).typed_on(name)
-  }
-
-  // It does arrive there, once. Nothing else is typed but the modifiers that follow the pointer.
-  claim every name: Text {
-    @machines.typed_on(name)
-      == (old @machines).typed_on(name)
-        + (old self).input_for(name, input)
-        + if @has_reached(name, old @machines) { (old self).modifiers_for(name, input) } else { [] }
-  }
-
-  // **A modifier that she's holding works on the machine that the pointer enters,** unless input is
-  // paused.
-  claim if @pointer is some(spot) and not is_on(old @pointer, spot.machine()) and @pause is none {
-    @holds_modifiers_on(spot.machine())
-  }
-
-  // **No other key is ever pressed on a machine unless she presses it while the pointer is there.**
-  claim every name: Text {
-    every message in @machines.typed_on(name)[(old @machines).typed_on(name).size..] {
-      if message is :down(key) and not is_modifier(key) {
-        input == :down(key) and is_on(old @pointer, name)
-      }
-    }
-  }
-
-  // A key counts as held from when she presses it until she lets go.
-  claim every key: Key {
-    fails
-      or @pressed.has(key)
-        == (input == :down(key) or ((old @pressed).has(key) and input != :up(key)))
-  }
-
-  // The held keys stay in the order that she pressed them.
-  claim fails or @pressed == (old self).pressed_after(input)
-
-  // No other machine hears of it at all, unless one has fallen too far behind.
-  claim if (old self).has_room_for(input) {
-    @machines.differs_only_under(old @pointer, @pointer, old @machines)
-  }
-
-  // Only she moves the pointer, unless a machine has fallen too far behind.
-  claim if not (old self).is_steered_by(input) and (old self).has_room_for(input) {
-    @pointer == old @pointer
-  }
-
-  // A refusal changes nothing, and there are just three reasons for one.
-  claim if fails { identical(self, old self) }
-  claim fails == match input {
-    :jump(_) => not (old self).is_steered_by(input)
-    :down(key) => not (old @pressed).has(key) and (old @pressed).size >= max_pressed_keys
-    :lock => (old @pause) is not none or (old @pointer) is none
-    :move(_, _) | :scroll(_, _) | :up(_) | :unlock => false
-  }
-
-  // Input that doesn't steer the pointer leaves a pause as it is.
-  claim if not (old self).is_steered_by(input) {
-    if has_left(old @pointer, @pointer) { @has_just_paused() } else { @pause == old @pause }
-  }
-
-  // **A pause lasts until she jumps, or her moves add up to 100 pixels.** But if this takes the
-  // screens from a machine that has fallen too far behind, a new one begins.
-  claim if @machines.has_same_screens_as(old @machines) {
-    (old self).leaves_pause(input, @pause)
-  } else {
-    @has_just_paused() and not (old self).has_room_for(input)
-  }
-
-  // **A drag or a lock keeps the pointer on its machine,** unless she jumps or it loses its
-  // screens.
-  claim if old @pointer is some(spot) and (old self).is_confined_to(spot.machine()) {
-    is_on(@pointer, spot.machine()) or input is :jump(_) or @machines.is_dark(spot.machine())
-  }
-
-  // **She's never trapped.** A jump reaches any connected screen, unless it makes that machine too
-  // slow.
-  claim if input is :jump(id) and (old self).is_steered_by(input) {
-    @pointer?.screen.id == id or @machines.is_dark(id.machine)
-  }
-
-  // Only she locks and unlocks, and only the loss of a machine's screens ends a lock for her.
-  claim @is_locked
-    == (@machines.has_same_screens_as(old @machines) and (old self).leaves_locked(input))
-
-  // Apart from a move, only a jump, a `down` that's sent or a machine's being too slow ends a push.
-  claim if input is not :move(_, _) and @machines.has_same_screens_as(old @machines) {
-    @pushes == if (old self).ends_pushes(input) { Pushes {} } else { old @pushes }
-  }
-
-  claim @machines.has_same_screens_as(old @machines) or @pushes == Pushes {}
-
-  @apply(input)
-  prove (old self).is_steered_by(input) or (@pointer == old @pointer and @pause == old @pause)
-  spec applied = self
-  @abandon_if_too_slow()
-  prove @machines.has_same_screens_as(old @machines) == not applied.is_overrun()
-}
-
-fn Relay.apply(edit self, input: Input) {
-  // Only the machine under the pointer hears of input, and just a move or a jump changes which
-  // machine that is.
-  claim @machines.differs_only_under(old @pointer, @pointer, old @machines)
-  claim input is :move(_, _) | :jump(_) or @pointer == old @pointer
-
-  // While input is paused, no machine gets a press or a scroll.
-  claim if (old @pause) is not none and input is :down(_) | :scroll(_, _) {
-    identical(@machines, old @machines)
-  }
-
-  // Otherwise a new press does arrive, translated, if there's room for another key.
-  claim if input is :down(key)
-      and not (old @pressed).has(key)
-      and (old @pressed).size < max_pressed_keys {
-    if @pointer is some(spot) and (old @pause) is none {
-      sent = @layout.translation_for(spot.machine()).apply(key)
-      @machines.by_name.get(spot.machine()) is some(machine)
-        and machine.outbox.held.has(Hold { key, sent })
-    }
-  }
-
-  // A key that she lets go of no longer counts as held.
-  claim if input is :up(key) { not @pressed.has(key) }
-
-  // `handle` relies on these.
-  claim @machines.has_same_screens_as(old @machines)
-  claim every name: Text {
-    @machines.is_dismissed(name) == (old @machines).is_dismissed(name)
-  }
-
-  claim fails or @pressed == (old self).pressed_after(input)
-  claim (old self).leaves_pause(input, @pause)
-  claim @is_locked == (old self).leaves_locked(input)
-  claim if old @pointer is some(spot) and (old self).is_confined_to(spot.machine()) {
-    is_on(@pointer, spot.machine()) or input is :jump(_)
-  }
-
-  claim if input is :jump(id) and succeeds { @pointer?.screen.id == id }
-  claim if input is not :move(_, _) {
-    @pushes == if (old self).ends_pushes(input) { Pushes {} } else { old @pushes }
-  }
-
-  claim if (old self).has_room_for(input) { not @is_overrun() }
-  claim if input is :move(_, _) | :jump(_) {
-    every name: Text {
-      @machines.typed_on(name)
-        == (old @machines).typed_on(name)
-          + if is_on(@pointer, name) { (old self).modifiers_for(name, input) } else { [] }
-    }
-  }
-
-  claim if input is not :move(_, _) | :jump(_) {
-    every name: Text {
-      @machines.typed_on(name) == (old @machines).typed_on(name) + (old self).input_for(name, input)
-    }
-  }
-
-  claim if @pointer is some(spot) and not is_on(old @pointer, spot.machine()) and @pause is none {
-    @holds_modifiers_on(spot.machine())
-  }
-
-  match input {
-    :move(dx, dy) => if @pointer is some(spot) and (dx != 0 or dy != 0) {
-      (end, pushes) = @travel(spot, dx, dy)
-      if @pause is some(pause) { @pause = pause.after_move(dx, dy) }
-      @put_pointer(end)
-      @pushes = pushes
-    }
-    :jump(id) => {
-      screen = @machines.screen(id) else fail Refusal.no_such_screen
-      @pause = none
-      @put_pointer(screen.center())
-      @pushes = Pushes {}
-    }
-    :scroll(dx, dy) => if @pointer is some(spot) and @pause is none {
-      @machines.by_name[spot.machine()].outbox.post(:scroll(dx, dy))
-
-      // Without this step, the claim on what's typed takes a long search.
-      prove every name: Text {
-        @machines.typed_on(name)
-          == (old @machines).typed_on(name) + (old self).input_for(name, input)
-      }
-    }
-    :down(key) => @press(key)
-    :up(key) => @release(key)
-    :lock => {
-      if @pause is not none { fail Refusal.paused }  // That includes when there's no pointer.
-      @is_locked = true
-    }
-    :unlock => @is_locked = false
-  }
-}
-
-// Dropping a slow machine's messages could lose a release, so it loses the pointer instead.
-fn Relay.abandon_if_too_slow(edit self) {
-  claim if (old self).is_overrun() { @has_just_paused() } else { identical(self, old self) }
-  claim @machines.has_no_input_since(old @machines)
-  claim @machines.has_same_screens_as(old @machines) == not (old self).is_overrun()
-  claim has_left(old @pointer, @pointer) == (old self).is_overrun()
-  claim if (old self).is_overrun() { @pushes == Pushes {} }
-  claim if old @pointer is some(spot) { @pointer == spot or @machines.is_dark(spot.machine()) }
-  claim every other: Text {
-    @has_reached(other, old @machines) == is_on(old @pointer, other)
-  }
-
-  claim every other: Text {
-    @machines.is_dismissed(other) or not (old @machines).is_dismissed(other)
-  }
-
-  name: Text = (@pointer else return).machine()
-  if @is_too_slow(name) {
-    @machines.by_name[name].dismissal = :too_slow
-    @set_screens(name, [])
-  }
-}
-
-// Releases every key, for when the desk has gone and can't report their releases.
-pub fn Relay.release_all(edit self) {
-  claim @pressed.is_empty()
-
-  if @pointer is some(spot) { @machines.by_name[spot.machine()].outbox.release_all() }
-  @pressed.clear()
-}
-
-fn Relay.press(edit self, key: Key) {
-  claim every name: Text {
-    @machines.typed_on(name)
-      == (old @machines).typed_on(name) + (old self).input_for(name, :down(key))
-  }
-
-  claim if (old self).has_room_for(:down(key)) { not @is_overrun() }
-
-  // This is the desk's own auto-repeat, which mustn't follow the pointer to another machine.
-  if @pressed.has(key) { return }
-
-  if @pressed.size >= max_pressed_keys { fail Refusal.too_many_keys }
-  @pressed.push(key)
-  if @pointer is some(spot) and @pause is none {
-    sent = @layout.translation_for(spot.machine()).apply(key)
-    if @machines.by_name[spot.machine()].outbox.press(key, sent) { @pushes = Pushes {} }
-  }
-}
-
-fn Relay.release(edit self, key: Key) {
-  claim @machines.has_no_input_since(old @machines)
-  claim if (old self).has_room_for(:up(key)) { not @is_overrun() }
-
-  if @pointer is some(spot) { @machines.by_name[spot.machine()].outbox.release(key) }
-  @pressed.retain(other => other != key)
-}
-
-// Returns where a move takes the pointer, along the row and then the column, and the pushes that it
-// leaves. A push only counts on the screen where it was made.
-fn Relay.travel(self, spot: Spot, dx: Distance, dy: Distance) -> (Spot, Pushes) {
-  claim result.0.screen == spot.screen or @machines.has_screen(result.0.screen)
-  claim if @is_confined_to(spot.machine()) { result.0.machine() == spot.machine() }
-
-  machine = @machines.by_name.get(spot.machine()) else not_connected()
-  guards = Guards { layout: @layout, is_confined: @is_locked or machine.outbox.is_dragging(), dy }
-  row = @slide(spot, :horizontal, dx, guards, @pushes.across)
-  earlier_down = if row.spot.screen == spot.screen { @pushes.down } else { 0 }
-  column = @slide(row.spot, :vertical, dy, guards, earlier_down)
-  across = if column.spot.screen == row.spot.screen { row.push } else { 0 }
-  (column.spot, Pushes { across, down: column.push })
-}
-
-// Screens that aren't connected are passed over, so their neighbors share an edge.
-fn Relay.slide(
-  self,
-  spot: Spot,
-  axis: Axis,
-  distance: Distance,
-  guards: Guards,
-  push: Distance,
-) -> Slide {
-  claim result.spot.screen == spot.screen or @machines.has_screen(result.spot.screen)
-  claim if guards.is_confined { result.spot.machine() == spot.machine() }
-
-  line = @machines.screens_among(@layout.line_through(spot.screen.id, axis))
-  start =
-    line.find(spot.screen) else return spot.slid(axis, distance, [spot.screen], 0, guards, push)
-  spot.slid(axis, distance, line, start, guards, push)
-}
-
-// The modifiers that she's holding follow the pointer to another machine, unless input is paused.
-// So if this input ends a pause, that has to come first.
-fn Relay.put_pointer(edit self, take spot: Spot) {
-  proved require @machines.has_screen(spot.screen)
-  spec entered = (old spot).machine()
-  spec is_followed = (old @pause) is none and not is_on(old @pointer, entered)
-  spec presses = if is_followed {
-    modifier_presses(old @pressed, (old @layout).translation_for(entered))
-  } else {
-    []
-  }
-
-  claim @pointer == old spot
-  claim @machines.has_same_screens_as(old @machines)
-  claim every name: Text {
-    @machines.typed_on(name)
-      == (old @machines).typed_on(name) + if name == entered { presses } else { [] }
-  }
-
-  claim if is_followed { @holds_modifiers_on(entered) }
-  claim if (old @machines).by_name[entered].outbox.waiting.size + presses.size < @max_waiting {
-    not @is_overrun()
-  }
-
-  // The presses come straight after `enter`.
-  claim if not is_on(old @pointer, entered) {
-    @machines.by_name[entered].outbox.waiting
-      == (old @machines).by_name[entered].outbox.waiting + [:mouse(:enter(old spot))] + presses
-  }
-
-  claim @machines.differs_only_under(old @pointer, @pointer, old @machines)
-
-  @machines.announce_move(@pointer, spot)
-  if @pause is none and not is_on(@pointer, spot.machine()) {
-    translation = @layout.translation_for(spot.machine())
-    @machines.by_name[spot.machine()].outbox.press_modifiers(@pressed, translation)
-  }
-
-  @pointer = spot
-}
