@@ -1,5 +1,8 @@
 // The relay's state, the rules that always hold of it, and what the layout and the machines'
 // screens do to it. Nothing here or in its parts waits or reaches the network.
+//
+// A claim on the type or on a `pub` function is a rule, unless it says that it's for the prover.
+// The main rules are in bold. A claim on a private function is only a step toward the rules.
 must only panic explicitly
 
 part relay/input, relay/applying, relay/delivery
@@ -44,37 +47,30 @@ pub type Relay {
   pressed: List<Key> = [],
   clipboards: Clipboards = Clipboards(),
 }
-  // **The pointer is never lost.** It lies on a connected screen, unless there is none.
-  claim if @pointer is some(spot) {
-    @machines.has_screen(spot.screen)
-  } else {
-    @machines.has_no_screens()
-  }
-
+  // ### Keys
   // **No key is stuck.** A key is down on a machine only while the pointer is there and the user is
   // holding that key.
   claim every name, machine in @machines.by_name {
     every hold in machine.outbox.held { is_on(@pointer, name) and @pressed.has(hold.key) }
   }
 
-  // **Only she ends a pause.** Away from the desk's input, a pause begins afresh just when the
-  // pointer is forced off its machine, and nothing else changes one. `handle` says what her input
-  // does.
-  claim every pub method except [handle] {
-    if has_left(old @pointer, @pointer) { @has_just_paused() } else { @pause == old @pause }
-  }
-
-  // **She only types on a machine that she chose.** If the pointer comes to a machine in any other
-  // way, from anywhere or from nowhere, input is paused, and no earlier move counts.
-  claim every pub method except [handle] {
-    if @pointer is some(spot) and not is_on(old @pointer, spot.machine()) { @has_just_paused() }
-  }
-
-  // So it's paused already while the pointer is nowhere.
-  claim if @pointer is none { @has_just_paused() }
-
   // **Only the desk can type.** Nothing else gives any machine a press or a turn of the wheel.
   claim every pub method except [handle] { @machines.has_no_input_since(old @machines) }
+
+  // Only the desk changes which keys count as held.
+  claim every pub method except [handle, release_all] { identical(@pressed, old @pressed) }
+
+  // No key counts twice toward the limit.
+  claim every key in @pressed { @pressed.count(other => other == key) == 1 }
+
+  // ### The pointer
+
+  // **The pointer is never lost.** It lies on a connected screen, unless there is none.
+  claim if @pointer is some(spot) {
+    @machines.has_screen(spot.screen)
+  } else {
+    @machines.has_no_screens()
+  }
 
   // Only the desk moves the pointer while its screen is still there.
   claim every pub method except [handle] {
@@ -100,11 +96,25 @@ pub type Relay {
     @pushes == if @pointer?.screen == (old @pointer)?.screen { old @pushes } else { Pushes {} }
   }
 
-  // No key counts twice toward the limit.
-  claim every key in @pressed { @pressed.count(other => other == key) == 1 }
+  // ### The pause
 
-  // Only the desk changes which keys count as held.
-  claim every pub method except [handle, release_all] { identical(@pressed, old @pressed) }
+  // **Only she ends a pause.** Away from the desk's input, a pause begins afresh just when the
+  // pointer is forced off its machine, and nothing else changes one. `handle` says what her input
+  // does.
+  claim every pub method except [handle] {
+    if has_left(old @pointer, @pointer) { @has_just_paused() } else { @pause == old @pause }
+  }
+
+  // **She only types on a machine that she chose.** If the pointer comes to a machine in any other
+  // way, from anywhere or from nowhere, input is paused, and no earlier move counts.
+  claim every pub method except [handle] {
+    if @pointer is some(spot) and not is_on(old @pointer, spot.machine()) { @has_just_paused() }
+  }
+
+  // So it's paused already while the pointer is nowhere.
+  claim if @pointer is none { @has_just_paused() }
+
+  // ### Messages
 
   // No message is taken back while its machine is connected, so a press can't be forgotten, and
   // none loses its place ahead of a text.
@@ -114,16 +124,7 @@ pub type Relay {
   // A message only leaves an outbox through `collect`, which hands it to the connection.
   claim every method except [collect] { @machines.keeps_waiting(old @machines) }
 
-  // The limit that `handle`'s claims refer to is fixed.
-  claim every method { @max_waiting == old @max_waiting }
-
-  // Only a good layout ends a refusal, and nothing else begins one.
-  claim every pub method except [set_layout, refuse_layout] {
-    @is_layout_refused == old @is_layout_refused
-  }
-
-  // A group's text always comes from a machine that is in that group.
-  claim every group, clip in @clipboards.latest { @layout.group_of(clip.source) == group }
+  // ### Text and the layout
 
   // **A connection only ever speaks for one group.** Unless a machine is being sent away, it has
   // been in its present group since it dialed in, so all that it reports was copied there.
@@ -136,10 +137,23 @@ pub type Relay {
     }
   }
 
+  // A group's text always comes from a machine that is in that group.
+  claim every group, clip in @clipboards.latest { @layout.group_of(clip.source) == group }
+
   // Text only gets into a group by being copied there.
   claim every pub method except [store_copy] {
     every group, clip in @clipboards.latest { (old @clipboards).latest.get(group) == clip }
   }
+
+  // Only a good layout ends a refusal, and nothing else begins one.
+  claim every pub method except [set_layout, refuse_layout] {
+    @is_layout_refused == old @is_layout_refused
+  }
+
+  // ### Steps for the prover
+
+  // The limit that `handle`'s claims refer to is fixed.
+  claim every method { @max_waiting == old @max_waiting }
 
 // Whether the pointer was on a machine, and is no longer on that one.
 spec fn has_left(before: Spot?, after: Spot?) -> Bool {
@@ -155,6 +169,12 @@ spec fn Relay.has_just_paused(self) -> Bool {
 pub fn Relay.new(take layout: Layout, max_waiting: Size = max_waiting_messages) -> Relay {
   Relay { layout, max_waiting }
 }
+
+pub fn Relay.focus(self) -> Focus? {
+  Focus { screen: (try @pointer).screen.id, is_paused: @pause is not none, is_locked: @is_locked }
+}
+
+// ## The layout
 
 // A machine whose group changes is sent away, to dial in again. Text may be on its way from there,
 // and nothing would tell whether that was copied before the change or after it.
@@ -191,10 +211,6 @@ pub fn Relay.refuse_layout(edit self) {
   claim identical(self, Relay { ..old self, is_layout_refused: true })
 
   @is_layout_refused = true
-}
-
-pub fn Relay.focus(self) -> Focus? {
-  Focus { screen: (try @pointer).screen.id, is_paused: @pause is not none, is_locked: @is_locked }
 }
 
 // ## Machines

@@ -1,11 +1,8 @@
-// Carries out the desk's input, for `handle`.
+// Carries out the desk's input. The claims here are steps toward the rules in input.stet.
 part of relay
 
 fn Relay.apply(edit self, input: Input) {
-  // Only the machine under the pointer hears of input, and just a move or a jump changes which
-  // machine that is.
-  claim @machines.differs_only_under(old @pointer, @pointer, old @machines)
-  claim input is :move(_, _) | :jump(_) or @pointer == old @pointer
+  // ### Keys
 
   // While input is paused, no machine gets a press or a scroll.
   claim if (old @pause) is not none and input is :down(_) | :scroll(_, _) {
@@ -23,28 +20,6 @@ fn Relay.apply(edit self, input: Input) {
     }
   }
 
-  // A key that she lets go of no longer counts as held.
-  claim if input is :up(key) { not @pressed.has(key) }
-
-  // `handle` relies on these.
-  claim @machines.has_same_screens_as(old @machines)
-  claim every name: Text {
-    @machines.is_dismissed(name) == (old @machines).is_dismissed(name)
-  }
-
-  claim fails or @pressed == (old self).pressed_after(input)
-  claim (old self).leaves_pause(input, @pause)
-  claim @is_locked == (old self).leaves_locked(input)
-  claim if old @pointer is some(spot) and (old self).is_confined_to(spot.machine()) {
-    is_on(@pointer, spot.machine()) or input is :jump(_)
-  }
-
-  claim if input is :jump(id) and succeeds { @pointer?.screen.id == id }
-  claim if input is not :move(_, _) {
-    @pushes == if (old self).ends_pushes(input) { Pushes {} } else { old @pushes }
-  }
-
-  claim if (old self).has_room_for(input) { not @is_overrun() }
   claim if input is :move(_, _) | :jump(_) {
     every name: Text {
       @machines.typed_on(name)
@@ -62,6 +37,42 @@ fn Relay.apply(edit self, input: Input) {
   claim if @pointer is some(spot) and not is_on(old @pointer, spot.machine()) and @pause is none {
     @holds_modifiers_on(spot.machine())
   }
+
+  claim fails or @pressed == (old self).pressed_after(input)
+
+  // A key that she lets go of no longer counts as held.
+  claim if input is :up(key) { not @pressed.has(key) }
+
+  // ### The pointer
+
+  // Only the machine under the pointer hears of input, and just a move or a jump changes which
+  // machine that is.
+  claim @machines.differs_only_under(old @pointer, @pointer, old @machines)
+  claim input is :move(_, _) | :jump(_) or @pointer == old @pointer
+
+  claim @is_locked == (old self).leaves_locked(input)
+  claim if old @pointer is some(spot) and (old self).is_confined_to(spot.machine()) {
+    is_on(@pointer, spot.machine()) or input is :jump(_)
+  }
+
+  claim if input is :jump(id) and succeeds { @pointer?.screen.id == id }
+  claim if input is not :move(_, _) {
+    @pushes == if (old self).ends_pushes(input) { Pushes {} } else { old @pushes }
+  }
+
+  // ### The pause
+
+  claim (old self).leaves_pause(input, @pause)
+
+  // ### A machine that's too slow
+
+  // It only loses its screens afterwards, in `abandon_if_too_slow`.
+  claim @machines.has_same_screens_as(old @machines)
+  claim every name: Text {
+    @machines.is_dismissed(name) == (old @machines).is_dismissed(name)
+  }
+
+  claim if (old self).has_room_for(input) { not @is_overrun() }
 
   match input {
     :move(dx, dy) => if @pointer is some(spot) and (dx != 0 or dy != 0) {

@@ -1,9 +1,7 @@
 // Takes in copied text, and hands each machine its text and its messages.
 part of relay
 
-// What a machine is to be sent next. The text goes first, since the messages may paste it. The
-// messages stop where a text is to follow. If there's a dismissal, its connection has to end.
-pub data Delivery { clip: Clip?, messages: List<Message>, dismissal: Dismissal? }
+// ## Taking text in
 
 pub fn Relay.store_copy(edit self, name: Str, take text: Text) {
   // The text is kept for this machine's group, and for no other.
@@ -43,6 +41,12 @@ pub fn Relay.store_copy(edit self, name: Str, take text: Text) {
   }
 }
 
+// ## Handing text and messages out
+
+// What a machine is to be sent next. The text goes first, since the messages may paste it. The
+// messages stop where a text is to follow. If there's a dismissal, its connection has to end.
+pub data Delivery { clip: Clip?, messages: List<Message>, dismissal: Dismissal? }
+
 // A connection sleeps until this is true, so it has to agree with `collect`.
 pub fn Relay.has_output(self, name: Str) -> Bool {
   claim result == (@has_messages(name) or @is_text_next(name) or @machines.is_dismissed(name))
@@ -51,6 +55,8 @@ pub fn Relay.has_output(self, name: Str) -> Bool {
 }
 
 pub fn Relay.collect(edit self, name: Str) -> Delivery {
+  // ### Which text
+
   // **Text stays with its client.** It only goes to a machine in the group where it was copied, and
   // only while the machine that it came from is still in that group too.
   claim if result.clip is some(clip) {
@@ -60,6 +66,8 @@ pub fn Relay.collect(edit self, name: Str) -> Delivery {
 
   // It's that group's own text.
   claim if result.clip is some(clip) { (old @clipboards).latest.get(clip.group) == clip }
+
+  // ### When it goes
 
   // **No text is handed out while the layout is refused.**
   claim if old @is_layout_refused { result.clip is none }
@@ -77,13 +85,20 @@ pub fn Relay.collect(edit self, name: Str) -> Delivery {
       and machine.outbox.collected.size >= machine.outbox.text_floor()
   }
 
+  // Otherwise a text that's due does go.
+  claim (result.clip is not none) == (old self).is_text_next(name)
+
+  // A text is only left for the next delivery if this one has the messages ahead of it.
+  claim if @is_text_next(name) { result.clip is none and not result.messages.is_empty() }
+
+  // ### Messages
+
   // The machine gets the messages that were waiting for it, in order, and none of another's. Some
   // are only left if a text is to go first.
   claim (old @machines).by_name.get(name) is some(before)
     and @machines.by_name.get(name) is some(after)
     and before.outbox.waiting == result.messages + after.outbox.waiting
   claim if @has_messages(name) { @is_text_next(name) }
-  claim (result.clip is not none) == (old self).is_text_next(name)
   claim every other: Text {
     other == name or identical(@machines.by_name.get(other), (old @machines).by_name.get(other))
   }
@@ -95,8 +110,6 @@ pub fn Relay.collect(edit self, name: Str) -> Delivery {
     is_awake == (result.dismissal is not none or @is_text_next(name))
   }
 
-  claim if @is_text_next(name) { result.clip is none and not result.messages.is_empty() }
-
   // A text is left here until the messages ahead of it have been sent, so that it still obeys a
   // change of group or a refusal.
   turn = @text_turn(name)
@@ -106,6 +119,36 @@ pub fn Relay.collect(edit self, name: Str) -> Delivery {
   count = if turn is some(ahead) and ahead > 0 { ahead } else { machine.outbox.waiting.size }
   Delivery { clip, messages: machine.outbox.collect(count), dismissal: machine.dismissal }
 }
+
+// Whether a machine has a text due, with no earlier message or held key to wait for.
+spec fn Relay.is_text_next(self, name: Str) -> Bool {
+  @machines.by_name.get(name) is some(machine)
+    and @clip_due(name) is some(clip)
+    and machine.outbox.ahead_of_text == 0
+    and not (clip.text.value.size > 10_000 and is_typing(machine.outbox.collected))
+}
+
+fn Relay.has_messages(self, name: Str) -> Bool {
+  machine = @machines.by_name.get(name) else not_connected()
+  not machine.outbox.waiting.is_empty()
+}
+
+// Text follows the pointer. A machine with messages waiting has just had the pointer, even if that
+// has since moved on. Text never waits in an outbox, where it could outlast a change of group.
+fn Relay.clip_due(self, name: Str) -> read Clip? {
+  if @is_layout_refused or not (is_on(@pointer, name) or @has_messages(name)) { return none }
+  @clipboards.news_for(name, try @layout.group_of(name))
+}
+
+// Returns how many messages a machine is to be sent before its text, or none if it has no text due
+// or that has to wait for a release.
+fn Relay.text_turn(self, name: Str) -> Size? {
+  clip = try @clip_due(name)
+  machine = @machines.by_name.get(name) else not_connected()
+  machine.outbox.turn_for_text(clip.is_long())
+}
+
+// ## A rule that compares two relays
 
 // **A machine outside the group can't even tell that something was copied.** Only the prover uses
 // this.
@@ -130,32 +173,4 @@ pub fn keeps_copy_hidden(
   seen = (with_copy.focus(), with_copy.has_output(outsider), with_copy.collect(outsider))
   usual = (without.focus(), without.has_output(outsider), without.collect(outsider))
   proof_only(identical(seen, usual))
-}
-
-fn Relay.has_messages(self, name: Str) -> Bool {
-  machine = @machines.by_name.get(name) else not_connected()
-  not machine.outbox.waiting.is_empty()
-}
-
-// Text follows the pointer. A machine with messages waiting has just had the pointer, even if that
-// has since moved on. Text never waits in an outbox, where it could outlast a change of group.
-fn Relay.clip_due(self, name: Str) -> read Clip? {
-  if @is_layout_refused or not (is_on(@pointer, name) or @has_messages(name)) { return none }
-  @clipboards.news_for(name, try @layout.group_of(name))
-}
-
-// Returns how many messages a machine is to be sent before its text, or none if it has no text due
-// or that has to wait for a release.
-fn Relay.text_turn(self, name: Str) -> Size? {
-  clip = try @clip_due(name)
-  machine = @machines.by_name.get(name) else not_connected()
-  machine.outbox.turn_for_text(clip.is_long())
-}
-
-// Whether a machine has a text due, with no earlier message or held key to wait for.
-spec fn Relay.is_text_next(self, name: Str) -> Bool {
-  @machines.by_name.get(name) is some(machine)
-    and @clip_due(name) is some(clip)
-    and machine.outbox.ahead_of_text == 0
-    and not (clip.text.value.size > 10_000 and is_typing(machine.outbox.collected))
 }

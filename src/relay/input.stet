@@ -16,7 +16,17 @@ pub type Input =
 
 pub type Refusal = no_such_screen | too_many_keys | paused
 
+// Releases every key, for when the desk has gone and can't report their releases.
+pub fn Relay.release_all(edit self) {
+  claim @pressed.is_empty()
+
+  if @pointer is some(spot) { @machines.by_name[spot.machine()].outbox.release_all() }
+  @pressed.clear()
+}
+
 pub fn Relay.handle(edit self, input: Input) {
+  // ### Keys
+
   // **What she types goes only to the machine under the pointer,** and nowhere during a pause.
   claim every name: Text {
     (is_on(old @pointer, name) and (old @pause) is none)
@@ -57,48 +67,28 @@ pub fn Relay.handle(edit self, input: Input) {
   // The held keys stay in the order that she pressed them.
   claim fails or @pressed == (old self).pressed_after(input)
 
-  // No other machine hears of it at all, unless one has fallen too far behind.
-  claim if (old self).has_room_for(input) {
-    @machines.differs_only_under(old @pointer, @pointer, old @machines)
-  }
+  // ### The pointer
 
   // Only she moves the pointer, unless a machine has fallen too far behind.
   claim if not (old self).is_steered_by(input) and (old self).has_room_for(input) {
     @pointer == old @pointer
   }
 
-  // A refusal changes nothing, and there are just three reasons for one.
-  claim if fails { identical(self, old self) }
-  claim fails == match input {
-    :jump(_) => not (old self).is_steered_by(input)
-    :down(key) => not (old @pressed).has(key) and (old @pressed).size >= max_pressed_keys
-    :lock => (old @pause) is not none or (old @pointer) is none
-    :move(_, _) | :scroll(_, _) | :up(_) | :unlock => false
-  }
-
-  // Input that doesn't steer the pointer leaves a pause as it is.
-  claim if not (old self).is_steered_by(input) {
-    if has_left(old @pointer, @pointer) { @has_just_paused() } else { @pause == old @pause }
-  }
-
-  // **A pause lasts until she jumps, or her moves add up to 100 pixels.** But if this takes the
-  // screens from a machine that has fallen too far behind, a new one begins.
-  claim if @machines.has_same_screens_as(old @machines) {
-    (old self).leaves_pause(input, @pause)
-  } else {
-    @has_just_paused() and not (old self).has_room_for(input)
-  }
-
-  // **A drag or a lock keeps the pointer on its machine,** unless she jumps or it loses its
-  // screens.
-  claim if old @pointer is some(spot) and (old self).is_confined_to(spot.machine()) {
-    is_on(@pointer, spot.machine()) or input is :jump(_) or @machines.is_dark(spot.machine())
+  // Only the machines that the pointer leaves or is on hear of it at all, with the same exception.
+  claim if (old self).has_room_for(input) {
+    @machines.differs_only_under(old @pointer, @pointer, old @machines)
   }
 
   // **She's never trapped.** A jump reaches any connected screen, unless it makes that machine too
   // slow.
   claim if input is :jump(id) and (old self).is_steered_by(input) {
     @pointer?.screen.id == id or @machines.is_dark(id.machine)
+  }
+
+  // **A drag or a lock keeps the pointer on its machine,** unless she jumps or it loses its
+  // screens.
+  claim if old @pointer is some(spot) and (old self).is_confined_to(spot.machine()) {
+    is_on(@pointer, spot.machine()) or input is :jump(_) or @machines.is_dark(spot.machine())
   }
 
   // Only she locks and unlocks, and only the loss of a machine's screens ends a lock for her.
@@ -110,7 +100,34 @@ pub fn Relay.handle(edit self, input: Input) {
     @pushes == if (old self).ends_pushes(input) { Pushes {} } else { old @pushes }
   }
 
+  // A machine's being too slow always does.
   claim @machines.has_same_screens_as(old @machines) or @pushes == Pushes {}
+
+  // ### The pause
+
+  // **A pause lasts until she jumps, or her moves add up to 100 pixels.** But if this takes the
+  // screens from a machine that has fallen too far behind, a new one begins.
+  claim if @machines.has_same_screens_as(old @machines) {
+    (old self).leaves_pause(input, @pause)
+  } else {
+    @has_just_paused() and not (old self).has_room_for(input)
+  }
+
+  // Input that doesn't steer the pointer leaves a pause as it is.
+  claim if not (old self).is_steered_by(input) {
+    if has_left(old @pointer, @pointer) { @has_just_paused() } else { @pause == old @pause }
+  }
+
+  // ### Refusals
+
+  // A refusal changes nothing, and there are just three reasons for one.
+  claim if fails { identical(self, old self) }
+  claim fails == match input {
+    :jump(_) => not (old self).is_steered_by(input)
+    :down(key) => not (old @pressed).has(key) and (old @pressed).size >= max_pressed_keys
+    :lock => (old @pause) is not none or (old @pointer) is none
+    :move(_, _) | :scroll(_, _) | :up(_) | :unlock => false
+  }
 
   @apply(input)
   prove (old self).is_steered_by(input) or (@pointer == old @pointer and @pause == old @pause)
@@ -119,15 +136,54 @@ pub fn Relay.handle(edit self, input: Input) {
   prove @machines.has_same_screens_as(old @machines) == not applied.is_overrun()
 }
 
-// Releases every key, for when the desk has gone and can't report their releases.
-pub fn Relay.release_all(edit self) {
-  claim @pressed.is_empty()
+// ## Terms for the rules on keys
 
-  if @pointer is some(spot) { @machines.by_name[spot.machine()].outbox.release_all() }
-  @pressed.clear()
+// The presses and turns of the wheel that this input is to give a machine.
+spec fn Relay.input_for(self, name: Str, input: Input) -> [Message] {
+  if @pause is not none or not is_on(@pointer, name) { return [] }
+  machine = @machines.by_name.get(name) else return []
+  match input {
+    :scroll(dx, dy) => [:mouse(:scroll(dx, dy))]
+    :down(key) => {
+      sent = @layout.translation_for(name).apply(key)
+      is_new = not @pressed.has(key) and not machine.outbox.held.any(hold => hold.sent == sent)
+      if is_new and @pressed.size < max_pressed_keys { [:down(sent)] } else { [] }
+    }
+    :move(_, _) | :jump(_) | :up(_) | :lock | :unlock => []
+  }
 }
 
-// ## The terms that the rules use
+// The keys that are to be down at the desk after this input, unless it's refused.
+spec fn Relay.pressed_after(self, input: Input) -> [Key] {
+  match input {
+    :down(key) => if @pressed.has(key) { @pressed } else { @pressed + [key] }
+    :up(key) => @pressed.filter(other => other != key)
+    :move(_, _) | :jump(_) | :scroll(_, _) | :lock | :unlock => @pressed
+  }
+}
+
+// Whether her modifiers are to follow, if this input takes the pointer to this machine. They don't
+// if it's there already, or if a pause goes on.
+spec fn Relay.brings_modifiers(self, name: Str, input: Input) -> Bool {
+  @is_steered_by(input) and not is_on(@pointer, name) and @leaves_pause(input, none)
+}
+
+// The presses that this input is to give a machine, if it takes the pointer there.
+spec fn Relay.modifiers_for(self, name: Str, input: Input) -> [Message] {
+  if not @brings_modifiers(name, input) { return [] }
+  modifier_presses(@pressed, @layout.translation_for(name))
+}
+
+// Whether each modifier that she's holding is holding its translation down on this machine.
+spec fn Relay.holds_modifiers_on(self, name: Str) -> Bool {
+  @machines.by_name.get(name) is some(machine) and every key in @pressed {
+    if is_modifier(key) {
+      machine.outbox.held.has(Hold { key, sent: @layout.translation_for(name).apply(key) })
+    }
+  }
+}
+
+// ## Terms for the rules on the pointer and the pause
 
 // Whether this input is the user choosing where the pointer is to be.
 spec fn Relay.is_steered_by(self, input: Input) -> Bool {
@@ -172,6 +228,8 @@ spec fn Relay.leaves_pause(self, input: Input, after: Pause?) -> Bool {
   after is none
 }
 
+// ## Terms for a machine that's too slow
+
 // Whether every machine has room for another message, and for any modifiers that this input could
 // bring it.
 spec fn Relay.has_room_for(self, input: Input) -> Bool {
@@ -187,42 +245,6 @@ spec fn Relay.is_overrun(self) -> Bool {
     and machine.outbox.waiting.size > @max_waiting
 }
 
-// The presses and turns of the wheel that this input is to give a machine.
-spec fn Relay.input_for(self, name: Str, input: Input) -> [Message] {
-  if @pause is not none or not is_on(@pointer, name) { return [] }
-  machine = @machines.by_name.get(name) else return []
-  match input {
-    :scroll(dx, dy) => [:mouse(:scroll(dx, dy))]
-    :down(key) => {
-      sent = @layout.translation_for(name).apply(key)
-      is_new = not @pressed.has(key) and not machine.outbox.held.any(hold => hold.sent == sent)
-      if is_new and @pressed.size < max_pressed_keys { [:down(sent)] } else { [] }
-    }
-    :move(_, _) | :jump(_) | :up(_) | :lock | :unlock => []
-  }
-}
-
-// The keys that are to be down at the desk after this input, unless it's refused.
-spec fn Relay.pressed_after(self, input: Input) -> [Key] {
-  match input {
-    :down(key) => if @pressed.has(key) { @pressed } else { @pressed + [key] }
-    :up(key) => @pressed.filter(other => other != key)
-    :move(_, _) | :jump(_) | :scroll(_, _) | :lock | :unlock => @pressed
-  }
-}
-
-// Whether her modifiers are to follow, if this input takes the pointer to this machine. They don't
-// if it's there already, or if a pause goes on.
-spec fn Relay.brings_modifiers(self, name: Str, input: Input) -> Bool {
-  @is_steered_by(input) and not is_on(@pointer, name) and @leaves_pause(input, none)
-}
-
-// The presses that this input is to give a machine, if it takes the pointer there.
-spec fn Relay.modifiers_for(self, name: Str, input: Input) -> [Message] {
-  if not @brings_modifiers(name, input) { return [] }
-  modifier_presses(@pressed, @layout.translation_for(name))
-}
-
 // Whether the desk's last input left the pointer on this machine, or would have if that hadn't then
 // lost its screens for being too slow.
 spec fn Relay.has_reached(self, name: Str, earlier: Machines) -> Bool {
@@ -230,14 +252,5 @@ spec fn Relay.has_reached(self, name: Str, earlier: Machines) -> Bool {
     is_on(@pointer, name)
   } else {
     @machines.is_dark(name) and not earlier.is_dark(name)
-  }
-}
-
-// Whether each modifier that she's holding is holding its translation down on this machine.
-spec fn Relay.holds_modifiers_on(self, name: Str) -> Bool {
-  @machines.by_name.get(name) is some(machine) and every key in @pressed {
-    if is_modifier(key) {
-      machine.outbox.held.has(Hold { key, sent: @layout.translation_for(name).apply(key) })
-    }
   }
 }
