@@ -252,9 +252,6 @@ pub fn Relay.set_screens(edit self, name: Str, take extents: List<Extent>) {
       == if other == name { old extents } else { before.extents }
   }
 
-  // Input is paused whenever this takes the pointer off a machine.
-  claim if old @pointer is some(spot) { is_on(@pointer, spot.machine()) or @pause is not none }
-
   edit machine = @machines.by_name.get(name) else not_connected()
   machine.extents = extents
   place = @machines.resting_place(@pointer, @layout)

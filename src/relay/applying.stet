@@ -40,9 +40,6 @@ fn Relay.apply(edit self, input: Input) {
 
   claim fails or @pressed == (old self).pressed_after(input)
 
-  // A key that she lets go of no longer counts as held.
-  claim if input is :up(key) { not @pressed.has(key) }
-
   // ### The pointer
 
   // Only the machine under the pointer hears of input, and just a move or a jump changes which

@@ -57,14 +57,8 @@ pub fn Relay.handle(edit self, input: Input) {
     }
   }
 
-  // A key counts as held from when she presses it until she lets go.
-  claim every key: Key {
-    fails
-      or @pressed.has(key)
-        == (input == :down(key) or ((old @pressed).has(key) and input != :up(key)))
-  }
-
-  // The held keys stay in the order that she pressed them.
+  // A key is held from her press until she lets go, and keys stay in the order that she pressed
+  // them.
   claim fails or @pressed == (old self).pressed_after(input)
 
   // ### The pointer
