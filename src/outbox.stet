@@ -147,15 +147,13 @@ pub fn Outbox.release_all(edit self) {
 // a paste of the text before it.
 pub fn Outbox.note_new_text(edit self) { @ahead_of_text = @waiting.size }
 
-// Returns how many of the waiting messages have to go before the text, or none if it has to wait
-// for more than those. A long one also waits until no key but a modifier is down, since a machine
-// repeats a key for as long as its release is held up.
-pub fn Outbox.turn_for_text(self, is_long: Bool) -> Size? {
-  claim if result is some(turn) { @ahead_of_text <= turn <= @waiting.size }
-  claim (result == 0) == (@ahead_of_text == 0 and not (is_long and is_typing(@collected)))
-  claim if is_long and result is some(turn) { not is_typing(@collected + @waiting[..turn]) }
+// Returns how many of the waiting messages it takes until no key but a modifier is down, counting
+// at least those that are ahead of the text. Returns none if that takes more than are waiting.
+pub fn Outbox.next_lull(self) -> Size? {
+  claim if result is some(count) { @ahead_of_text <= count <= @waiting.size }
+  claim (result == 0) == (@ahead_of_text == 0 and not is_typing(@collected))
+  claim if result is some(count) { not is_typing(@collected + @waiting[..count]) }
 
-  if not is_long { return @ahead_of_text }
   var typing = copy @typing
 
   // This gives the prover a key that's down, if there is one.
@@ -167,12 +165,7 @@ pub fn Outbox.turn_for_text(self, is_long: Bool) -> Size? {
     invariant typing.follows(@collected + @waiting[..at])
     invariant at == 0 or @ahead_of_text > 0 or is_typing(@collected)
 
-    if at >= @ahead_of_text and typing.keys.is_empty() {
-      // If it took the pointer's leaving to release the key, the text waits for the next `enter`.
-      // It would only hold up the other releases, and perhaps a goodbye.
-      return if at > @ahead_of_text and is_parting(@waiting[at..]) { none } else { at }
-    }
-
+    if at >= @ahead_of_text and typing.keys.is_empty() { return at }
     typing.note(message)
   }
 
@@ -180,7 +173,7 @@ pub fn Outbox.turn_for_text(self, is_long: Bool) -> Size? {
 }
 
 // Whether these messages do nothing but release keys and take the pointer away.
-fn is_parting(messages: [Message]) -> Bool {
+pub fn is_parting(messages: [Message]) -> Bool {
   messages.last() == :mouse(:leave) and messages.all(message => message is :up(_) | :mouse(:leave))
 }
 

@@ -12,7 +12,7 @@ import ./clipboards { Clip, Clipboards }
 import ./keyboard { Key, is_modifier }
 import ./layout { Layout }
 import ./machines { Dismissal, Machine, Machines }
-import ./outbox { Hold, Message, is_down, is_typing, modifier_presses }
+import ./outbox { Hold, Message, is_down, is_parting, is_typing, modifier_presses }
 import ./screens { Axis, Distance, Extent, ScreenId, Slide, Spot, is_on }
 
 const max_waiting_messages = 10_000

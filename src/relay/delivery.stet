@@ -43,15 +43,15 @@ pub fn Relay.store_copy(edit self, name: Str, take text: Text) {
 
 // ## Handing text and messages out
 
-// What a machine is to be sent next. The text goes first, since the messages may paste it. The
-// messages stop where a text is to follow. If there's a dismissal, its connection has to end.
+// What a machine is to be sent next, in this order: any text, and then the messages. If there's a
+// dismissal, its connection has to end after that.
 pub data Delivery { clip: Clip?, messages: List<Message>, dismissal: Dismissal? }
 
 // A connection sleeps until this is true, so it has to agree with `collect`.
 pub fn Relay.has_output(self, name: Str) -> Bool {
   claim result == (@has_messages(name) or @is_text_next(name) or @machines.is_dismissed(name))
 
-  @has_messages(name) or @text_turn(name) == 0 or @machines.is_dismissed(name)
+  @has_messages(name) or @text_turn(name) is :now or @machines.is_dismissed(name)
 }
 
 pub fn Relay.collect(edit self, name: Str) -> Delivery {
@@ -113,19 +113,15 @@ pub fn Relay.collect(edit self, name: Str) -> Delivery {
   // A text is left here until the messages ahead of it have been sent, so that it still obeys a
   // change of group or a refusal.
   turn = @text_turn(name)
-  clip: Clip? = if turn == 0 { @clip_due(name) } else { none }
+  clip: Clip? = if turn is :now { @clip_due(name) } else { none }
   if clip is some(due) { @clipboards.mark_sent(name, due) }
   edit machine = @machines.by_name.get(name) else not_connected()
-  count = if turn is some(ahead) and ahead > 0 { ahead } else { machine.outbox.waiting.size }
-  Delivery { clip, messages: machine.outbox.collect(count), dismissal: machine.dismissal }
-}
+  count = match turn {
+    :after(ahead) => ahead
+    :now | :not_yet => machine.outbox.waiting.size
+  }
 
-// Whether a machine has a text due, with no earlier message or held key to wait for.
-spec fn Relay.is_text_next(self, name: Str) -> Bool {
-  @machines.by_name.get(name) is some(machine)
-    and @clip_due(name) is some(clip)
-    and machine.outbox.ahead_of_text == 0
-    and not (clip.text.value.size > 10_000 and is_typing(machine.outbox.collected))
+  Delivery { clip, messages: machine.outbox.collect(count), dismissal: machine.dismissal }
 }
 
 fn Relay.has_messages(self, name: Str) -> Bool {
@@ -133,19 +129,54 @@ fn Relay.has_messages(self, name: Str) -> Bool {
   not machine.outbox.waiting.is_empty()
 }
 
-// Text follows the pointer. A machine with messages waiting has just had the pointer, even if that
-// has since moved on. Text never waits in an outbox, where it could outlast a change of group.
+// ## When a text goes
+
+type TextTurn =
+  | now                  // It goes ahead of all the messages that are waiting.
+  | after(MessageCount)  // That many of them go first.
+  | not_yet              // There's no text due, or it has to wait for input that's still to come.
+
+type MessageCount = Size where it > 0
+
+fn Relay.text_turn(self, name: Str) -> TextTurn {
+  clip = @clip_due(name) else return :not_yet
+  machine = @machines.by_name.get(name) else not_connected()
+  outbox = machine.outbox
+
+  // A text goes behind the messages that came before it, since one may paste the text before that.
+  // It goes ahead of the others, since one may paste it.
+  if not clip.is_long() { return turn_after(outbox.ahead_of_text) }
+
+  // A long text also waits for a lull in her typing, since a machine repeats a key for as long as
+  // its release is held up.
+  lull = outbox.next_lull() else return :not_yet
+
+  // If it took the pointer's leaving to bring that lull, the text waits for the next `enter`. It
+  // would only hold up the other releases, and perhaps a goodbye.
+  if lull > outbox.ahead_of_text and is_parting(outbox.waiting[lull..]) { return :not_yet }
+
+  turn_after(lull)
+}
+
+fn turn_after(messages: Size) -> TextTurn {
+  if messages == 0 { :now } else { :after(messages) }
+}
+
+// Text follows the pointer, unless the layout is refused. A machine with messages waiting has just
+// had the pointer, even if that has since moved on. Text never waits in an outbox, where it could
+// outlast a change of group.
 fn Relay.clip_due(self, name: Str) -> read Clip? {
   if @is_layout_refused or not (is_on(@pointer, name) or @has_messages(name)) { return none }
   @clipboards.news_for(name, try @layout.group_of(name))
 }
 
-// Returns how many messages a machine is to be sent before its text, or none if it has no text due
-// or that has to wait for a release.
-fn Relay.text_turn(self, name: Str) -> Size? {
-  clip = try @clip_due(name)
-  machine = @machines.by_name.get(name) else not_connected()
-  machine.outbox.turn_for_text(clip.is_long())
+// Whether a machine has a text due, with no earlier message or held key to wait for. The claims
+// hold `text_turn` to this.
+spec fn Relay.is_text_next(self, name: Str) -> Bool {
+  @machines.by_name.get(name) is some(machine)
+    and @clip_due(name) is some(clip)
+    and machine.outbox.ahead_of_text == 0
+    and not (clip.text.value.size > 10_000 and is_typing(machine.outbox.collected))
 }
 
 // ## A rule that compares two relays
