@@ -2,6 +2,21 @@
 part of relay
 
 fn Relay.apply(edit self, input: Input) {
+  // ### The machines
+
+  // Only the machine under the pointer hears of input, and just a move or a jump changes which
+  // machine that is.
+  claim @machines.differs_only_under(old @pointer, @pointer, old @machines)
+  claim input is :move(_, _) | :jump(_) or @pointer == old @pointer
+
+  // A machine that's too slow only loses its screens afterwards, in `abandon_if_too_slow`.
+  claim @machines.has_same_screens_as(old @machines)
+  claim every name: Text {
+    @machines.is_dismissed(name) == (old @machines).is_dismissed(name)
+  }
+
+  claim if (old self).has_room_for(input) { not @is_overrun() }
+
   // ### Keys
 
   // While input is paused, no machine gets a press or a scroll.
@@ -42,11 +57,6 @@ fn Relay.apply(edit self, input: Input) {
 
   // ### The pointer
 
-  // Only the machine under the pointer hears of input, and just a move or a jump changes which
-  // machine that is.
-  claim @machines.differs_only_under(old @pointer, @pointer, old @machines)
-  claim input is :move(_, _) | :jump(_) or @pointer == old @pointer
-
   claim @is_locked == (old self).leaves_locked(input)
   claim if old @pointer is some(spot) and (old self).is_confined_to(spot.machine()) {
     is_on(@pointer, spot.machine()) or input is :jump(_)
@@ -60,16 +70,6 @@ fn Relay.apply(edit self, input: Input) {
   // ### The pause
 
   claim (old self).leaves_pause(input, @pause)
-
-  // ### A machine that's too slow
-
-  // It only loses its screens afterwards, in `abandon_if_too_slow`.
-  claim @machines.has_same_screens_as(old @machines)
-  claim every name: Text {
-    @machines.is_dismissed(name) == (old @machines).is_dismissed(name)
-  }
-
-  claim if (old self).has_room_for(input) { not @is_overrun() }
 
   match input {
     :move(dx, dy) => if @pointer is some(spot) and (dx != 0 or dy != 0) {
@@ -92,6 +92,8 @@ fn Relay.apply(edit self, input: Input) {
         @machines.typed_on(name)
           == (old @machines).typed_on(name) + (old self).input_for(name, input)
       }
+
+      prove @machines.differs_only_under(@pointer, @pointer, old @machines)
     }
     :down(key) => @press(key)
     :up(key) => @release(key)
@@ -127,12 +129,22 @@ fn Relay.abandon_if_too_slow(edit self) {
 }
 
 fn Relay.press(edit self, key: Key) {
+  claim @machines.differs_only_under(@pointer, @pointer, old @machines)
   claim every name: Text {
     @machines.typed_on(name)
       == (old @machines).typed_on(name) + (old self).input_for(name, :down(key))
   }
 
+  claim fails or @pressed == (old self).pressed_after(:down(key))
+  claim @pushes == if (old self).ends_pushes(:down(key)) { Pushes {} } else { old @pushes }
   claim if (old self).has_room_for(:down(key)) { not @is_overrun() }
+  claim if not (old @pressed).has(key) and (old @pressed).size < max_pressed_keys {
+    if @pointer is some(spot) and @pause is none {
+      sent = @layout.translation_for(spot.machine()).apply(key)
+      @machines.by_name.get(spot.machine()) is some(machine)
+        and machine.outbox.held.has(Hold { key, sent })
+    }
+  }
 
   // This is the desk's own auto-repeat, which mustn't follow the pointer to another machine.
   if @pressed.has(key) { return }
@@ -146,6 +158,7 @@ fn Relay.press(edit self, key: Key) {
 }
 
 fn Relay.release(edit self, key: Key) {
+  claim @machines.differs_only_under(@pointer, @pointer, old @machines)
   claim @machines.has_no_input_since(old @machines)
   claim if (old self).has_room_for(:up(key)) { not @is_overrun() }
 
