@@ -4,7 +4,7 @@
 must only panic explicitly
 
 import tasks
-import ./layout { Layout, Verdict }
+import ./layout { Layout }
 import ./relay { Delivery, Focus, Input, Relay }
 import ./screens { Extent }
 
@@ -31,6 +31,9 @@ pub shared port Hub = State {
   has_verdicts,
   collect_verdicts,
 }
+
+// What the desk is told when the layout file goes bad, and when it's good again.
+pub type Verdict = refused | ok
 
 pub type State {
   relay: Relay,

@@ -22,9 +22,6 @@ pub data Profile {
 // A blank would look like no group, and yet join all the machines that had it.
 pub type Group = Text where not it.is_blank(), "can't be blank"
 
-// What the desk is told when the layout file goes bad, and when it's good again.
-pub type Verdict = refused | ok
-
 pub fn Layout.group_of(self, machine: Str) -> read Group? { (try @machines.get(machine)).group }
 
 pub fn Layout.translation_for(self, machine: Str) -> Translation {

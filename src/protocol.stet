@@ -1,7 +1,7 @@
 // The lines that clients send and are sent. README.md says what each one means.
 import json
+import ./hub { Verdict }
 import ./keyboard { Key }
-import ./layout { Verdict }
 import ./outbox { Message }
 import ./relay { Delivery, Focus, Input, Refusal }
 import ./screens { Distance, Extent, Length, ScreenId, Spot }

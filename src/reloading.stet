@@ -31,56 +31,71 @@ fn Look.is_settled(self, before: Look) -> Bool {
 // Takes up or refuses the layout after each save or SIGHUP, until it's canceled. `at_start` is how
 // the file looked just before its first load.
 pub fn follow_layout(file: Path, machine_names: [Text], at_start: Look) {
-  var reloader = Reloader { judged: at_start }, latest = copy at_start
-  var sighups = 0, restless_checks = 0
+  var reloader = Reloader { file, machine_names, latest: at_start, judgment: :closed(at_start) }
   loop {
-    signal = tasks.limit_waits(check_interval, () => Reload.wait(sighups))
+    signal = tasks.limit_waits(check_interval, () => Reload.wait(reloader.sighups))
     if tasks.is_canceled() { return }
-    if signal is :again(total) {
-      sighups = total
-      reloader.judged = none
-    }
-
-    before = replace(edit latest, look_at(file))
-    if signal is :again(_) or latest.is_settled(before) {
-      restless_checks = 0
-      reloader.judge(file, machine_names, latest)
-    } else {
-      restless_checks += 1
-      if restless_checks == restless_checks_to_log { log_failure("the file keeps changing") }
-    }
+    if signal is :again(total) { reloader.obey_sighup(total) } else { reloader.check() }
   }
 }
 
 type Reloader {
-  judged: Look?,  // The version that was last taken up, refused or passed over.
-  is_refused: Bool = false,
+  file: Path,
+  machine_names: [Text],
+  latest: Look,
+  judgment: Judgment,
+  sighups: Int = 0,          // How many there have been.
+  restless_checks: Int = 0,  // How many in a row have found the file still being written.
 }
 
-// A layout is only taken up once, since that ends a push. One that was refused is quietly tried
-// again, as the fault may have been the disk's.
-fn Reloader.judge(edit self, file: Path, machine_names: [Text], look: Look) {
-  is_new = replace(edit @judged, look) != look
-  if look.is_passed_over() {
-    if is_new { log_failure("the file is empty, or is a pipe") }
+// What was last made of the file. Any other version of it has yet to be judged.
+type Judgment =
+  // This version was taken up or passed over. To take it up again would end a push.
+  | closed(Look)
+  // This version is quietly tried again, as the fault may have been the disk's.
+  | failed(Look)
+  // The file is to be judged again, even if it's unchanged.
+  | reopened
+
+fn Reloader.check(edit self) {
+  before = replace(edit @latest, look_at(@file))
+  if @latest.is_settled(before) { return @judge() }
+  @restless_checks += 1
+  if @restless_checks == restless_checks_to_log { log_failure("the file keeps changing") }
+}
+
+// A SIGHUP doesn't wait for the file to settle.
+fn Reloader.obey_sighup(edit self, total: Int) {
+  @sighups = total
+  @latest = look_at(@file)
+  @judgment = :reopened
+  @judge()
+}
+
+// Takes up, refuses or passes over the latest version.
+fn Reloader.judge(edit self) {
+  @restless_checks = 0
+  if @judgment is :closed(look) and look == @latest { return }
+  if @latest.is_passed_over() {
+    log_failure("the file is empty, or is a pipe")
+    @judgment = :closed(@latest)
     return
   }
 
-  if not is_new and not @is_refused { return }
-  found = load_or_refuse(file, machine_names) catch problem {
-    if is_new { log_failure("{problem}") }
-    @is_refused = true
+  found = load_or_refuse(@file, @machine_names) catch problem {
+    if @judgment != :failed(@latest) { log_failure("{problem}") }
+    @judgment = :failed(@latest)
     return
   }
 
   // If it was saved again meanwhile, there's no telling which version was read.
-  if look_at(file) != look {
-    @judged = none
+  if look_at(@file) != @latest {
+    @judgment = :reopened
     return
   }
 
   Hub.set_layout(found)
-  @is_refused = false
+  @judgment = :closed(@latest)
   Log.line("reload: done")
 }
 
