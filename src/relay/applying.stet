@@ -160,6 +160,7 @@ fn Relay.press(edit self, key: Key) {
 fn Relay.release(edit self, key: Key) {
   claim @machines.differs_only_under(@pointer, @pointer, old @machines)
   claim @machines.has_no_input_since(old @machines)
+  claim @pressed == (old self).pressed_after(:up(key))
   claim if (old self).has_room_for(:up(key)) { not @is_overrun() }
 
   if @pointer is some(spot) { @machines.by_name[spot.machine()].outbox.release(key) }

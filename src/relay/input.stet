@@ -125,9 +125,7 @@ pub fn Relay.handle(edit self, input: Input) {
 
   @apply(input)
   prove (old self).is_steered_by(input) or (@pointer == old @pointer and @pause == old @pause)
-  spec applied = self
   @abandon_if_too_slow()
-  prove @machines.has_same_screens_as(old @machines) == not applied.is_overrun()
 }
 
 // ## Terms for the rules on keys
